@@ -1,0 +1,115 @@
+// A clause measures one thing about a card, and compares it with a threshold.
+import ./activity
+import ./purchase { Attempt, Purchase }
+import ./window { Period, Window }
+
+pub type Unit = dollars | count | percent
+
+pub table Measure | label: Str                          | unit: Unit {
+  amount          | "This purchase's amount"            | :dollars
+  attempts        | "Attempts"                          | :count
+  shops           | "Different shops"                   | :count
+  countries       | "Different countries"               | :count
+  declines        | "Declined attempts"                 | :count
+  spent           | "Money already spent"               | :dollars
+  spent_plus_this | "Money spent, plus this purchase"   | :dollars
+  versus_average  | "This purchase against the average" | :percent
+  versus_largest  | "This purchase against the largest" | :percent
+}
+
+pub table Comparison | label: Str {
+  at_least           | "at least"
+  under              | "under"
+}
+
+pub type Threshold = Int where 1 <= it <= 1_000_000, "Enter a whole number, from 1 to 1,000,000."
+
+// A card needs this many purchases before it has a usual size to be compared with.
+pub const least_history = 3
+
+// A clause that has a `memory` stays true for that long after an attempt that meets it. That's how
+// a rule says that one thing came before another.
+pub data Clause {
+  measure: Measure,
+  window: Window = Window {},
+  comparison: Comparison = :at_least,
+  threshold: Threshold,
+  memory: Period? = none,
+}
+
+// What the clause measures, with money in cents. It's none when there's nothing to measure, and
+// then the clause isn't met.
+pub fn Clause.reading(self, past: [Attempt], current: Purchase) -> Int? {
+  match @measure {
+    :amount => {
+      if not @window.scope.includes(current.shop, current.shop) { return none }
+      current.cents
+    }
+    :attempts => activity.attempts(@window, past, current).size
+    :shops => activity.shops(@window, past, current)
+    :countries => activity.countries(@window, past, current)
+    :declines => activity.declines(@window, past, current)
+    :spent => activity.spending(@window, past, current).cents
+    :spent_plus_this => activity.spending(@window, past, current).cents + current.cents
+    :versus_average => {
+      spent = try usual_spending(@window, past, current)
+      current.cents * 100 * spent.count / spent.cents
+    }
+    :versus_largest => current.cents * 100 / (try usual_spending(@window, past, current)).largest
+  }
+}
+
+fn usual_spending(window: Window, past: [Attempt], current: Purchase) -> activity.Spending? {
+  spent = activity.spending(window, past, current)
+  if spent.count >= least_history { spent } else { none }
+}
+
+// A percentage is rounded down, which can't move it across a whole threshold.
+pub fn Clause.is_met(self, past: [Attempt], current: Purchase) -> Bool {
+  reading = @reading(past, current) else return false
+  limit = if @measure.unit == :dollars { @threshold * 100 } else { @threshold }
+  match @comparison {
+    :at_least => reading >= limit
+    :under => reading < limit
+  }
+}
+
+// The position of the latest attempt that met the clause and is still remembered. Each is judged
+// by what was known at its own time.
+pub fn Clause.remembered(self, past: [Attempt], current: Purchase) -> Size? {
+  memory = try @memory
+  for i in reverse 0..past.size {
+    earlier = past[i].purchase
+    if memory.covers(earlier.at, current.at) and @is_met(past[..i], earlier) { return i }
+  }
+
+  none
+}
+
+pub fn Clause.holds(self, past: [Attempt], current: Purchase) -> Bool {
+  @is_met(past, current) or @remembered(past, current) is not none
+}
+
+// Put a declined purchase anywhere in a card's past. No measure of money notices it, and it's one
+// more attempt for as long as it's in the window.
+pub proof fn declined_is_an_attempt_and_never_money(
+  clause: Clause,
+  before: [Attempt],
+  declined: Attempt,
+  after: [Attempt],
+  past: [Attempt],
+  without: [Attempt],
+  current: Purchase,
+) {
+  require declined.outcome == :declined
+  require past == before + [declined] + after and without == before + after
+  claim if clause.measure.unit != :count {
+    clause.reading(past, current) == clause.reading(without, current)
+  }
+
+  claim if clause.measure == :attempts {
+    clause.reading(past, current) is some(more)
+      and clause.reading(without, current) is some(fewer)
+      and more == fewer + Int(clause.window.includes(declined.purchase, current))
+  }
+}
