@@ -1,0 +1,28 @@
+// Replays one card's purchases in order. This is the only place where a past is put together.
+import ./purchase { Attempt, Purchase }
+import ./rule { Rule, decide }
+
+pub fn replay(rules: [Rule], purchases: [Purchase]) -> List<Attempt> {
+  claim result.size == purchases.size
+  claim every i in 0..purchases.size { result[i] == decide(rules, result[..i], purchases[i]) }
+
+  var past = List<Attempt>()
+  for purchase in purchases { past.push(decide(rules, past, purchase)) }
+
+  past
+}
+
+// If two months begin with the same purchases, those get the same decisions, whatever comes next.
+pub proof fn later_purchases_change_nothing(
+  rules: [Rule],
+  one: [Purchase],
+  other: [Purchase],
+  shared: Size,
+) {
+  require shared <= one.size and shared <= other.size and one[..shared] == other[..shared]
+  claim replay(rules, one)[..shared] == replay(rules, other)[..shared]
+
+  if shared > 0 {
+    later_purchases_change_nothing(rules, one, other, shared - 1)
+  }
+}
