@@ -20,7 +20,9 @@ pub proof fn later_purchases_change_nothing(
   shared: Size,
 ) {
   require shared <= one.size and shared <= other.size and one[..shared] == other[..shared]
-  claim replay(rules, one)[..shared] == replay(rules, other)[..shared]
+  claim if replay(rules, one) returns first and replay(rules, other) returns second {
+    every i in 0..shared { first[i] == second[i] }
+  }
 
   if shared > 0 {
     later_purchases_change_nothing(rules, one, other, shared - 1)
