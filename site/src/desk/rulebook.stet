@@ -1,0 +1,44 @@
+// The analyst's rules, as they're saved.
+import json { Json }
+import ../engine/rule { Rule }
+
+pub type Rulebook { pub readonly rules: List<Rule> = [], next_id: Int = 1 }
+  // No two rules share an id, and none has 0, which marks a rule that hasn't been saved.
+  claim @next_id >= 1 and every rule in @rules { 1 <= rule.id < @next_id }
+  // allow(slow-guard): Rules are written by hand, so there are only ever a few.
+  claim every j in 0..@rules.size {
+    every i in 0..j { @rules[i].id != @rules[j].id }
+  }
+
+pub Rulebook is Json
+
+pub fn Rulebook.new(rules: [Rule]) -> Rulebook {
+  var book = Rulebook {}
+  for rule in rules { book.insert(book.rules.size, rule) }
+
+  book
+}
+
+pub fn Rulebook.position(self, id: Int) -> Size? { @rules.find_where(rule => rule.id == id) }
+
+// Adds a rule under a new id, at a position or else at the end.
+pub fn Rulebook.insert(edit self, position: Size, rule: Rule) {
+  @rules.insert(min(position, @rules.size), Rule { ..rule, id: @next_id })
+  @next_id += 1
+}
+
+// Replaces the rule that has this id. If there's none, as when another tab has deleted it, the rule
+// is added.
+pub fn Rulebook.save(edit self, rule: Rule) {
+  claim every i, other in old @rules { other.id == rule.id or @rules[i] == other }
+
+  if @position(rule.id) is some(i) { @rules[i] = rule } else { @insert(@rules.size, rule) }
+}
+
+pub fn Rulebook.switch(edit self, id: Int, is_on: Bool) {
+  if @position(id) is some(i) { @rules[i].is_on = is_on }
+}
+
+pub fn Rulebook.remove(edit self, id: Int) {
+  if @position(id) is some(i) { _ = @rules.remove(i) }
+}
