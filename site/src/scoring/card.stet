@@ -18,9 +18,9 @@ pub table Story | label: Str         | is_fraud: Bool | blurb: Str {
 
 pub data Labeled { purchase: Purchase, story: Story }
 
-pub type Card { pub readonly holder: Text, pub readonly history: List<Labeled> }
-  // The history is in order of time, so what a replay has already decided is really the past.
-  claim every i in 1..@history.size { @history[i - 1].purchase.at <= @history[i].purchase.at }
+// The history is in order of time, so what a replay has already decided is really the past.
+pub data Card { holder: Text, history: List<Labeled> }
+  where every i in 1..history.size { history[i - 1].purchase.at <= history[i].purchase.at }
 
 pub fn Card.new(holder: Str, history: [Labeled]) -> Card {
   claim is_permutation(result.history, history)

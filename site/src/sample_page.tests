@@ -1,0 +1,24 @@
+// Opens the page on the month and the rules in scoring/samples.tests.
+import json
+import test_tabs { BrowserTab, css, open_tab }
+import ./desk/rulebook { Rulebook }
+import ./engine/rule { Rule }
+import ./month/source { Months }
+import ./scoring/card { Card }
+import ./scoring/samples
+
+pub data SampleMonths {}
+
+// Each later month has one card fewer.
+pub SampleMonths is Months {
+  fn cards(self, number: Int) -> List<Card> { samples.cards()[min(number - 1, 5)..] }
+}
+
+pub fn open_sample(rules: [Rule] = samples.rules) -> BrowserTab {
+  tab = open_tab("/")
+  tab.store(:local, "rulebook", json.encode(Rulebook(rules)))
+  tab.reload()
+  tab
+}
+
+pub fn figures(tab: BrowserTab) -> List<Text> { tab.texts(css(".score .figure")) }

@@ -1,0 +1,24 @@
+// The small pieces by which a rule is recognized wherever it appears.
+import ../engine/clause { Clause }
+import ../engine/rule { Action }
+import ./wording { describe }
+
+// Rules are lettered as a spreadsheet's columns are.
+pub fn letter(position: Size) -> Text {
+  last = "{Char(u8(65 + position % 26))}"
+  if position < 26 { last } else { letter(position / 26 - 1) + last }
+}
+
+expect letter(0) == "A" and letter(25) == "Z" and letter(26) == "AA"
+
+pub view RuleTag(position: Size, ...span) {<span class="rule-tag" ...>{letter(position)}</span>}
+
+pub view ActionBadge(action: Action) {
+  <span class="badge action-{action.name}">{action.label}</span>
+}
+
+pub view ClauseText(clause: Clause) {
+  phrase = describe(clause)
+
+  <span>{phrase.before}<strong>{phrase.bold}</strong>{phrase.after}</span>
+}
