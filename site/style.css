@@ -70,6 +70,8 @@ h3 { font-size: 0.98rem }
   box-shadow: var(--lift);
 }
 
+.joiner { color: var(--muted-foreground); font-family: var(--font-display); font-size: 1rem; font-style: italic }
+
 .rule-tag {
   display: inline-grid;
   flex: none;

@@ -1,4 +1,5 @@
 import icons { Icon }
+import widgets/toasts
 import ./month/source { MadeUpMonths, Months }
 import ./views/rule_list { RuleList }
 import ./views/scoreboard { Scoreboard }
@@ -20,5 +21,6 @@ view Page() {
         <Scoreboard/>
       </section>
     </main>
+    <toasts.ToastList/>
   </div>
 }

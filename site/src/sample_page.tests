@@ -1,6 +1,6 @@
 // Opens the page on the month and the rules in scoring/samples.tests.
 import json
-import test_tabs { BrowserTab, css, open_tab }
+import test_tabs { BrowserTab, css, open_tab, wait }
 import ./desk/rulebook { Rulebook }
 import ./engine/rule { Rule }
 import ./month/source { Months }
@@ -22,3 +22,11 @@ pub fn open_sample(rules: [Rule] = samples.rules) -> BrowserTab {
 }
 
 pub fn figures(tab: BrowserTab) -> List<Text> { tab.texts(css(".score .figure")) }
+
+// Sets a field of the editor's nth clause, and waits for the results to follow.
+pub fn set_field(tab: BrowserTab, clause: Int, name: Str, value: Str) {
+  tab.type(css("[aria-label='Clause {clause}'] [name={name}]"), value)
+  wait(200ms)
+}
+
+pub fn rule_names(tab: BrowserTab) -> List<Text> { tab.texts(css(".rule h3")) }

@@ -1,5 +1,7 @@
 // What's on the analyst's desk: her rules, the month that they're tried on, and the results.
 import storage
+import widgets/toasts
+import ../engine/rule { Rule }
 import ../month/source { Months }
 import ../scoring/case { backtest }
 import ../scoring/totals { Totals }
@@ -8,9 +10,49 @@ import ./rulebook { Rulebook }
 
 live book = storage.slot("rulebook", Rulebook(starting_rules))
 
-pub live rules = @book.value.rules
+// The rule that's being edited. The results include it, but nothing is stored until it's saved.
+pub var draft: Rule? = none
+
+pub live rules = if @draft is some(draft) {
+  @book.value.rules_with(draft)
+} else {
+  @book.value.rules
+}
+
+pub live draft_position =
+  @draft.map(draft => @book.value.position(draft.id) else @book.value.rules.size)
+
 pub live cards = Months.cards(1)
 pub live cases = backtest(@rules, @cards)
 pub live totals = Totals.of(@cases)
 
+live is_editing = @draft is not none
+
+// While a rule is being edited, these are the totals without the edit.
+pub live saved_totals: Totals? = if @is_editing {
+  Totals.of(backtest(@book.value.rules, @cards))
+} else {
+  none
+}
+
+pub fn try_out(rule: Rule) { @draft = rule }
+
+pub fn discard_draft() { @draft = none }
+
+pub fn save_rule(rule: Rule) {
+  @book.change(it => it.save(rule))
+  @draft = none
+}
+
 pub fn switch_rule(id: Int, is_on: Bool) { @book.change(it => it.switch(id, is_on)) }
+
+pub action delete_rule(id: Int) {
+  overlap if running
+
+  position = @book.value.position(id) else return
+  rule = copy @book.value.rules[position]
+  @book.change(it => it.remove(id))
+  if await toasts.show_with_button("Deleted “{rule.name}”", "Undo") {
+    @book.change(it => it.insert(position, rule))
+  }
+}

@@ -35,6 +35,13 @@ pub fn Rulebook.save(edit self, rule: Rule) {
   if @position(rule.id) is some(i) { @rules[i] = rule } else { @insert(@rules.size, rule) }
 }
 
+// The rules as they would be if `draft` were saved.
+pub fn Rulebook.rules_with(self, draft: Rule) -> List<Rule> {
+  var book = copy self
+  book.save(draft)
+  book.rules
+}
+
 pub fn Rulebook.switch(edit self, id: Int, is_on: Bool) {
   if @position(id) is some(i) { @rules[i].is_on = is_on }
 }

@@ -1,12 +1,39 @@
+// The column of rules. While one is being edited, its editor takes the column's place.
+import icons { Icon }
+import widgets/menus
 import ../desk/desk
+import ../desk/ideas { blank_rule, more_ideas, starting_rules }
 import ../engine/rule { Rule }
+import ./rule_editor { RuleEditor }
 import ./rule_parts { ActionBadge, ClauseText, RuleTag }
 
 pub view RuleList() {
-  <section class="rules" aria-label="Rules">
-    <header><h2>"Your rules"</h2></header>
-    for position, rule in desk.rules { <RuleCard position={position} rule={rule}/> }
+  <section class="rules" aria-label="Rules" tabindex="-1">
+    if desk.draft is some(draft) and desk.draft_position is some(position) {
+      <RuleEditor key={draft.id} position={position} original={draft}/>
+    } else {
+      <header><h2>"Your rules"</h2><AddMenu/></header>
+      if desk.rules.is_empty() {
+        <p class="empty">
+          "With no rules, every purchase is approved. Add one to start stopping thieves."
+        </p>
+      }
+      for position, rule in desk.rules { <RuleCard position={position} rule={rule}/> }
+    }
   </section>
+}
+
+view AddMenu() {
+  <menus.Menu class="primary">
+    view label() { <Icon name={icons.plus}/>"Add a rule" }
+    <menus.MenuItem on.click={desk.try_out(blank_rule)}>"Start from scratch"</menus.MenuItem>
+    <hr/>
+    for idea in more_ideas + starting_rules key idea.name {
+      if not desk.rules.any(rule => rule.name == idea.name) {
+        <menus.MenuItem on.click={desk.try_out(idea)}>{idea.name}</menus.MenuItem>
+      }
+    }
+  </menus.Menu>
 }
 
 view RuleCard(position: Size, rule: Rule) {
@@ -24,13 +51,25 @@ view RuleCard(position: Size, rule: Rule) {
     </header>
     <dl class="sentence">
       for i, clause in rule.clauses key i {
-        <dt>
+        <dt class="joiner">
           if i == 0 { "If" } else { "and" }
         </dt>
         <dd><ClauseText clause={clause}/></dd>
       }
-      <dt>"then"</dt>
+      <dt class="joiner">"then"</dt>
       <dd><ActionBadge action={rule.action}/></dd>
     </dl>
+    <footer>
+      <button
+        class="ghost icon small end"
+        aria-label="Delete {rule.name}"
+        on.click={desk.delete_rule(rule.id)}
+      >
+        <Icon name={icons.trash_2}/>
+      </button>
+      <button class="small" aria-label="Edit {rule.name}" on.click={desk.try_out(rule)}>
+        <Icon name={icons.pencil}/>"Edit"
+      </button>
+    </footer>
   </article>
 }

@@ -1,0 +1,93 @@
+// The form for one rule. The results follow it as it changes.
+import icons { Icon }
+import unicode
+import ../desk/desk
+import ../engine/clause { Clause }
+import ../engine/rule { Action, Rule }
+import ./clause_fields { ClauseFields }
+import ./rule_parts { RuleTag }
+
+pub view RuleEditor(position: Size, original: Rule) {
+  var rule = original
+
+  // Clauses have no ids, so their fields start over whenever one is removed.
+  var removals = 0
+
+  live name = unicode.trim(@rule.name)
+
+  // The pause saves replaying the month for each key of a number.
+  task follow_edits {
+    restart on @rule
+
+    await sleep(150ms)
+    desk.try_out(@rule)
+  }
+
+  fn remove_clause(index: Size) {
+    _ = @rule.clauses.remove(index)
+    @removals += 1
+  }
+
+  <form
+    class="panel editor"
+    aria-label="Edit a rule"
+    tabindex="-1"
+    on.submit={desk.save_rule(Rule { ..@rule, name: @name })}
+  >
+    <header>
+      <RuleTag position={position}/>
+      <input
+        aria-label="Rule name"
+        placeholder="Name this rule"
+        maxlength="60"
+        autofocus
+        value={edit @rule.name}
+      />
+      <input type="checkbox" role="switch" aria-label="Use this rule" checked={edit @rule.is_on}/>
+    </header>
+    if not @rule.is_on {
+      <p class="alert warning">"This rule is off, so it won't change the results."</p>
+    }
+    for i in 0..@rule.clauses.size key (@removals, i) {
+      <div class="clause" role="group" aria-label="Clause {i + 1}">
+        <ClauseFields
+          clause={edit @rule.clauses[i]}
+          joiner={if i == 0 { "If" } else { "and" }}
+          can_remove={@rule.clauses.size > 1}
+          on.remove={remove_clause(i)}
+        />
+      </div>
+    }
+    <button
+      type="button"
+      class="ghost add"
+      on.click={@rule.clauses.push(Clause { measure: :attempts, threshold: 3 })}
+    >
+      <Icon name={icons.plus}/>"Add a clause"
+    </button>
+    <ActionChoice action={edit @rule.action}/>
+    <footer>
+      <button type="button" on.click={desk.discard_draft()}>"Cancel"</button>
+      <button class="primary" disabled={@name.is_empty()}>"Save rule"</button>
+    </footer>
+  </form>
+}
+
+view ActionChoice(edit action: Action) {
+  <div class="ending">
+    <span class="joiner">"then"</span>
+    <div class="segmented" role="group" aria-label="Action">
+      for choice in Action.all {
+        <button type="button" aria-pressed={@action == choice} on.click={@action = choice}>
+          {choice.label}
+        </button>
+      }
+    </div>
+    <small class="muted">
+      match @action {
+        :review => "It goes through, and a person checks it."
+        :decline => "It's refused on the spot."
+      }
+    </small>
+  </div>
+}
