@@ -70,6 +70,9 @@ h3 { font-size: 0.98rem }
   box-shadow: var(--lift);
 }
 
+.panel hgroup { gap: 0.1rem }
+.panel hgroup p { color: var(--muted-foreground) }
+
 .joiner { color: var(--muted-foreground); font-family: var(--font-display); font-size: 1rem; font-style: italic }
 
 .rule-tag {

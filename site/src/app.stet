@@ -1,6 +1,7 @@
 import icons { Icon }
 import widgets/toasts
 import ./month/source { MadeUpMonths, Months }
+import ./views/ledger { Ledger }
 import ./views/rule_list { RuleList }
 import ./views/scoreboard { Scoreboard }
 
@@ -19,6 +20,7 @@ view Page() {
       <RuleList/>
       <section class="results" aria-label="Results">
         <Scoreboard/>
+        <Ledger/>
       </section>
     </main>
     <toasts.ToastList/>

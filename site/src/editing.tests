@@ -10,7 +10,12 @@ test "the results follow an edit, and Cancel puts them back" {
   tab.click("Edit Large")
   set_field(tab, 1, "threshold", "125")
   expect figures(tab)[0] == "$1,030"
+  expect tab.texts(css(".score .change")) == ["Up $130", "No change", "Down 1 a month", "Up $113"]
+  expect tab.count(css(".score .success")) == 3
+  set_field(tab, 1, "threshold", "5")
+  expect tab.texts(css(".score .danger")) == ["Up 1"]
   tab.click("Cancel")
+  expect tab.count(css(".change")) == 0
   expect figures(tab)[0] == "$900"
   tab.click("Edit Large")
   expect tab.value("Threshold") == "500"

@@ -12,7 +12,8 @@ pub fn dollars(cents: Int) -> Text {
 }
 
 pub fn exact_dollars(cents: Int) -> Text {
-  "${(cents / 100).with_commas()}.{(cents % 100).zero_pad(2)}"
+  sign = if cents < 0 { "−" } else { "" }
+  "{sign}${(cents.abs() / 100).with_commas()}.{(cents.abs() % 100).zero_pad(2)}"
 }
 
 pub fn percent(part: Int, whole: Int) -> Text { "{rounded(part * 100, whole)}%" }
@@ -28,6 +29,6 @@ pub fn share(part: Int, whole: Int) -> F64 { F64(rounded(part * 1000, whole)) / 
 
 expect dollars(123_449) == "$1,234" and dollars(123_450) == "$1,235"
 expect dollars(-150) == "−$2" and dollars(-49) == "$0"
-expect exact_dollars(123_405) == "$1,234.05"
+expect exact_dollars(123_405) == "$1,234.05" and exact_dollars(-5) == "−$0.05"
 expect percent(2, 3) == "67%" and percent(0, 0) == "0%"
 expect average(50, 30) == "1.7"

@@ -21,3 +21,4 @@ footer {
   border-top: 1px solid var(--border);
   background: var(--card);
 }
+.effect { flex: 1; font-size: 0.85rem }

@@ -6,6 +6,7 @@ import ../engine/clause { Clause }
 import ../engine/rule { Action, Rule }
 import ./clause_fields { ClauseFields }
 import ./rule_parts { RuleTag }
+import ./scoreboard { Change }
 
 pub view RuleEditor(position: Size, original: Rule) {
   var rule = original
@@ -67,6 +68,7 @@ pub view RuleEditor(position: Size, original: Rule) {
     </button>
     <ActionChoice action={edit @rule.action}/>
     <footer>
+      <span class="effect" role="status">"Net " <Change figure={:net}/></span>
       <button type="button" on.click={desk.discard_draft()}>"Cancel"</button>
       <button class="primary" disabled={@name.is_empty()}>"Save rule"</button>
     </footer>

@@ -14,3 +14,4 @@ dt { color: var(--foreground); font-weight: 600 }
 dd { margin: 0 }
 .figure { color: var(--tone-text); font-size: 2.1rem; font-weight: 700; letter-spacing: -0.03em; line-height: 1.25 }
 .context { color: var(--muted-foreground); font-size: 0.82rem }
+.score .change { margin-top: 0.35rem }

@@ -1,28 +1,75 @@
-// The headline figures.
+// The headline figures. While a rule is being edited, each says how far the edit has moved it.
 import ../desk/desk
+import ../desk/settings
 import ../month/calendar { days_in_month }
+import ../scoring/totals { Totals }
 import ./numbers { average, dollars, percent }
 
-pub view Scoreboard() {
-  totals = desk.totals
+pub table Figure | label: Str                | tone: Literal | is_more_better: Bool {
+  prevented      | "Losses prevented"        | "prevented"   | true
+  customers      | "Good customers declined" | "honest"      | false
+  reviews        | "Reviews a day"           | "flagged"     | false
+  net            | "Net benefit"             | "overall"     | true
+}
 
-  <dl class="scoreboard">
-    <Score label="Losses prevented" figure={dollars(totals.prevented)} class="prevented">
+fn amount(figure: Figure, totals: Totals) -> Int {
+  match figure {
+    :prevented => totals.prevented
+    :customers => totals.customers_declined
+    :reviews => totals.reviews
+    :net => settings.net_benefit(totals)
+  }
+}
+
+fn Figure.write(self, value: Int) -> Text {
+  match self {
+    :prevented | :net => dollars(value)
+    :customers => "{value}"
+    :reviews => average(value, days_in_month)
+  }
+}
+
+fn context(figure: Figure, totals: Totals) -> Text {
+  match figure {
+    :prevented =>
       "{percent(totals.prevented, totals.fraud())} of {dollars(totals.fraud())} in fraud"
-    </Score>
-    <Score label="Good customers declined" figure="{totals.customers_declined}" class="honest">
-      "of {desk.cards.size} cardholders"
-    </Score>
-    <Score label="Reviews a day" figure={average(totals.reviews, days_in_month)} class="flagged">
-      "{totals.reviews.with_commas()} in the month"
-    </Score>
+    :customers => "of {desk.cards.size} cardholders"
+    :reviews => "{totals.reviews.with_commas()} in the month"
+    :net => "by your cost estimates"
+  }
+}
+
+pub view Scoreboard() {
+  <dl class="scoreboard">
+    for figure in Figure.all {
+      <div class="score {figure.tone}">
+        <dt>{figure.label}</dt>
+        <dd class="figure">{figure.write(amount(figure, desk.totals))}</dd>
+        <dd class="context">{context(figure, desk.totals)}</dd>
+        if desk.saved_totals is not none { <dd><Change figure={figure}/></dd> }
+      </div>
+    }
   </dl>
 }
 
-view Score(label: Str, figure: Str, children: view(), ...div) {
-  <div class="score" ...>
-    <dt>{label}</dt>
-    <dd class="figure">{figure}</dd>
-    <dd class="context">children()</dd>
-  </div>
+pub view Change(figure: Figure) {
+  saved = desk.saved_totals else return
+  difference = amount(figure, desk.totals) - amount(figure, saved)
+
+  // One more review would round to nothing as a daily average.
+  size = if figure == :reviews {
+    "{difference.abs().with_commas()} a month"
+  } else {
+    figure.write(difference.abs())
+  }
+
+  is_better = (difference > 0) == figure.is_more_better
+
+  if difference == 0 {
+    <span class="badge change">"No change"</span>
+  } else {
+    <span class="badge change" class.success={is_better} class.danger={not is_better}>
+      if difference > 0 { "Up {size}" } else { "Down {size}" }
+    </span>
+  }
 }

@@ -1,0 +1,64 @@
+// The sum behind the net benefit. Each estimate is a field in the line that it prices.
+import ../desk/desk
+import ../desk/settings
+import ../scoring/balance { Balance, Estimates }
+import ./numbers { exact_dollars }
+
+pub view Ledger() {
+  totals = desk.totals
+  estimates = settings.estimates
+  balance = Balance.of(totals, estimates)
+
+  <section class="panel ledger">
+    <hgroup>
+      <h2>"Is it worth it?"</h2><p>"The prices are estimates, so put in your own."</p>
+    </hgroup>
+    <ul>
+      <Entry label="Losses prevented" cents={balance.prevented}>"Fraud that was declined"</Entry>
+      <Entry label="Recovered after review" cents={balance.recovered}>
+        <input
+          aria-label="Percent recovered"
+          inputmode="numeric"
+          value={estimates.recovered_percent}
+          on.change={settings.set_estimates(Estimates {
+            ..settings.estimates,
+            recovered_percent: value,
+          })}
+        />
+        "% of {exact_dollars(totals.flagged)}"
+      </Entry>
+      <Entry label="Good customers declined" cents={-balance.customer_cost}>
+        "{totals.customers_declined} × $"
+        <input
+          aria-label="Cost of a declined customer"
+          inputmode="numeric"
+          value={estimates.customer_dollars}
+          on.change={settings.set_estimates(Estimates {
+            ..settings.estimates,
+            customer_dollars: value,
+          })}
+        />
+      </Entry>
+      <Entry label="Reviews" cents={-balance.review_cost}>
+        "{totals.reviews.with_commas()} × $"
+        <input
+          aria-label="Cost of a review"
+          inputmode="numeric"
+          value={estimates.review_dollars}
+          on.change={settings.set_estimates(Estimates {
+            ..settings.estimates,
+            review_dollars: value,
+          })}
+        />
+      </Entry>
+      <li class="net">"Net benefit"<span class="amount">{exact_dollars(balance.net())}</span></li>
+    </ul>
+  </section>
+}
+
+view Entry(label: Str, cents: Int, children: view()) {
+  <li>
+    <div>{label}<small>children()</small></div>
+    <span class="amount">{exact_dollars(cents)}</span>
+  </li>
+}
