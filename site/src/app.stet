@@ -1,7 +1,8 @@
 import icons { Icon }
 import widgets/toasts
+import widgets/tooltips
 import ./month/source { MadeUpMonths, Months }
-import ./views/ledger { Ledger }
+import ./views/overview { Overview }
 import ./views/rule_list { RuleList }
 import ./views/scoreboard { Scoreboard }
 
@@ -20,9 +21,10 @@ view Page() {
       <RuleList/>
       <section class="results" aria-label="Results">
         <Scoreboard/>
-        <Ledger/>
+        <Overview/>
       </section>
     </main>
     <toasts.ToastList/>
+    <tooltips.Tooltips/>
   </div>
 }

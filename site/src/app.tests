@@ -1,54 +1,52 @@
-import test_tabs { css }
-import ./sample_page { SampleMonths, figures, open_sample }
+// These tests open the page on its full month. Those in page_tests/ use one of five cards.
+import test_tabs { css, open_tab }
+import ./engine/purchase { Purchase }
+import ./month/month { make_month }
 
-with test_tabs, Months = SampleMonths {}
+with test_tabs
 
-test "the scoreboard has the month's totals" {
-  tab = open_sample()
-  expect figures(tab) == ["$900", "2", "0.1", "$418"]
-  expect tab.texts(css(".score .context"))
-    == ["76% of $1,192 in fraud", "of 5 cardholders", "3 in the month", "by your cost estimates"]
+// The three starting rules, written out by hand without the engine.
+fn ends_a_burst(seen: [Purchase]) -> Bool {
+  now = seen[seen.size - 1].at
+  Set.of(seen.filter(it => it.cents < 1_000 and now - it.at <= 600).map(it => it.shop)).size >= 3
 }
 
-test "a rule that's switched off stops counting, and stays off after a reload" {
-  tab = open_sample()
-  tab.click("Use Large")
-  expect figures(tab) == ["$900", "1", "0.1", "$653"]
-  tab.reload()
-  expect not tab.is_checked("Use Large")
-  tab.click("Use Luxury")
-  expect figures(tab) == ["$0", "0", "0.2", "$183"]
+fn is_declined(seen: [Purchase], paid: [Purchase]) -> Bool {
+  current = seen[seen.size - 1]
+  hour_began = seen.partition_point(it => it.at < current.at - 3_600)
+  for i in hour_began..seen.size {
+    if current.cents >= 15_000 and ends_a_burst(seen[..i + 1]) { return true }
+  }
+
+  spent = paid.filter(it => it.at >= current.at - 3_600).sum(it => it.cents)
+  seen.size - hour_began >= 3 and spent + current.cents >= 60_000
 }
 
-test "each rule is spelled out" {
-  tab = open_sample()
-  expect tab.texts(css(".sentence dd")) == [
-    "this purchase is $500 or more",
-    "Decline",
-    "this purchase is $300 or more for luxury goods",
-    "Decline",
-    "this purchase is $100 or more",
-    "Review",
-  ]
+fn is_reviewed(current: Purchase, paid: [Purchase]) -> Bool {
+  paid.size >= 3 and current.cents * paid.size >= 10 * paid.sum(it => it.cents)
 }
 
-test "the ledger prices the results by the estimates, and keeps them" {
-  tab = open_sample()
-  expect tab.texts(css(".ledger .amount"))
-    == ["$900.00", "$62.50", "−$500.00", "−$45.00", "$417.50"]
-  tab.type("Percent recovered", "10")
-  tab.type("Cost of a declined customer", "1000")
-  tab.type("Cost of a review", "2")
-  tab.press("enter")
-  tab.reload()
-  expect tab.texts(css(".ledger .amount"))
-    == ["$900.00", "$25.00", "−$2,000.00", "−$6.00", "−$1,081.00"]
-  expect figures(tab) == ["$900", "2", "0.1", "−$1,081"]
-}
+test "the first screen agrees with a plain version of the starting rules" {
+  var prevented = 0, declined = Set<Text>(), reviews = List.filled(30, 0)
+  for card in make_month(1) {
+    var seen = List<Purchase>(), paid = List<Purchase>()
+    for it in card.history {
+      seen.push(it.purchase)
+      if not is_declined(seen, paid) {
+        if is_reviewed(it.purchase, paid) { reviews[it.purchase.at / 86_400] += 1 }
+        paid.push(it.purchase)
+      } else if it.story.is_fraud {
+        prevented += it.purchase.cents
+      } else {
+        declined.add(card.holder)
+      }
+    }
+  }
 
-test "an estimate that makes no sense is turned down" {
-  tab = open_sample()
-  tab.type("Percent recovered", each("101", "-1", "half", ""))
-  tab.focus("Cost of a review")
-  expect figures(tab)[3] == "$418" and tab.value("Percent recovered") == "25"
+  tab = open_tab("/")
+  expect prevented > 0 and declined.size > 0 and reviews.sum() > 0
+  expect tab.texts(css(".score .figure"))[..2]
+    == ["${((prevented + 50) / 100).with_commas()}", "{declined.size}"]
+  expect tab.texts(css(".day .count")) == reviews.filter(count => count > 0).map(count => "{count}")
+  expect tab.count(css(".tile")) == 50 and tab.count(css(".person")) == declined.size
 }

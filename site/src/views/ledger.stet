@@ -17,6 +17,7 @@ pub view Ledger() {
       <Entry label="Losses prevented" cents={balance.prevented}>"Fraud that was declined"</Entry>
       <Entry label="Recovered after review" cents={balance.recovered}>
         <input
+          class="inline"
           aria-label="Percent recovered"
           inputmode="numeric"
           value={estimates.recovered_percent}
@@ -30,6 +31,7 @@ pub view Ledger() {
       <Entry label="Good customers declined" cents={-balance.customer_cost}>
         "{totals.customers_declined} × $"
         <input
+          class="inline"
           aria-label="Cost of a declined customer"
           inputmode="numeric"
           value={estimates.customer_dollars}
@@ -42,6 +44,7 @@ pub view Ledger() {
       <Entry label="Reviews" cents={-balance.review_cost}>
         "{totals.reviews.with_commas()} × $"
         <input
+          class="inline"
           aria-label="Cost of a review"
           inputmode="numeric"
           value={estimates.review_dollars}

@@ -1,11 +1,11 @@
 // Opens the page on the month and the rules in scoring/samples.tests.
 import json
 import test_tabs { BrowserTab, css, open_tab, wait }
-import ./desk/rulebook { Rulebook }
-import ./engine/rule { Rule }
-import ./month/source { Months }
-import ./scoring/card { Card }
-import ./scoring/samples
+import ../desk/rulebook { Rulebook }
+import ../engine/rule { Rule }
+import ../month/source { Months }
+import ../scoring/card { Card }
+import ../scoring/samples
 
 pub data SampleMonths {}
 
@@ -30,3 +30,9 @@ pub fn set_field(tab: BrowserTab, clause: Int, name: Str, value: Str) {
 }
 
 pub fn rule_names(tab: BrowserTab) -> List<Text> { tab.texts(css(".rule h3")) }
+
+// The percentage in an element's style, as for a bar's width.
+pub fn drawn_size(tab: BrowserTab, selector: Str, property: Str) -> F64? {
+  style = try tab.attribute(css(selector), "style")
+  (try style.cut_text("{property}:").1).cut('%').0.trim().to_float()
+}

@@ -1,6 +1,6 @@
 import test_tabs { css, open_tab, wait }
-import ./app
-import ./month/source { Months }
+import ../app
+import ../month/source { Months }
 import ./sample_page { SampleMonths, figures, open_sample, rule_names, set_field }
 
 with test_tabs, Months = SampleMonths {}

@@ -1,0 +1,96 @@
+// Both sides of the scale: a tile for each theft, and one for each good customer who was declined.
+import icons { Icon }
+import ../desk/desk
+import ../scoring/breakdown { Group, declined_story, group_by_story, theft_story }
+import ../scoring/totals { Totals }
+import ./ledger { Ledger }
+import ./numbers { dollars, share }
+import ./review_load { ReviewLoad }
+
+pub view Overview() {
+  <div class="overview">
+    <Thefts/>
+    <TurnedAway/>
+    <ReviewLoad/>
+    <Ledger/>
+  </div>
+}
+
+view Thefts() {
+  live groups = group_by_story(desk.cases, theft_story)
+
+  totals = desk.totals
+
+  <section class="panel thefts">
+    <hgroup>
+      <h2>"{totals.caught} of {totals.thefts} thefts caught"</h2>
+      <p>"Each tile is a robbed card, colored by what became of the thief's purchases."</p>
+    </hgroup>
+    <div class="money whole"><MoneySplit totals={totals}/></div>
+    <ul class="legend">
+      <li class="prevented">"{dollars(totals.prevented)} declined"</li>
+      <li class="flagged">"{dollars(totals.flagged)} only reviewed"</li>
+      <li class="missed">"{dollars(totals.missed)} missed"</li>
+    </ul>
+    <div>
+      for group in @groups { <TheftGroup group={group}/> }
+    </div>
+  </section>
+}
+
+view TheftGroup(group: Group) {
+  live totals = Totals.of(group.cards.map(card => desk.cases[card]))
+
+  <div class="group">
+    <h3 data-tip={group.story.blurb}>{group.story.label}</h3>
+    <small>"{@totals.caught} of {@totals.thefts} caught, {dollars(@totals.missed)} missed"</small>
+    <div class="tiles">
+      for card in group.cards {
+        theft = Totals.of(desk.cases[card..card + 1])
+        summary = "{desk.cases[card].holder}: {dollars(theft.prevented)} of {dollars(theft.fraud())} prevented"
+        <button class="plain tile money" aria-label={summary} data-tip={summary}>
+          <MoneySplit totals={theft}/>
+        </button>
+      }
+    </div>
+  </div>
+}
+
+view MoneySplit(totals: Totals) {
+  <span class="prevented" style.width="{share(totals.prevented, totals.fraud())}%"></span>
+  <span class="flagged" style.width="{share(totals.flagged, totals.fraud())}%"></span>
+  <span class="missed" style.width="{share(totals.missed, totals.fraud())}%"></span>
+}
+
+view TurnedAway() {
+  live groups = group_by_story(desk.cases, declined_story).sorted_by(group => -group.cards.size)
+
+  <section class="panel turned-away">
+    <hgroup>
+      <h2>
+        "{desk.totals.customers_declined.with_noun("good customer", "good customers")} declined"
+      </h2>
+      <p>"Here's what they were really doing."</p>
+    </hgroup>
+    if @groups.is_empty() { <p class="empty">"Every honest purchase went through."</p> }
+    <div class="crowd">
+      for group in @groups { <CustomerGroup group={group}/> }
+    </div>
+  </section>
+}
+
+view CustomerGroup(group: Group) {
+  <div class="group">
+    <h3>{group.story.label}</h3>
+    <small>{group.cards.size.with_noun("person", "people")}</small>
+    <p>{group.story.blurb}</p>
+    <div class="tiles">
+      for card in group.cards {
+        summary = "{desk.cases[card].holder} was declined"
+        <button class="plain person honest" aria-label={summary} data-tip={summary}>
+          <Icon name={icons.user_round}/>
+        </button>
+      }
+    </div>
+  </div>
+}

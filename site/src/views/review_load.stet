@@ -1,0 +1,61 @@
+// A bar for each day's reviews, against what the team can handle.
+import ../desk/desk
+import ../desk/settings
+import ../month/calendar { day_name }
+import ../scoring/balance { Estimates }
+import ../scoring/breakdown { DayLoad, daily_reviews }
+import ./numbers { share }
+
+pub view ReviewLoad() {
+  live days = daily_reviews(desk.cases)
+  live capacity = settings.estimates.reviews_a_day
+  live top = max(@days.map(load => load.total()).max() else 0, @capacity)
+  live days_over = @days.count(load => load.total() > @capacity)
+
+  <section class="panel review-load">
+    <hgroup>
+      <h2>"Daily review load"</h2>
+      <p>
+        "Your team can check "
+        <input
+          class="inline"
+          aria-label="Reviews your team can do in a day"
+          inputmode="numeric"
+          value={@capacity}
+          on.change={settings.set_estimates(Estimates {
+            ..settings.estimates,
+            reviews_a_day: value,
+          })}
+        />
+        " a day. "
+        <strong>
+          if @days_over == 0 {
+            "No day goes over."
+          } else {
+            "That's too few on {@days_over.with_noun("day", "days")}."
+          }
+        </strong>
+      </p>
+    </hgroup>
+    <div class="chart">
+      for number, load in @days key number { <DayBar number={number} load={load} top={@top}/> }
+      <div class="capacity" style.bottom="{share(@capacity, @top)}%"></div>
+    </div>
+    <ul class="legend">
+      <li class="flagged">"{@days.sum(load => load.fraud).with_commas()} fraud"</li>
+      <li class="honest">"{@days.sum(load => load.honest).with_commas()} honest"</li>
+    </ul>
+  </section>
+}
+
+view DayBar(number: Int, load: DayLoad, top: Int) {
+  summary = "{day_name(number)}: {load.fraud} fraud, {load.honest} honest"
+
+  <div class="day" role="img" aria-label={summary} data-tip={summary}>
+    <div class="flagged" style.height="{share(load.fraud, top)}%"></div>
+    <div class="honest" style.height="{share(load.honest, top)}%"></div>
+    // Longer numbers would run into each other.
+    if load.total() > 0 and top < 100 { <span class="count">"{load.total()}"</span> }
+    if number % 7 == 0 { <span class="date">{day_name(number)}</span> }
+  </div>
+}
