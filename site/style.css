@@ -20,6 +20,7 @@ h3 { font-size: 0.98rem }
 .flagged, .action-review { --tone: #e9a826; --tone-text: #8f5c00 }
 .missed { --tone: #d24b3e; --tone-text: #b03226 }
 .honest { --tone: #6a5acd; --tone-text: #5646b8 }
+.ordinary { --tone: #9aa19c; --tone-text: var(--foreground) }
 
 @media screen and (prefers-color-scheme: dark) {
   :root { --paper: #111312; --ink: #d6e4e1 }

@@ -1,7 +1,9 @@
 import icons { Icon }
 import widgets/toasts
 import widgets/tooltips
+import ./desk/desk
 import ./month/source { MadeUpMonths, Months }
+import ./views/card_replay { CardReplay }
 import ./views/overview { Overview }
 import ./views/rule_list { RuleList }
 import ./views/scoreboard { Scoreboard }
@@ -24,6 +26,7 @@ view Page() {
         <Overview/>
       </section>
     </main>
+    if desk.opened is some((card, start)) { <CardReplay case={desk.cases[card]} start={start}/> }
     <toasts.ToastList/>
     <tooltips.Tooltips/>
   </div>

@@ -56,3 +56,12 @@ pub action delete_rule(id: Int) {
     @book.change(it => it.insert(position, rule))
   }
 }
+
+// The card whose replay is open, and the purchase that it opened at.
+pub var opened: (Size, Size)? = none
+
+pub fn open_card(card: Size, at_fraud: Bool = true) {
+  @opened = (card, @cases[card].turning_point(at_fraud))
+}
+
+pub fn close_card() { @opened = none }

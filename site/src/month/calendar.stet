@@ -1,4 +1,4 @@
-// Every made-up month is a June that begins on a Monday.
+// Every made-up month is a June.
 import ../engine/purchase { Time }
 
 pub const minute = 60
@@ -17,5 +17,19 @@ pub fn clock_time(at: Time) -> Text {
 
 pub fn moment_name(at: Time) -> Text { "{day_name(day_of(at))}, {clock_time(at)}" }
 
+// A length of time, rounded down.
+pub fn span_name(seconds: Int) -> Text {
+  if seconds < hour {
+    return "{seconds / minute}m {(seconds % minute).zero_pad(2)}s"
+  }
+
+  if seconds < day {
+    return "{seconds / hour}h {(seconds % hour / minute).zero_pad(2)}m"
+  }
+
+  "{seconds / day}d {seconds % day / hour}h"
+}
+
+expect [3_599, 3_600, 90_000].map(span_name) == ["59m 59s", "1h 00m", "1d 1h"]
 expect moment_name(0) == "Jun 1, 00:00"
 expect moment_name(30 * 86_400 - 1) == "Jun 30, 23:59"

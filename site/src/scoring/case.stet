@@ -64,3 +64,14 @@ pub fn Case.fraud_cents(self, outcome: Outcome) -> Int {
 fn Line.fraud_cents(self, outcome: Outcome) -> Int {
   if @story.is_fraud and @attempt.outcome == outcome { @attempt.purchase.cents } else { 0 }
 }
+
+// The purchase that best shows what happened to the thief, or else to the owner. That's the first
+// of theirs with the firmest outcome, or their largest if no rule fired.
+pub fn Case.turning_point(self, is_fraud: Bool) -> Size {
+  positions: List<Size> = List.filled_by(@lines.size, i => i)
+  positions.min_by(i => {
+    Line { attempt, story } = @lines[i]
+    tie_break = if attempt.outcome == :approved { -attempt.purchase.cents } else { i }
+    (story.is_fraud != is_fraud, -Int(attempt.outcome), tie_break)
+  }) else 0
+}

@@ -24,7 +24,7 @@ view Thefts() {
   <section class="panel thefts">
     <hgroup>
       <h2>"{totals.caught} of {totals.thefts} thefts caught"</h2>
-      <p>"Each tile is a robbed card, colored by what became of the thief's purchases."</p>
+      <p>"Each tile is a robbed card. Open one to replay it, purchase by purchase."</p>
     </hgroup>
     <div class="money whole"><MoneySplit totals={totals}/></div>
     <ul class="legend">
@@ -48,7 +48,12 @@ view TheftGroup(group: Group) {
       for card in group.cards {
         theft = Totals.of(desk.cases[card..card + 1])
         summary = "{desk.cases[card].holder}: {dollars(theft.prevented)} of {dollars(theft.fraud())} prevented"
-        <button class="plain tile money" aria-label={summary} data-tip={summary}>
+        <button
+          class="plain tile money"
+          on.click={desk.open_card(card)}
+          aria-label={summary}
+          data-tip={summary}
+        >
           <MoneySplit totals={theft}/>
         </button>
       }
@@ -70,7 +75,7 @@ view TurnedAway() {
       <h2>
         "{desk.totals.customers_declined.with_noun("good customer", "good customers")} declined"
       </h2>
-      <p>"Here's what they were really doing."</p>
+      if not @groups.is_empty() { <p>"Here's what they were really doing."</p> }
     </hgroup>
     if @groups.is_empty() { <p class="empty">"Every honest purchase went through."</p> }
     <div class="crowd">
@@ -87,7 +92,12 @@ view CustomerGroup(group: Group) {
     <div class="tiles">
       for card in group.cards {
         summary = "{desk.cases[card].holder} was declined"
-        <button class="plain person honest" aria-label={summary} data-tip={summary}>
+        <button
+          class="plain person honest"
+          on.click={desk.open_card(card, at_fraud: false)}
+          aria-label={summary}
+          data-tip={summary}
+        >
           <Icon name={icons.user_round}/>
         </button>
       }

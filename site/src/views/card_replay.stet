@@ -1,0 +1,116 @@
+// Steps through one card's month, showing each decision beside all that it could see.
+import icons { Icon }
+import widgets/dialog
+import ../desk/desk
+import ../engine/purchase { Outcome }
+import ../month/calendar { moment_name }
+import ../scoring/case { Case, Line }
+import ./earlier_attempts { EarlierAttempts }
+import ./numbers { exact_dollars, share }
+import ./reasons { Reasons }
+
+pub view CardReplay(case: Case, start: Size) {
+  var step = start
+
+  fn move(by: Int) { @step = (@step + by).clamp(0, case.lines.size - 1) }
+
+  live past = case.lines[..@step].map(line => line.attempt)
+  live line = case.lines[@step]
+
+  <dialog.Dialog
+    class="replay"
+    aria-label="{case.holder}'s card"
+    on.close={desk.close_card()}
+    on.keydown.left={move(-1)}
+    on.keydown.right={move(1)}
+  >
+    <div class="top">
+      <h2>"{case.holder}'s card"</h2>
+      <button
+        class="icon"
+        aria-label="Previous purchase"
+        aria-disabled={@step == 0}
+        on.click={move(-1)}
+      >
+        <Icon name={icons.chevron_left}/>
+      </button>
+      <span class="step" role="status">"Purchase {@step + 1} of {case.lines.size}"</span>
+      <button
+        class="icon"
+        aria-label="Next purchase"
+        autofocus
+        aria-disabled={@step == case.lines.size - 1}
+        on.click={move(1)}
+      >
+        <Icon name={icons.chevron_right}/>
+      </button>
+      <button class="ghost icon" aria-label="Close" on.click={desk.close_card()}>
+        <Icon name={icons.x}/>
+      </button>
+    </div>
+    <Timeline lines={case.lines} step={edit @step}/>
+    <Verdict line={@line}/>
+    <div class="evidence">
+      <Reasons rules={desk.rules} past={@past} attempt={@line.attempt}/>
+      <EarlierAttempts past={@past} now={@line.attempt.purchase.at}/>
+    </div>
+  </dialog.Dialog>
+}
+
+table tone(is_fraud: Bool, outcome: Outcome) -> Literal {
+  true  | :declined => "prevented"
+  true  | :reviewed => "flagged"
+  true  | :approved => "missed"
+  false | :approved => "ordinary"
+  false | _         => "honest"
+}
+
+view Timeline(lines: [Line], edit step: Size) {
+  largest = lines.map(line => line.attempt.purchase.cents).max() else return
+
+  <div class="timeline">
+    for i, line in lines key i {
+      purchase = line.attempt.purchase
+      summary =
+        "{moment_name(purchase.at)}: {exact_dollars(purchase.cents)} at {purchase.shop.label}"
+      <button
+        class="plain {tone(line.story.is_fraud, line.attempt.outcome)}"
+        class.future={i > @step}
+        tabindex="-1"
+        aria-pressed={i == @step}
+        aria-label={summary}
+        data-tip={summary}
+        on.click={@step = i}
+      >
+        <span style.height="{share(purchase.cents, largest)}%"></span>
+      </button>
+    }
+  </div>
+  <ul class="legend">
+    <li class="ordinary">"Honest"</li>
+    <li class="honest">"Honest, but a rule fired"</li>
+    <li class="prevented">"Fraud declined"</li>
+    <li class="flagged">"Fraud reviewed"</li>
+    <li class="missed">"Fraud missed"</li>
+    <li class="unseen">"Still to come, so no rule sees it"</li>
+  </ul>
+}
+
+view Verdict(line: Line) {
+  purchase = line.attempt.purchase
+
+  <div class="verdict {tone(line.story.is_fraud, line.attempt.outcome)}">
+    <p>
+      <strong>
+        "{line.attempt.outcome.label}: {exact_dollars(purchase.cents)} at {purchase.shop.label}"
+      </strong>
+      <small>"{moment_name(purchase.at)} · {purchase.shop.place.label}"</small>
+    </p>
+    <p>
+      <strong>
+        if line.story.is_fraud { "Really fraud" } else { "Really honest" }
+      </strong>
+      <small>{line.story.blurb}</small>
+    </p>
+  </div>
+}

@@ -1,0 +1,55 @@
+// A card's past as a decision saw it, with no labels and nothing that came later.
+import fields
+import extra/data_table
+import ../engine/purchase { Attempt, Time }
+import ../month/calendar { span_name }
+import ./numbers { exact_dollars }
+
+data Row { position: Int, ago: Int, shop: Text, place: Text, cents: Int, is_declined: Bool }
+Row is fields.Fields
+
+const columns = [
+  data_table.column("ago", "Ago", width: 84),
+  data_table.column("shop", "Shop", cell_class: "wrap"),
+  data_table.column("cents", "Spent", width: 140),
+]
+
+fn row_of(position: Int, attempt: Attempt, now: Time) -> Row {
+  shop = attempt.purchase.shop
+  Row {
+    position,
+    ago: now - attempt.purchase.at,
+    shop: shop.label,
+    place: shop.place.label,
+    cents: attempt.purchase.cents,
+    is_declined: attempt.outcome == :declined,
+  }
+}
+
+pub view EarlierAttempts(past: [Attempt], now: Time) {
+  live rows = List.filled_by(past.size, i => row_of(i, past[i], now))
+  live table =
+    data_table.table(@rows, row => "{row.position}", columns, default_sort: "ago", is_paged: false)
+
+  <section class="earlier">
+    <h3>"All that the rules could see"</h3>
+    <data_table.Table
+      table={@table}
+      label="Earlier attempts"
+      empty="This is the card's first purchase."
+      cards={false}
+      style.max-height="26rem"
+    >
+      view cell(row, field) {
+        match field {
+          "ago" => "{span_name(row.ago)}"
+          "shop" => <span>"{row.shop} "<small class="muted">{row.place}</small></span>
+          _ if row.is_declined => <span>
+            <small>"Declined "</small><del>{exact_dollars(row.cents)}</del>
+          </span>
+          else => "{exact_dollars(row.cents)}"
+        }
+      }
+    </data_table.Table>
+  </section>
+}
