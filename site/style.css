@@ -58,6 +58,7 @@ h3 { font-size: 0.98rem }
 }
 
 .results { display: flex; flex-direction: column; gap: 1rem }
+.results [role="tabpanel"] { margin: 0; padding: 0 }
 
 .panel {
   display: grid;

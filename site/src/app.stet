@@ -4,9 +4,8 @@ import widgets/tooltips
 import ./desk/desk
 import ./month/source { MadeUpMonths, Months }
 import ./views/card_replay { CardReplay }
-import ./views/overview { Overview }
+import ./views/results { Results }
 import ./views/rule_list { RuleList }
-import ./views/scoreboard { Scoreboard }
 
 with Months = MadeUpMonths {}
 
@@ -21,10 +20,7 @@ view Page() {
     </header>
     <main class="desk">
       <RuleList/>
-      <section class="results" aria-label="Results">
-        <Scoreboard/>
-        <Overview/>
-      </section>
+      <Results/>
     </main>
     if desk.opened is some((card, start)) { <CardReplay case={desk.cases[card]} start={start}/> }
     <toasts.ToastList/>

@@ -4,6 +4,7 @@ import widgets/toasts
 import ../engine/rule { Rule }
 import ../month/source { Months }
 import ../scoring/case { backtest }
+import ../scoring/credit { Credit }
 import ../scoring/totals { Totals }
 import ./ideas { starting_rules }
 import ./rulebook { Rulebook }
@@ -25,6 +26,7 @@ pub live draft_position =
 pub live cards = Months.cards(1)
 pub live cases = backtest(@rules, @cards)
 pub live totals = Totals.of(@cases)
+pub live credits = List.filled_by(@rules.size, i => Credit.of(@cases, i, @rules[i]))
 
 live is_editing = @draft is not none
 

@@ -36,3 +36,8 @@ pub fn drawn_size(tab: BrowserTab, selector: Str, property: Str) -> F64? {
   style = try tab.attribute(css(selector), "style")
   (try style.cut_text("{property}:").1).cut('%').0.trim().to_float()
 }
+
+// A table's cells, as a line of text for each row.
+pub fn table_rows(tab: BrowserTab) -> List<Text> {
+  tab.texts(css("tbody td")).chunks(tab.count(css("thead th"))).map(cells => cells.join(" | "))
+}

@@ -51,6 +51,7 @@ pub view RuleEditor(position: Size, original: Rule) {
     }
     for i in 0..@rule.clauses.size key (@removals, i) {
       <div class="clause" role="group" aria-label="Clause {i + 1}">
+        // allow(old-index): These fields never wait, and they start over when a clause is removed.
         <ClauseFields
           clause={edit @rule.clauses[i]}
           joiner={if i == 0 { "If" } else { "and" }}

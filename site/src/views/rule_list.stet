@@ -3,7 +3,8 @@ import icons { Icon }
 import widgets/menus
 import ../desk/desk
 import ../desk/ideas { blank_rule, more_ideas, starting_rules }
-import ../engine/rule { Rule }
+import ../engine/rule { Action, Rule }
+import ../scoring/credit { Credit }
 import ./rule_editor { RuleEditor }
 import ./rule_parts { ActionBadge, ClauseText, RuleTag }
 
@@ -60,6 +61,9 @@ view RuleCard(position: Size, rule: Rule) {
       <dd><ActionBadge action={rule.action}/></dd>
     </dl>
     <footer>
+      if rule.is_on {
+        <TrackRecord credit={desk.credits[position]} action={rule.action}/>
+      }
       <button
         class="ghost icon small end"
         aria-label="Delete {rule.name}"
@@ -72,4 +76,18 @@ view RuleCard(position: Size, rule: Rule) {
       </button>
     </footer>
   </article>
+}
+
+view TrackRecord(credit: Credit, action: Action) {
+  <p class="record">
+    <span class="prevented">
+      "{credit.caught.with_noun("theft", "thefts")} caught, {credit.caught_alone.size} by it alone"
+    </span>
+    match action {
+      :decline => <span class="honest">
+        "{credit.customers_declined.with_noun("good customer", "good customers")} declined"
+      </span>
+      :review => <span class="flagged">{credit.reviews.with_noun("review", "reviews")}</span>
+    }
+  </p>
 }

@@ -1,0 +1,123 @@
+// Compares the rules, and lists the thefts that only one of them caught.
+import fields
+import extra/data_table
+import ../desk/desk
+import ../desk/settings
+import ../desk/trials { trials }
+import ../scoring/breakdown { theft_story }
+import ../scoring/totals { Totals }
+import ./numbers { dollars }
+import ./rule_parts { RuleTag }
+
+data Row {
+  position: Size,
+  name: Text,
+  caught: Int,
+  alone: Int,
+  prevented: Int,
+  customers: Int,
+  reviews: Int,
+  worth: Int?,
+}
+
+Row is fields.Fields
+
+const columns = [
+  data_table.column("name", "Rule", cell_class: "wrap"),
+  data_table.column("caught", "Caught"),
+  data_table.column("alone", "Alone"),
+  data_table.column("prevented", "Prevented"),
+  data_table.column("customers", "Good declined"),
+  data_table.column("reviews", "Reviews"),
+  data_table.column("worth", "Worth"),
+]
+
+fn row_of(position: Size, without: Totals?) -> Row {
+  credit = desk.credits[position]
+  Row {
+    position,
+    name: desk.rules[position].name,
+    caught: credit.caught,
+    alone: credit.caught_alone.size,
+    prevented: credit.prevented,
+    customers: credit.customers_declined,
+    reviews: credit.reviews,
+    worth: without.map(totals => settings.net_benefit(desk.totals) - settings.net_benefit(totals)),
+  }
+}
+
+pub view RuleReport() {
+  live positions = List.filled_by(desk.rules.size, i => Size(i)).filter(i => desk.rules[i].is_on)
+
+  if @positions.is_empty() {
+    <p class="panel empty">"Switch a rule on to see what it catches."</p>
+  } else {
+    <div class="report">
+      <Comparison positions={@positions}/>
+      <section class="panel">
+        <hgroup>
+          <h2>"Caught by only one rule"</h2>
+          <p>"No other rule fired on any of the thief's purchases."</p>
+        </hgroup>
+        for position in @positions { <SoleCatches position={position}/> }
+      </section>
+    </div>
+  }
+}
+
+view Comparison(positions: List<Size>) {
+  live without_each = trials(positions.map(i => desk.rules[..i] + desk.rules[i + 1..]))
+  live rows = List.filled_by(positions.size, i => row_of(positions[i], @without_each.totals.get(i)))
+  live table = data_table.table(@rows, row => "{row.position}", columns)
+
+  alone = @rows.sum(row => row.alone)
+
+  <section class="panel comparison">
+    <hgroup>
+      <h2>"What each rule adds"</h2>
+      <p>
+        "{desk.totals.caught.with_noun("theft", "thefts")} caught: {alone} by one rule alone, and "
+        "{desk.totals.caught - alone} by several. Each counts once in the total, so these rows add up to more if they overlap."
+      </p>
+    </hgroup>
+    <data_table.Table table={@table} label="Rules compared">
+      view cell(row, field) {
+        match field {
+          "name" => <span class="named"><RuleTag position={row.position}/>{row.name}</span>
+          "prevented" => "{dollars(row.prevented)}"
+          "worth" => <strong class.danger={(row.worth else 0) < 0}>
+            {row.worth.map(dollars) else "…"}
+          </strong>
+          else => "{@table.cell_text(row, field)}"
+        }
+      }
+    </data_table.Table>
+    if @table.page_count > 1 { <data_table.Footer table={@table}/> }
+    <small class="muted">
+      "A rule's worth is how far the net benefit falls when the month is replayed without it."
+    </small>
+  </section>
+}
+
+view SoleCatches(position: Size) {
+  credit = desk.credits[position]
+
+  <div class="sole">
+    <h3 class="named"><RuleTag position={position}/>{desk.rules[position].name}</h3>
+    <div class="catches">
+      if credit.caught == 0 {
+        <p class="muted">"It caught nothing."</p>
+      } else if credit.caught_alone.is_empty() {
+        <p class="muted">"Another rule also caught each of its thefts."</p>
+      }
+      for card in credit.caught_alone {
+        case = desk.cases[card]
+        story = theft_story(case) else continue
+        <button class="catch" on.click={desk.open_card(card)}>
+          {case.holder}
+          <small>"{story.label}, {dollars(Totals.of([case]).fraud())}"</small>
+        </button>
+      }
+    </div>
+  </div>
+}
