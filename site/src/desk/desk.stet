@@ -37,6 +37,8 @@ pub live saved_totals: Totals? = if @is_editing {
   none
 }
 
+pub fn rules_with(rule: Rule) -> List<Rule> { @book.value.rules_with(rule) }
+
 pub fn try_out(rule: Rule) { @draft = rule }
 
 pub fn discard_draft() { @draft = none }

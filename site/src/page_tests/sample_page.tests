@@ -1,6 +1,6 @@
 // Opens the page on the month and the rules in scoring/samples.tests.
 import json
-import test_tabs { BrowserTab, css, open_tab, wait }
+import test_tabs { BrowserTab, css, open_blank_tab, wait }
 import ../desk/rulebook { Rulebook }
 import ../engine/rule { Rule }
 import ../month/source { Months }
@@ -15,9 +15,9 @@ pub SampleMonths is Months {
 }
 
 pub fn open_sample(rules: [Rule] = samples.rules) -> BrowserTab {
-  tab = open_tab("/")
+  tab = open_blank_tab()
   tab.store(:local, "rulebook", json.encode(Rulebook(rules)))
-  tab.reload()
+  tab.visit("/")
   tab
 }
 

@@ -22,3 +22,6 @@ footer {
   background: var(--card);
 }
 .effect { flex: 1; font-size: 0.85rem }
+.tune { justify-self: start; font-size: 0.82rem }
+.readback { font-size: 0.85rem }
+.readback::first-letter { text-transform: uppercase }

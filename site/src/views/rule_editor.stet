@@ -5,14 +5,18 @@ import ../desk/desk
 import ../engine/clause { Clause }
 import ../engine/rule { Action, Rule }
 import ./clause_fields { ClauseFields }
-import ./rule_parts { RuleTag }
+import ./rule_parts { ClauseText, RuleTag }
 import ./scoreboard { Change }
+import ./tuner { Tuner }
 
 pub view RuleEditor(position: Size, original: Rule) {
   var rule = original
 
   // Clauses have no ids, so their fields start over whenever one is removed.
   var removals = 0
+
+  // The position of the clause whose thresholds are being compared.
+  var tuning: Size? = none
 
   live name = unicode.trim(@rule.name)
 
@@ -27,6 +31,7 @@ pub view RuleEditor(position: Size, original: Rule) {
   fn remove_clause(index: Size) {
     _ = @rule.clauses.remove(index)
     @removals += 1
+    @tuning = none
   }
 
   <form
@@ -58,6 +63,23 @@ pub view RuleEditor(position: Size, original: Rule) {
           can_remove={@rule.clauses.size > 1}
           on.remove={remove_clause(i)}
         />
+        <p class="readback"><ClauseText clause={@rule.clauses[i]}/></p>
+        <button
+          type="button"
+          class="link tune"
+          aria-expanded={@tuning == i}
+          on.click={@tuning = if @tuning == i { none } else { i }}
+        >
+          if @tuning == i { "Hide other thresholds" } else { "Try other thresholds" }
+        </button>
+        if @tuning == i {
+          <Tuner
+            key={@rule.id}
+            rule={@rule}
+            index={i}
+            on.pick={@rule.clauses[i].threshold = value}
+          />
+        }
       </div>
     }
     <button

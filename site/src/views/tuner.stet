@@ -1,0 +1,68 @@
+// Replays the month at several thresholds for one clause, and lets the analyst pick one.
+import ../desk/desk
+import ../desk/settings
+import ../desk/thresholds { nearby_thresholds }
+import ../desk/trials { trials }
+import ../engine/clause { Clause, Threshold }
+import ../engine/rule { Rule }
+import ../scoring/totals { Totals }
+import ./numbers { dollars, share, short_dollars }
+import ./wording { threshold_of }
+
+fn with_threshold(take rule: Rule, index: Size, threshold: Threshold) -> Rule {
+  rule.clauses[index].threshold = threshold
+  rule
+}
+
+pub view Tuner(rule: Rule, index: Size, on.pick: Threshold) {
+  live clause = rule.clauses[index]
+
+  // The bars stay where they are while she picks among them, unless she picks one at an end.
+  var center = rule.clauses[index].threshold
+  live choices = nearby_thresholds(@center, @clause.measure.unit)
+
+  task recenter {
+    restart on @clause.threshold, @clause.measure
+
+    if not @choices[1..@choices.size - 1].has(@clause.threshold) { @center = @clause.threshold }
+  }
+
+  live tried = trials(@choices.map(choice => desk.rules_with(with_threshold(rule, index, choice))))
+  live tallest = @tried.totals.map(totals => settings.net_benefit(totals).abs()).max() else 0
+
+  <figure class="tuner">
+    <figcaption>"Net benefit of all your rules, at each threshold"</figcaption>
+    <div class="bars">
+      for i, threshold in @choices key threshold {
+        <Choice
+          label={threshold_of(Clause { ..@clause, threshold })}
+          totals={if @tried.is_done { @tried.totals.get(i) } else { none }}
+          tallest={@tallest}
+          aria-pressed={threshold == @clause.threshold}
+          on.click={on.pick(threshold)}
+        />
+      }
+    </div>
+  </figure>
+}
+
+fn summary(totals: Totals) -> Text {
+  customers = totals.customers_declined.with_noun("good customer", "good customers")
+  "{dollars(totals.prevented)} prevented, {customers} declined, {totals.reviews.with_noun("review", "reviews")}"
+}
+
+view Choice(label: Str, totals: Totals?, tallest: Int, ...button) {
+  net = totals.map(it => settings.net_benefit(it))
+  <button
+    type="button"
+    class="plain {if (net else 0) < 0 { "missed" } else { "prevented" }}"
+    data-tip={totals.map(summary)}
+    ...
+  >
+    <span class="track">
+      <span class="net">{net.map(short_dollars) else "…"}</span>
+      <span class="bar" style.height="{share((net else 0).abs(), tallest)}%"></span>
+    </span>
+    <span class="threshold">{label}</span>
+  </button>
+}
