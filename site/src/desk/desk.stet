@@ -65,7 +65,9 @@ pub action delete_rule(id: Int) {
 pub var opened: (Size, Size)? = none
 
 pub fn open_card(card: Size, at_fraud: Bool = true) {
-  @opened = (card, @cases[card].turning_point(at_fraud))
+  open_purchase(card, @cases[card].turning_point(at_fraud))
 }
+
+pub fn open_purchase(card: Size, step: Size) { @opened = (card, step) }
 
 pub fn close_card() { @opened = none }

@@ -2,12 +2,12 @@
 import icons { Icon }
 import widgets/dialog
 import ../desk/desk
-import ../engine/purchase { Outcome }
 import ../month/calendar { moment_name }
 import ../scoring/case { Case, Line }
 import ./earlier_attempts { EarlierAttempts }
 import ./numbers { exact_dollars, share }
 import ./reasons { Reasons }
+import ./rule_parts { tone }
 
 pub view CardReplay(case: Case, start: Size) {
   var step = start
@@ -55,14 +55,6 @@ pub view CardReplay(case: Case, start: Size) {
       <EarlierAttempts past={@past} now={@line.attempt.purchase.at}/>
     </div>
   </dialog.Dialog>
-}
-
-table tone(is_fraud: Bool, outcome: Outcome) -> Literal {
-  true  | :declined => "prevented"
-  true  | :reviewed => "flagged"
-  true  | :approved => "missed"
-  false | :approved => "ordinary"
-  false | _         => "honest"
 }
 
 view Timeline(lines: [Line], edit step: Size) {

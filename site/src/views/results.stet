@@ -1,11 +1,13 @@
 import widgets/tabs
 import ./overview { Overview }
+import ./purchase_report { PurchaseReport }
 import ./rule_report { RuleReport }
 import ./scoreboard { Scoreboard }
 
 table Report | label: Str {
   overview   | "Overview"
   rules      | "Rule by rule"
+  purchases  | "Purchases"
 }
 
 pub view Results() {
@@ -26,6 +28,7 @@ pub view Results() {
       match @report {
         :overview => <Overview/>
         :rules => <RuleReport/>
+        :purchases => <PurchaseReport/>
       }
     </tabs.Panel>
   </section>

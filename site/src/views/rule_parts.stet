@@ -1,5 +1,6 @@
-// The small pieces by which a rule is recognized wherever it appears.
+// The small pieces by which a rule or a decision is recognized wherever it appears.
 import ../engine/clause { Clause }
+import ../engine/purchase { Outcome }
 import ../engine/rule { Action }
 import ./wording { describe }
 
@@ -10,6 +11,15 @@ pub fn letter(position: Size) -> Text {
 }
 
 expect letter(0) == "A" and letter(25) == "Z" and letter(26) == "AA"
+
+// The class that gives a decision its color.
+pub table tone(is_fraud: Bool, outcome: Outcome) -> Literal {
+  true  | :declined => "prevented"
+  true  | :reviewed => "flagged"
+  true  | :approved => "missed"
+  false | :approved => "ordinary"
+  false | _         => "honest"
+}
 
 pub view RuleTag(position: Size, ...span) {<span class="rule-tag" ...>{letter(position)}</span>}
 

@@ -1,0 +1,1 @@
+.decision { display: flex; align-items: center; gap: 0.25rem }

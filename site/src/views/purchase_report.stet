@@ -1,0 +1,90 @@
+// Every purchase that was fraud or set off a rule, to search, filter and sort.
+import fields
+import extra/data_table
+import ../desk/desk
+import ../engine/purchase { Time }
+import ../month/calendar { moment_name }
+import ../scoring/case { Case }
+import ./numbers { exact_dollars }
+import ./rule_parts { RuleTag, tone }
+
+data Row {
+  card: Size,
+  step: Size,
+  holder: Text,
+  at: Time,
+  shop: Text,
+  cents: Int,
+  truth: Text,
+  story: Text,
+  outcome: Text,
+}
+
+Row is fields.Fields
+
+const columns = [
+  data_table.column("holder", "Cardholder"),
+  data_table.column("at", "When", searchable: false),
+  data_table.column("shop", "Shop"),
+  data_table.column("cents", "Amount", searchable: false),
+  data_table.column("truth", "Truth", filter: true, also_shows: ["story"]),
+  data_table.column("outcome", "Decision", filter: true),
+]
+
+fn notable_rows(cases: [Case]) -> List<Row> {
+  var rows = List<Row>()
+  for card, case in cases {
+    for step, line in case.lines {
+      if not line.story.is_fraud and line.attempt.outcome == :approved { continue }
+      purchase = line.attempt.purchase
+      rows.push(Row {
+        card,
+        step,
+        holder: case.holder,
+        at: purchase.at,
+        shop: purchase.shop.label,
+        cents: purchase.cents,
+        truth: if line.story.is_fraud { "Fraud" } else { "Honest" },
+        story: line.story.label,
+        outcome: line.attempt.outcome.label,
+      })
+    }
+  }
+
+  rows
+}
+
+pub view PurchaseReport() {
+  live rows = notable_rows(desk.cases)
+  live table =
+    data_table.table(@rows, row => "{row.card}-{row.step}", columns, default_sort: "-cents")
+
+  <section class="panel">
+    <hgroup>
+      <h2>"Purchases worth a look"</h2><p>"These were fraud, or set off a rule, or both."</p>
+    </hgroup>
+    <data_table.DataTable table={@table} label="Purchases">
+      view cell(row, field) { <Cell row={row} field={field}/> }
+    </data_table.DataTable>
+  </section>
+}
+
+view Cell(row: Row, field: Str) {
+  line = desk.cases[row.card].lines[row.step]
+
+  match field {
+    "holder" => <button class="link row-link" on.click={desk.open_purchase(row.card, row.step)}>
+      {row.holder}
+    </button>
+    "at" => "{moment_name(row.at)}"
+    "shop" => "{row.shop}"
+    "cents" => "{exact_dollars(row.cents)}"
+    "truth" => <span>"{row.truth} "<small class="muted">{row.story}</small></span>
+    else => <span class="decision">
+      <span class="badge {tone(line.story.is_fraud, line.attempt.outcome)}">{row.outcome}</span>
+      for position in line.attempt.fired {
+        <RuleTag position={position} data-tip={desk.rules[position].name}/>
+      }
+    </span>
+  }
+}
