@@ -35,21 +35,6 @@ h3 { font-size: 0.98rem }
   color: var(--tone-text);
 }
 
-.masthead {
-  display: flex;
-  flex-wrap: wrap;
-  align-items: center;
-  gap: 0.6rem 1rem;
-  padding: 0.9rem var(--gutter);
-  background: #12302e;
-  color: #f5f2ea;
-}
-
-.masthead > svg { width: 2.2rem; height: 2.2rem; color: #f0c060 }
-.masthead hgroup { flex: 1 1 16rem; gap: 0 }
-.masthead h1 { font-family: var(--font-display); font-size: 1.5rem; letter-spacing: -0.01em }
-.masthead p { color: #b5cbc7 }
-
 .desk {
   display: grid;
   grid-template-columns: 25rem minmax(0, 1fr);
@@ -97,5 +82,9 @@ input.inline { display: inline-block; width: 3.4rem; height: 1.5rem; min-height:
 }
 
 @media (width < 64rem) {
-  .desk { grid-template-columns: minmax(0, 1fr) }
+  .desk { grid-template-columns: minmax(0, 1fr); gap: 1rem }
+
+  /* In one column, the scoreboard comes before the rules, and the reports after them. */
+  .results { display: contents }
+  .results > :first-child { order: -1 }
 }

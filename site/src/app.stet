@@ -1,23 +1,19 @@
-import icons { Icon }
 import widgets/toasts
 import widgets/tooltips
 import ./desk/desk
 import ./month/source { MadeUpMonths, Months }
 import ./views/card_replay { CardReplay }
+import ./views/masthead { Masthead }
 import ./views/results { Results }
 import ./views/rule_list { RuleList }
+import ./views/welcome { Welcome }
 
 with Months = MadeUpMonths {}
 
 view Page() {
   <div class="page">
-    <header class="masthead dark">
-      <Icon name={icons.credit_card}/>
-      <hgroup>
-        <h1>"Card Fraud Rule Backtester"</h1>
-        <p>"Stop the thieves without turning honest customers away."</p>
-      </hgroup>
-    </header>
+    <Masthead/>
+    <Welcome/>
     <main class="desk">
       <RuleList/>
       <Results/>

@@ -23,7 +23,8 @@ pub live rules = if @draft is some(draft) {
 pub live draft_position =
   @draft.map(draft => @book.value.position(draft.id) else @book.value.rules.size)
 
-pub live cards = Months.cards(1)
+pub var month = 1
+pub live cards = Months.cards(@month)
 pub live cases = backtest(@rules, @cards)
 pub live totals = Totals.of(@cases)
 pub live credits = List.filled_by(@rules.size, i => Credit.of(@cases, i, @rules[i]))
@@ -36,6 +37,8 @@ pub live saved_totals: Totals? = if @is_editing {
 } else {
   none
 }
+
+pub fn show_month(number: Int) { @month = number }
 
 pub fn rules_with(rule: Rule) -> List<Rule> { @book.value.rules_with(rule) }
 

@@ -1,7 +1,7 @@
 import test_tabs { css }
 import ../app
 import ../month/source { Months }
-import ./sample_page { SampleMonths, figures, open_sample }
+import ./sample_page { SampleMonths, figures, open_sample, set_field }
 
 with test_tabs, Months = SampleMonths {}
 
@@ -53,4 +53,23 @@ test "an estimate that makes no sense is turned down" {
   tab.type("Percent recovered", each("101", "-1", "half", ""))
   tab.focus("Cost of a review")
   expect figures(tab)[3] == "$418" and tab.value("Percent recovered") == "25"
+}
+
+test "another month is replayed under the same rules, with an unsaved edit too" {
+  tab = open_sample()
+  expect tab.is_disabled("Previous month") and tab.is_visible("10 made-up purchases")
+  tab.click("Edit Large")
+  set_field(tab, 1, "threshold", "125")
+  tab.click("Next month")
+  expect tab.is_visible("8 made-up purchases") and figures(tab)[0] == "$130"
+  expect tab.texts(css(".score .change"))[0] == "Up $130"
+  tab.click("Previous month")
+  expect figures(tab)[0] == "$1,030"
+}
+
+test "the tip stays away once it's dismissed" {
+  tab = open_sample()
+  tab.click("Dismiss this tip")
+  tab.reload()
+  expect not tab.is_visible("Dismiss this tip")
 }

@@ -1,0 +1,24 @@
+// A first thing to try, until it's dismissed.
+import icons { Icon }
+import storage
+
+live is_dismissed = storage.slot("welcome-dismissed", false)
+
+pub view Welcome() {
+  if @is_dismissed.value { return }
+  <aside class="welcome">
+    <p>
+      <strong>"The hunch: three small purchases in minutes often come before a big theft. "</strong>
+      "But honest people run errands too. Edit “Three small, then big” to count only "
+      <em>"online"</em>
+      " shops, and watch the whole month replay."
+    </p>
+    <button
+      class="ghost icon small"
+      aria-label="Dismiss this tip"
+      on.click={@is_dismissed.set(true)}
+    >
+      <Icon name={icons.x}/>
+    </button>
+  </aside>
+}
