@@ -60,7 +60,7 @@ h3 { font-size: 0.98rem }
 .panel hgroup { gap: 0.1rem }
 .panel hgroup p { color: var(--muted-foreground) }
 
-input.inline { display: inline-block; width: 3.4rem; height: 1.5rem; min-height: 0; padding: 0 0.35rem; font-size: inherit; text-align: end }
+input.inline { display: inline-block; width: 3.8rem; height: 1.5rem; min-height: 0; padding: 0 0.35rem; font-size: inherit; text-align: end }
 
 .legend { display: flex; flex-wrap: wrap; gap: 0.2rem 1.1rem; padding: 0; font-size: 0.82rem; list-style: none }
 .legend li { display: flex; align-items: center; gap: 0.4rem; margin: 0 }

@@ -1,5 +1,5 @@
 // These tests open the page on its full month. Those in page_tests/ use one of five cards.
-import test_tabs { css, open_tab }
+import test_tabs { css, open_tab, wait }
 import ./engine/purchase { Purchase }
 import ./month/month { make_month }
 
@@ -49,4 +49,29 @@ test "the first screen agrees with a plain version of the starting rules" {
     == ["${((prevented + 50) / 100).with_commas()}", "{declined.size}"]
   expect tab.texts(css(".day .count")) == reviews.filter(count => count > 0).map(count => "{count}")
   expect tab.count(css(".tile")) == 50 and tab.count(css(".person")) == declined.size
+}
+
+test "following the tip spares honest customers and loses nothing" {
+  tab = open_tab("/")
+  tab.click("Edit Three small, then big")
+  tab.type(css("[aria-label='Clause 1'] [name=scope]"), "online")
+  wait(1s)
+  changes = tab.texts(css(".score .change"))
+  expect changes[0] == "No change" and changes[1].starts_with("Down")
+}
+
+test "each report and the editor fit a phone" {
+  set_time_limit(120s)
+  tab = open_tab("/")
+  tab.resize(360, 740)
+  for control in [
+    "Overview",
+    "Rule by rule",
+    "Purchases",
+    "Edit Out of character",
+    "Try other thresholds",
+  ] {
+    tab.click(control)
+    expect not tab.overflows_horizontally(css("html"))
+  }
 }

@@ -5,16 +5,16 @@ import ./window { Period, Window }
 
 pub type Unit = dollars | count | percent
 
-pub table Measure | label: Str                          | unit: Unit {
-  amount          | "This purchase's amount"            | :dollars
-  attempts        | "Attempts"                          | :count
-  shops           | "Different shops"                   | :count
-  countries       | "Different countries"               | :count
-  declines        | "Declined attempts"                 | :count
-  spent           | "Money already spent"               | :dollars
-  spent_plus_this | "Money spent, plus this purchase"   | :dollars
-  versus_average  | "This purchase against the average" | :percent
-  versus_largest  | "This purchase against the largest" | :percent
+pub table Measure | label: Str                   | unit: Unit {
+  amount          | "This purchase's amount"     | :dollars
+  attempts        | "Attempts"                   | :count
+  shops           | "Different shops"            | :count
+  countries       | "Different countries"        | :count
+  declines        | "Declined attempts"          | :count
+  spent           | "Money already spent"        | :dollars
+  spent_plus_this | "Money spent, plus this one" | :dollars
+  versus_average  | "Amount against the average" | :percent
+  versus_largest  | "Amount against the largest" | :percent
 }
 
 pub table Comparison | label: Str {

@@ -112,3 +112,15 @@ test "an edit isn't lost when another tab deletes the rule" {
   tab.click("Save rule")
   expect rule_names(tab) == ["Luxury", "Watch", "Larger"]
 }
+
+test "nothing that's clicked or typed at random breaks the page" {
+  set_time_limit(120s)
+  tab = open_sample()
+  tab.run_random_steps(each(40, 90))
+  tab.reload()
+  tab.click("Add a rule")
+  tab.click("Start from scratch")
+  tab.click("Try other thresholds")
+  tab.click("Add a clause")
+  tab.run_random_steps(60)
+}

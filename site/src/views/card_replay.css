@@ -10,7 +10,8 @@
 
 .replay > * { flex: none; margin: 0 }
 .top { display: flex; flex-wrap: wrap; align-items: center; gap: 0.5rem }
-.top h2 { flex: 1 1 12rem; font-size: 1.35rem }
+.top h2 { flex: 1; font-size: 1.35rem }
+.stepper { display: flex; justify-content: space-between; align-items: center; gap: 0.5rem }
 .step { min-width: 8rem; text-align: center }
 
 .timeline { display: flex; height: 7rem; border-bottom: 1px solid var(--input) }
@@ -24,3 +25,7 @@
 .verdict, .evidence { display: grid; grid-template-columns: repeat(auto-fit, minmax(min(24rem, 100%), 1fr)); gap: 0.6rem 1.5rem; align-items: start }
 .verdict { padding: 0.7rem 1rem; border-radius: 10px; background: color-mix(in srgb, var(--tone) 14%, transparent) }
 .verdict strong { display: block; color: var(--tone-text); font-size: 1.05rem }
+
+@media (width < 36rem) {
+  .stepper { order: 1; width: 100% }
+}

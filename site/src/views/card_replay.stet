@@ -26,24 +26,7 @@ pub view CardReplay(case: Case, start: Size) {
   >
     <div class="top">
       <h2>"{case.holder}'s card"</h2>
-      <button
-        class="icon"
-        aria-label="Previous purchase"
-        aria-disabled={@step == 0}
-        on.click={move(-1)}
-      >
-        <Icon name={icons.chevron_left}/>
-      </button>
-      <span class="step" role="status">"Purchase {@step + 1} of {case.lines.size}"</span>
-      <button
-        class="icon"
-        aria-label="Next purchase"
-        autofocus
-        aria-disabled={@step == case.lines.size - 1}
-        on.click={move(1)}
-      >
-        <Icon name={icons.chevron_right}/>
-      </button>
+      <Stepper step={@step} count={case.lines.size} on.move={move(value)}/>
       <button class="ghost icon" aria-label="Close" on.click={desk.close_card()}>
         <Icon name={icons.x}/>
       </button>
@@ -55,6 +38,29 @@ pub view CardReplay(case: Case, start: Size) {
       <EarlierAttempts past={@past} now={@line.attempt.purchase.at}/>
     </div>
   </dialog.Dialog>
+}
+
+view Stepper(step: Size, count: Size, on.move: Int) {
+  <div class="stepper">
+    <button
+      class="icon"
+      aria-label="Previous purchase"
+      aria-disabled={step == 0}
+      on.click={on.move(-1)}
+    >
+      <Icon name={icons.chevron_left}/>
+    </button>
+    <span class="step" role="status">"Purchase {step + 1} of {count}"</span>
+    <button
+      class="icon"
+      aria-label="Next purchase"
+      autofocus
+      aria-disabled={step == count - 1}
+      on.click={on.move(1)}
+    >
+      <Icon name={icons.chevron_right}/>
+    </button>
+  </div>
 }
 
 view Timeline(lines: [Line], edit step: Size) {

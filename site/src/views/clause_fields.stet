@@ -1,6 +1,6 @@
 // The fields of one clause. Only those that its measure uses are drawn.
 import icons { Icon }
-import ../engine/clause { Clause, Comparison, Measure, Threshold, least_history }
+import ../engine/clause { Clause, Comparison, Measure, least_history }
 import ../engine/window { Period, Scope }
 
 pub view ClauseFields(edit clause: Clause, joiner: Str, can_remove: Bool, on.remove) {

@@ -24,7 +24,7 @@ view Thefts() {
   <section class="panel thefts">
     <hgroup>
       <h2>"{totals.caught} of {totals.thefts} thefts caught"</h2>
-      <p>"Each tile is a robbed card. Open one to replay it, purchase by purchase."</p>
+      <p>"Caught means that a rule fired on the thief. Open a card to replay it."</p>
     </hgroup>
     <div class="money whole"><MoneySplit totals={totals}/></div>
     <ul class="legend">

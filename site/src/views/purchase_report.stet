@@ -8,13 +8,16 @@ import ../scoring/case { Case }
 import ./numbers { exact_dollars }
 import ./rule_parts { RuleTag, tone }
 
+// The search reads this as it's written, which it wouldn't a number of cents.
+type Usd = Decimal(2)
+
 data Row {
   card: Size,
   step: Size,
   holder: Text,
   at: Time,
   shop: Text,
-  cents: Int,
+  amount: Usd,
   truth: Text,
   story: Text,
   outcome: Text,
@@ -25,8 +28,7 @@ Row is fields.Fields
 const columns = [
   data_table.column("holder", "Cardholder"),
   data_table.column("at", "When", searchable: false),
-  data_table.column("shop", "Shop"),
-  data_table.column("cents", "Amount", searchable: false),
+  data_table.column("amount", "Purchase", also_shows: ["shop"]),
   data_table.column("truth", "Truth", filter: true, also_shows: ["story"]),
   data_table.column("outcome", "Decision", filter: true),
 ]
@@ -43,7 +45,7 @@ fn notable_rows(cases: [Case]) -> List<Row> {
         holder: case.holder,
         at: purchase.at,
         shop: purchase.shop.label,
-        cents: purchase.cents,
+        amount: Usd.units(purchase.cents),
         truth: if line.story.is_fraud { "Fraud" } else { "Honest" },
         story: line.story.label,
         outcome: line.attempt.outcome.label,
@@ -57,9 +59,9 @@ fn notable_rows(cases: [Case]) -> List<Row> {
 pub view PurchaseReport() {
   live rows = notable_rows(desk.cases)
   live table =
-    data_table.table(@rows, row => "{row.card}-{row.step}", columns, default_sort: "-cents")
+    data_table.table(@rows, row => "{row.card}-{row.step}", columns, default_sort: "-amount")
 
-  <section class="panel">
+  <section class="card panel">
     <hgroup>
       <h2>"Purchases worth a look"</h2><p>"These were fraud, or set off a rule, or both."</p>
     </hgroup>
@@ -77,8 +79,9 @@ view Cell(row: Row, field: Str) {
       {row.holder}
     </button>
     "at" => "{moment_name(row.at)}"
-    "shop" => "{row.shop}"
-    "cents" => "{exact_dollars(row.cents)}"
+    "amount" => <span>
+      "{exact_dollars(row.amount.units)} "<small class="muted">{row.shop}</small>
+    </span>
     "truth" => <span>"{row.truth} "<small class="muted">{row.story}</small></span>
     else => <span class="decision">
       <span class="badge {tone(line.story.is_fraud, line.attempt.outcome)}">{row.outcome}</span>

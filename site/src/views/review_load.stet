@@ -56,6 +56,6 @@ view DayBar(number: Int, load: DayLoad, top: Int) {
     <div class="honest" style.height="{share(load.honest, top)}%"></div>
     // Longer numbers would run into each other.
     if load.total() > 0 and top < 100 { <span class="count">"{load.total()}"</span> }
-    if number % 7 == 0 { <span class="date">{day_name(number)}</span> }
+    if number % 5 == 0 { <span class="date">{day_name(number)}</span> }
   </div>
 }

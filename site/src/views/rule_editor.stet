@@ -55,32 +55,7 @@ pub view RuleEditor(position: Size, original: Rule) {
       <p class="alert warning">"This rule is off, so it won't change the results."</p>
     }
     for i in 0..@rule.clauses.size key (@removals, i) {
-      <div class="clause" role="group" aria-label="Clause {i + 1}">
-        // allow(old-index): These fields never wait, and they start over when a clause is removed.
-        <ClauseFields
-          clause={edit @rule.clauses[i]}
-          joiner={if i == 0 { "If" } else { "and" }}
-          can_remove={@rule.clauses.size > 1}
-          on.remove={remove_clause(i)}
-        />
-        <p class="readback"><ClauseText clause={@rule.clauses[i]}/></p>
-        <button
-          type="button"
-          class="link tune"
-          aria-expanded={@tuning == i}
-          on.click={@tuning = if @tuning == i { none } else { i }}
-        >
-          if @tuning == i { "Hide other thresholds" } else { "Try other thresholds" }
-        </button>
-        if @tuning == i {
-          <Tuner
-            key={@rule.id}
-            rule={@rule}
-            index={i}
-            on.pick={@rule.clauses[i].threshold = value}
-          />
-        }
-      </div>
+      <ClauseBox rule={edit @rule} index={i} tuning={edit @tuning} on.remove={remove_clause(i)}/>
     }
     <button
       type="button"
@@ -96,6 +71,37 @@ pub view RuleEditor(position: Size, original: Rule) {
       <button class="primary" disabled={@name.is_empty()}>"Save rule"</button>
     </footer>
   </form>
+}
+
+view ClauseBox(edit rule: Rule, index: Size, edit tuning: Size?, on.remove) {
+  live is_tuning = @tuning == index
+
+  <div class="clause" role="group" aria-label="Clause {index + 1}">
+    // allow(old-index): These fields never wait, and they start over when a clause is removed.
+    <ClauseFields
+      clause={edit @rule.clauses[index]}
+      joiner={if index == 0 { "If" } else { "and" }}
+      can_remove={@rule.clauses.size > 1}
+      on.remove={on.remove()}
+    />
+    <p class="readback"><ClauseText clause={@rule.clauses[index]}/></p>
+    <button
+      type="button"
+      class="link tune"
+      aria-expanded={@is_tuning}
+      on.click={@tuning = if @is_tuning { none } else { index }}
+    >
+      if @is_tuning { "Hide other thresholds" } else { "Try other thresholds" }
+    </button>
+    if @is_tuning {
+      <Tuner
+        key={@rule.id}
+        rule={@rule}
+        index={index}
+        on.pick={@rule.clauses[index].threshold = value}
+      />
+    }
+  </div>
 }
 
 view ActionChoice(edit action: Action) {

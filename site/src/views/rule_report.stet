@@ -72,12 +72,12 @@ view Comparison(positions: List<Size>) {
 
   alone = @rows.sum(row => row.alone)
 
-  <section class="panel comparison">
+  <section class="card panel comparison">
     <hgroup>
       <h2>"What each rule adds"</h2>
       <p>
         "{desk.totals.caught.with_noun("theft", "thefts")} caught: {alone} by one rule alone, and "
-        "{desk.totals.caught - alone} by several. Each counts once in the total, so these rows add up to more if they overlap."
+        "{desk.totals.caught - alone} by several. Rules overlap, but the total counts each theft once."
       </p>
     </hgroup>
     <data_table.Table table={@table} label="Rules compared">

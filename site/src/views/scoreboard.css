@@ -1,6 +1,6 @@
 .scoreboard {
   display: grid;
-  grid-template-columns: repeat(auto-fit, minmax(9.5rem, 1fr));
+  grid-template-columns: repeat(4, minmax(0, 1fr));
   gap: 1px;
   overflow: hidden;
   border: 1px solid var(--border);
@@ -15,3 +15,10 @@ dd { margin: 0 }
 .figure { color: var(--tone-text); font-size: 2.1rem; font-weight: 700; letter-spacing: -0.03em; line-height: 1.25 }
 .context { color: var(--muted-foreground); font-size: 0.82rem }
 .score .change { margin-top: 0.35rem }
+
+@media (width < 46rem), (64rem <= width < 74rem) {
+  .scoreboard { grid-template-columns: repeat(2, minmax(0, 1fr)) }
+  .score { padding: 0.7rem 0.8rem }
+  dt { font-size: 0.76rem }
+  .figure { font-size: 1.7rem }
+}

@@ -2,7 +2,7 @@
 figcaption { margin: 0; color: var(--muted-foreground); font-size: 0.78rem }
 
 .bars { display: grid; grid-template-columns: repeat(7, minmax(0, 1fr)) }
-button { display: grid; grid-template-columns: minmax(0, 1fr); gap: 0.15rem; padding: 1.3rem 0 0.2rem; border-radius: 6px; font-size: 0.7rem; text-align: center; cursor: pointer }
+button { display: grid; grid-template-columns: minmax(0, 1fr); gap: 0.15rem; padding: 1.3rem 0 0.2rem; border-radius: 6px; font-size: 0.66rem; text-align: center; cursor: pointer }
 button[aria-pressed="true"] { font-weight: 700 }
 
 .track { display: flex; flex-direction: column; justify-content: end; height: 4.5rem; border-bottom: 1px solid var(--input) }
