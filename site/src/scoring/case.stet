@@ -37,6 +37,7 @@ pub proof fn decisions_are_blind(rules: [Rule], one: Card, other: Card, shared: 
     every i in 0..shared { first.lines[i].attempt == second.lines[i].attempt }
   }
 
+  // Without their labels, the two cards are just two replays that begin alike.
   later_purchases_change_nothing(rules, one.purchases(), other.purchases(), shared)
 }
 
