@@ -88,3 +88,9 @@ input.inline { display: inline-block; width: 3.8rem; height: 1.5rem; min-height:
   .results { display: contents }
   .results > :first-child { order: -1 }
 }
+
+/* Beside the rules in a small window, a table needs narrower margins to keep its last column. */
+@media (64rem <= width < 80rem) {
+  .desk { grid-template-columns: 22.5rem minmax(0, 1fr); gap: 1rem }
+  .panel :is(th, td) { padding-inline: 0.3rem }
+}
