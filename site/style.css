@@ -93,4 +93,5 @@ input.inline { display: inline-block; width: 3.8rem; height: 1.5rem; min-height:
 @media (64rem <= width < 80rem) {
   .desk { grid-template-columns: 22.5rem minmax(0, 1fr); gap: 1rem }
   .panel :is(th, td) { padding-inline: 0.3rem }
+  .panel :is(th, th button) { white-space: normal }
 }

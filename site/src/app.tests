@@ -49,6 +49,9 @@ test "the first screen agrees with a plain version of the starting rules" {
     == ["${((prevented + 50) / 100).with_commas()}", "{declined.size}"]
   expect tab.texts(css(".day .count")) == reviews.filter(count => count > 0).map(count => "{count}")
   expect tab.count(css(".tile")) == 50 and tab.count(css(".person")) == declined.size
+
+  crowds = tab.texts(css(".turned-away small")).filter_map(text => text.cut(' ').0.to_int())
+  expect crowds.sum() == declined.size and crowds == crowds.sorted().reversed()
 }
 
 test "following the tip spares honest customers and loses nothing" {
@@ -73,5 +76,18 @@ test "each report and the editor fit a phone" {
   ] {
     tab.click(control)
     expect not tab.overflows_horizontally(css("html"))
+  }
+}
+
+test "no column of a table is cut off in a small window" {
+  set_time_limit(120s)
+  tab = open_tab("/")
+  for report in ["Rule by rule", "Purchases"] {
+    tab.click(report)
+    for width in [800, 1_060, 1_280] {
+      tab.resize(width, 800)
+      expect tab.bounding_box(css("table")).width
+        < tab.bounding_box(css(".card.panel")).width - 40.0
+    }
   }
 }

@@ -53,3 +53,12 @@ test "the readings count declined purchases as attempts, and not as money" {
   expect tab.texts(css(".holds .reading")) == ["saw $320.00", "saw 2", "saw $350.00, 30m 00s ago"]
   expect tab.texts(css(".earlier del")) == ["$350.00"]
 }
+
+test "a bar goes to its purchase, and there's no step past the last" {
+  tab = open_sample()
+  tab.click("Dev was declined")
+  tab.click("Jun 2, 15:00: $110.00 at Greenway Market")
+  expect tab.texts(css(".verdict strong"))[0] == "Sent to review: $110.00 at Greenway Market"
+  tab.press("right")
+  expect tab.is_visible("Purchase 3 of 3") and tab.count(css(".future")) == 0
+}

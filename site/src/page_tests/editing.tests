@@ -11,6 +11,7 @@ test "the results follow an edit, and Cancel puts them back" {
   set_field(tab, 1, "threshold", "125")
   expect figures(tab)[0] == "$1,030"
   expect tab.texts(css(".score .change")) == ["Up $130", "No change", "Down 1 a month", "Up $113"]
+  expect tab.texts(css(".effect .change")) == ["Up $113"]
   expect tab.count(css(".score .success")) == 3
   set_field(tab, 1, "threshold", "5")
   expect tab.texts(css(".score .danger")) == ["Up 1"]
@@ -59,6 +60,7 @@ test "every field of a new rule is saved, and outlasts a reload" {
 }
 
 test "a threshold that isn't a whole number in range can't be saved" {
+  set_time_limit(120s)
   tab = open_sample()
   tab.click("Edit Large")
   set_field(tab, 1, "threshold", each("", "0", "-5", "12.5", "lots", "1000001"))

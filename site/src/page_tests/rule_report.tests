@@ -43,3 +43,14 @@ test "a theft becomes one rule's alone once the others that caught it are gone" 
   tab.click("Use Luxury")
   expect tab.is_visible("Switch a rule on to see what it catches.")
 }
+
+test "a rule's worth is worked out again for another month" {
+  tab = open_sample()
+  tab.click("Rule by rule")
+  wait(1s)
+  for _ in 0..3 { tab.click("Next month") }
+
+  // Only Dev and Eve are left.
+  wait(1s)
+  expect tab.texts(css("td strong")) == ["$0", "−$220", "−$15"]
+}

@@ -38,6 +38,7 @@ test "the ledger prices the results by the estimates, and keeps them" {
   tab = open_sample()
   expect tab.texts(css(".ledger .amount"))
     == ["$900.00", "$62.50", "−$500.00", "−$45.00", "$417.50"]
+  expect tab.texts(css(".ledger small"))[1..] == ["% of $250.00", "2 × $", "3 × $"]
   tab.type("Percent recovered", "10")
   tab.type("Cost of a declined customer", "1000")
   tab.type("Cost of a review", "2")
