@@ -3,6 +3,11 @@ import ../engine/rule { Rule }
 import ./case { Case }
 
 pub fn is_caught_by(case: Case, rule: Size) -> Bool {
+  claim result == any line in case.lines { line.story.is_fraud and line.attempt.fired.has(rule) }
+
+  // A rule gets no credit on a card that was never robbed, however often it fired there.
+  claim if not case.is_theft() { not result }
+
   case.lines.any(line => line.story.is_fraud and line.attempt.fired.has(rule))
 }
 
