@@ -1,7 +1,7 @@
 // A clause measures one thing about a card, and compares it with a threshold.
 import ./activity
 import ./purchase { Attempt, Purchase }
-import ./window { Period, Window }
+import ./window { Dollars, Period, Scope, Window }
 
 pub type Unit = dollars | count | percent
 
@@ -37,25 +37,27 @@ pub data Clause {
   memory: Period? = none,
 }
 
-// What the clause measures, with money in cents. It's none when there's nothing to measure, and
-// then the clause isn't met.
-pub fn Clause.reading(self, past: [Attempt], current: Purchase) -> Int? {
+// What a clause measures, with money in cents, or else why it has nothing to measure.
+pub type Reading = saw(Int) | not_made(Scope) | not_under(Dollars) | too_little_history
+
+pub fn Clause.reading(self, past: [Attempt], current: Purchase) -> Reading {
   match @measure {
-    :amount => {
-      if not @window.scope.includes(current.shop, current.shop) { return none }
-      current.cents
-    }
-    :attempts => activity.attempts(@window, past, current).size
-    :shops => activity.shops(@window, past, current)
-    :countries => activity.countries(@window, past, current)
-    :declines => activity.declines(@window, past, current)
-    :spent => activity.spending(@window, past, current).cents
-    :spent_plus_this => activity.spending(@window, past, current).cents + current.cents
+    :amount if not @window.scope.includes(current.shop, current.shop) => :not_made(@window.scope)
+    :amount => :saw(current.cents)
+    :attempts => :saw(activity.attempts(@window, past, current).size)
+    :shops => :saw(activity.shops(@window, past, current))
+    :countries => :saw(activity.countries(@window, past, current))
+    :declines => :saw(activity.declines(@window, past, current))
+    :spent => :saw(activity.spending(@window, past, current).cents)
+    :spent_plus_this => :saw(activity.spending(@window, past, current).cents + current.cents)
     :versus_average => {
-      spent = try usual_spending(@window, past, current)
-      current.cents * 100 * spent.count / spent.cents
+      spent = usual_spending(@window, past, current) else return :too_little_history
+      :saw(current.cents * 100 * spent.count / spent.cents)
     }
-    :versus_largest => current.cents * 100 / (try usual_spending(@window, past, current)).largest
+    :versus_largest => {
+      spent = usual_spending(@window, past, current) else return :too_little_history
+      :saw(current.cents * 100 / spent.largest)
+    }
   }
 }
 
@@ -66,11 +68,11 @@ fn usual_spending(window: Window, past: [Attempt], current: Purchase) -> activit
 
 // A percentage is rounded down, which can't move it across a whole threshold.
 pub fn Clause.is_met(self, past: [Attempt], current: Purchase) -> Bool {
-  reading = @reading(past, current) else return false
+  :saw(figure) = @reading(past, current) else return false
   limit = if @measure.unit == :dollars { @threshold * 100 } else { @threshold }
   match @comparison {
-    :at_least => reading >= limit
-    :under => reading < limit
+    :at_least => figure >= limit
+    :under => figure < limit
   }
 }
 
@@ -108,8 +110,8 @@ pub proof fn declined_is_an_attempt_and_never_money(
   }
 
   claim if clause.measure == :attempts {
-    clause.reading(past, current) is some(more)
-      and clause.reading(without, current) is some(fewer)
+    clause.reading(past, current) is :saw(more)
+      and clause.reading(without, current) is :saw(fewer)
       and more == fewer + Int(clause.window.includes(declined.purchase, current))
   }
 }

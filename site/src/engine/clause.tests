@@ -7,10 +7,9 @@ test "each measure reads its own figure from one history" {
     tried(3, 900, :declined, :denki_town),
     tried(4, 60, :approved, :hatch),
   ]
-  readings = Measure.all.filter_map(
-    measure => Clause { measure, threshold: 1 }.reading(past, buy(5, 150, :volt))
-  )
-  expect readings == [15_000, 5, 4, 2, 1, 9_000, 24_000, 500, 250]
+  readings =
+    Measure.all.map(measure => Clause { measure, threshold: 1 }.reading(past, buy(5, 150, :volt)))
+  expect readings == [15_000, 5, 4, 2, 1, 9_000, 24_000, 500, 250].map(it => Reading.saw(it))
 }
 
 test "a reading on the threshold is at least it, and isn't under it" {

@@ -55,10 +55,11 @@ fn finding(clause: Clause, past: [Attempt], current: Purchase) -> Text {
 
 fn reading_text(clause: Clause, past: [Attempt], current: Purchase) -> Text {
   match (clause.reading(past, current), clause.measure.unit) {
-    (some(cents), :dollars) => "saw {exact_dollars(cents)}"
-    (some(count), :count) => "saw {count}"
-    (some(percent), :percent) => "saw {percent.with_commas()}%"
-    (none, :percent) => "needs {least_history} to compare with"
-    (none, _) => "not {clause.window.scope.label}"
+    (:saw(cents), :dollars) => "saw {exact_dollars(cents)}"
+    (:saw(count), :count) => "saw {count}"
+    (:saw(percent), :percent) => "saw {percent.with_commas()}%"
+    (:not_made(scope), _) => "not {scope.label}"
+    (:not_under(dollars), _) => "not under ${dollars.with_commas()}"
+    (:too_little_history, _) => "needs {least_history} to compare with"
   }
 }
