@@ -10,6 +10,13 @@ pub fn attempts(window: Window, past: [Attempt], current: Purchase) -> List<Purc
     == past.count(it => window.includes(it.purchase, current))
       + Int(window.includes(current, current))
 
+  spec earlier = past.filter(it => window.includes(it.purchase, current)).map(it => it.purchase)
+  claim if window.includes(current, current) {
+    result == earlier + [current]
+  } else {
+    result == earlier
+  }
+
   var tried = List<Purchase>()
   for attempt in past {
     if window.includes(attempt.purchase, current) { tried.push(attempt.purchase) }

@@ -41,6 +41,27 @@ pub data Clause {
 pub type Reading = saw(Int) | not_made(Scope) | not_under(Dollars) | too_little_history
 
 pub fn Clause.reading(self, past: [Attempt], current: Purchase) -> Reading {
+  spec paid = past.filter(it => it.outcome != :declined and @window.includes(it.purchase, current))
+  spec is_in_scope = @window.scope.includes(current.shop, current.shop)
+
+  // A purchase has a total exactly when it's in the window itself.
+  claim if @measure == :spent_plus_this {
+    if @window.includes(current, current) {
+      result is :saw(total) and total == paid.sum(it => it.purchase.cents) + current.cents
+    } else {
+      result is not :saw(_)
+    }
+  }
+
+  // A reason is true of this purchase, and its shop comes before its amount.
+  claim match result {
+    :saw(_) => true
+    :not_made(scope) => scope == @window.scope and not is_in_scope
+    :not_under(dollars) =>
+      @window.under == dollars and current.cents >= dollars * 100 and is_in_scope
+    :too_little_history => @measure.unit == :percent and paid.size < least_history
+  }
+
   match @measure {
     :amount if not @window.scope.includes(current.shop, current.shop) => :not_made(@window.scope)
     :amount => :saw(current.cents)
@@ -68,6 +89,9 @@ fn usual_spending(window: Window, past: [Attempt], current: Purchase) -> activit
 
 // A percentage is rounded down, which can't move it across a whole threshold.
 pub fn Clause.is_met(self, past: [Attempt], current: Purchase) -> Bool {
+  // A limit on one kind of spending is never set off by a purchase of another kind.
+  claim if @measure == :spent_plus_this and result { @window.includes(current, current) }
+
   :saw(figure) = @reading(past, current) else return false
   limit = if @measure.unit == :dollars { @threshold * 100 } else { @threshold }
   match @comparison {
@@ -114,4 +138,47 @@ pub proof fn declined_is_an_attempt_and_never_money(
       and clause.reading(without, current) is :saw(fewer)
       and more == fewer + Int(clause.window.includes(declined.purchase, current))
   }
+}
+
+// Put a purchase that the window leaves out anywhere in a card's past. No measure notices it.
+pub proof fn earlier_purchase_left_out_adds_nothing(
+  clause: Clause,
+  before: [Attempt],
+  left_out: Attempt,
+  after: [Attempt],
+  past: [Attempt],
+  without: [Attempt],
+  current: Purchase,
+) {
+  require not clause.window.includes(left_out.purchase, current)
+  require past == before + [left_out] + after and without == before + after
+  claim clause.reading(past, current) == clause.reading(without, current)
+}
+
+// Nor is the purchase that's being decided in any count or total, if the window leaves it out. Any
+// other that's left out of the same window gets the same figure, which is 0 on a card with no past.
+pub proof fn current_purchase_left_out_adds_nothing(
+  clause: Clause,
+  past: [Attempt],
+  current: Purchase,
+  other: Purchase,
+) {
+  require clause.measure != :amount and clause.measure.unit != :percent
+  require not clause.window.includes(current, current)
+  require not clause.window.includes(other, other) and other.at == current.at
+  require if clause.window.scope == :same_shop { other.shop == current.shop }
+  claim if clause.reading(past, current) is :saw(figure) {
+    clause.reading(past, other) == :saw(figure) and (figure == 0 or not past.is_empty())
+  }
+
+  prove every it in past {
+    clause.window.includes(it.purchase, current) == clause.window.includes(it.purchase, other)
+  }
+
+  window = clause.window
+  prove past.filter(it => window.includes(it.purchase, current))
+    == past.filter(it => window.includes(it.purchase, other))
+  prove activity.declines(window, past, current) == activity.declines(window, past, other)
+  prove past.filter(it => it.outcome != :declined and window.includes(it.purchase, current))
+    == past.filter(it => it.outcome != :declined and window.includes(it.purchase, other))
 }
