@@ -63,7 +63,10 @@ pub fn Clause.reading(self, past: [Attempt], current: Purchase) -> Reading {
   }
 
   match @measure {
-    :amount if not @window.scope.includes(current.shop, current.shop) => :not_made(@window.scope)
+    :amount | :spent_plus_this if not @window.scope.includes(current.shop, current.shop) =>
+      :not_made(@window.scope)
+    :spent_plus_this if @window.under is some(dollars) and current.cents >= dollars * 100 =>
+      :not_under(dollars)
     :amount => :saw(current.cents)
     :attempts => :saw(activity.attempts(@window, past, current).size)
     :shops => :saw(activity.shops(@window, past, current))
