@@ -92,7 +92,7 @@ fn usual_spending(window: Window, past: [Attempt], current: Purchase) -> activit
 
 // A percentage is rounded down, which can't move it across a whole threshold.
 pub fn Clause.is_met(self, past: [Attempt], current: Purchase) -> Bool {
-  // A limit on one kind of spending is never set off by a purchase of another kind.
+  // A purchase of one kind never meets a limit on another kind of spending.
   claim if @measure == :spent_plus_this and result { @window.includes(current, current) }
 
   :saw(figure) = @reading(past, current) else return false
@@ -174,11 +174,12 @@ pub proof fn current_purchase_left_out_adds_nothing(
     clause.reading(past, other) == :saw(figure) and (figure == 0 or not past.is_empty())
   }
 
+  // Both windows take in the same earlier purchases, so each measure starts from the same ones.
+  window = clause.window
   prove every it in past {
-    clause.window.includes(it.purchase, current) == clause.window.includes(it.purchase, other)
+    window.includes(it.purchase, current) == window.includes(it.purchase, other)
   }
 
-  window = clause.window
   prove past.filter(it => window.includes(it.purchase, current))
     == past.filter(it => window.includes(it.purchase, other))
   prove activity.declines(window, past, current) == activity.declines(window, past, other)
