@@ -17,13 +17,29 @@ Write rules over a card's recent activity, replay a month of made-up purchases t
 
 Rules and estimates are saved in the browser. An edit that you haven't saved is lost on a reload.
 
+## What "Made" and "Each under" apply to
+
+They choose the earlier purchases that a clause counts, totals or compares with. Whether they also apply to the purchase that's being decided depends on the measure.
+
+| Measure | Do they apply to this purchase? |
+|-|-|
+| This purchase's amount | "Made" does, and a purchase that doesn't fit it can't meet the clause. There's no "Each under". |
+| Attempts, Different shops, Different countries | Yes, it's counted only if it fits both. If it doesn't, the earlier ones can still meet the clause. |
+| Declined attempts, Money already spent | No. It's never part of the figure, and can be of any kind. |
+| Money spent, plus this one | Yes, and a purchase that doesn't fit both can't meet the clause, whatever was spent before it. |
+| Amount against the average, Amount against the largest | No. A purchase of any kind is compared with the earlier ones that fit. |
+
+A purchase that can't meet a clause is neither "at least" nor "under". The card's replay gives the reason in place of a figure, such as "not for gift cards" or "not under $10", and the one for "Made" if it fails both.
+
+Once it's met, a clause that *stays true* does so for later purchases of any kind, and the replay shows what it saw then, and how long ago. There, "at this shop" means the shop of the purchase that met it.
+
 ## Where the brief was silent
 
 - **A review doesn't stop a purchase.** It counts as money spent, and not as a loss prevented. Letting a reviewer block the card would leak the true label into later decisions. Instead, the net benefit credits a share of reviewed fraud as recovered, which you set. The team's daily capacity is only a line on the chart, and doesn't change that share.
 - A theft is all the fraud on one card. It's *caught* if any rule fires on any of the thief's purchases.
 - A good customer is anyone who has an honest purchase declined, even a theft's victim, and counts once.
 - A decline outranks a review, so the order of rules doesn't matter.
-- A period includes both its ends. The purchase that's being decided counts as an attempt, but isn't money spent yet. Only the measure "Money spent, plus this one" adds it in. A comparison with a card's average or largest purchase needs three that went through.
+- A period includes both its ends. The purchase that's being decided counts as an attempt if it fits the clause, but isn't money spent yet. Only the measure "Money spent, plus this one" adds it in. A comparison with a card's average or largest purchase needs three that went through.
 - Nobody reacts to a decline: thieves and owners go on to make the same purchases.
 - Each month has 600 cards and 50 thefts. That's far more fraud than a real bank sees, so the figures say nothing about real cards.
 
@@ -36,12 +52,16 @@ These are **proved** for any rules and purchases, for calls that return. It isn'
 | **A decision never sees later purchases or the true label.** Two cards that begin with the same purchases get the same decisions on them, however they're labeled and whatever follows. | `decisions_are_blind` in scoring/case.stet |
 | **A declined purchase is an attempt, and never money spent.** Adding one to a card's past changes no total, average or largest amount, and adds one to the attempts in any window that includes it. | engine/clause.stet, engine/activity.stet |
 | **A theft counts once,** however many rules caught it. So does its money, and so does a declined customer. Prevented, reviewed and missed fraud add up to exactly what the thieves tried. | `Totals.of` in scoring/totals.stet |
+| An earlier purchase that a clause's window leaves out changes none of its figures. If it leaves out the purchase that's being decided, any other left-out purchase in its place gets the same count or total. | the two `…_left_out_adds_nothing` proofs in engine/clause.stet |
+| "Money spent, plus this one" has a total exactly when this purchase is in the window, and only then can this purchase meet it. The total is its amount plus what was spent in the window. | `Clause.reading` and `Clause.is_met` in engine/clause.stet |
+| When a clause has a reason in place of a figure, that reason is true of the purchase. | `Clause.reading` in engine/clause.stet |
 | A purchase is declined exactly when a decline rule fires, and approved exactly when no rule does. | `decide` in engine/rule.stet |
 | The thefts listed for one rule alone are exactly those that it caught and no other did. | scoring/credit.stet |
 
 These are **only tested**:
 
 - Which shops and amounts a window includes, the counts of shops, countries and declines, percentages, thresholds, and a clause's memory.
+- The words for a clause and for its reason. views/reasons.tests compares what the replay says with a plain version of each measure, under each filter.
 - Review counts, each rule's other figures, the net benefit, and the made-up months.
 - All that the page draws and saves. The tests in page_tests/ read it back on a five-card month that was scored by hand, and app.tests compares the full month with a plain version of the starting rules.
 
