@@ -43,6 +43,34 @@ pub type Reading = saw(Int) | not_made(Scope) | not_under(Dollars) | too_little_
 pub fn Clause.reading(self, past: [Attempt], current: Purchase) -> Reading {
   spec paid = past.filter(it => it.outcome != :declined and @window.includes(it.purchase, current))
   spec is_in_scope = @window.scope.includes(current.shop, current.shop)
+  spec earlier = past.filter(it => @window.includes(it.purchase, current))
+  spec spent_cents = paid.sum(it => it.purchase.cents)
+
+  // This is what each figure is. A percentage is rounded down.
+  claim if result is :saw(figure) {
+    match @measure {
+      :amount => figure == current.cents
+      :attempts => figure == earlier.size + Int(@window.includes(current, current))
+      :shops => figure == activity.shops(@window, past, current)
+      :countries => figure == activity.countries(@window, past, current)
+      :declines => figure == earlier.count(it => it.outcome == :declined)
+      :spent => figure == spent_cents
+      :spent_plus_this => figure == spent_cents + current.cents
+      :versus_average => figure == 100 * current.cents * paid.size / spent_cents
+      :versus_largest => any largest in paid {
+        paid.all(it => it.purchase.cents <= largest.purchase.cents)
+          and figure == 100 * current.cents / largest.purchase.cents
+      }
+    }
+  }
+
+  // And this is when there is one.
+  claim (result is :saw(_)) == match @measure {
+    :amount => is_in_scope
+    :spent_plus_this => @window.includes(current, current)
+    :versus_average | :versus_largest => paid.size >= 3
+    :attempts | :shops | :countries | :declines | :spent => true
+  }
 
   // A purchase has a total exactly when it's in the window itself.
   claim if @measure == :spent_plus_this {
@@ -92,6 +120,22 @@ fn usual_spending(window: Window, past: [Attempt], current: Purchase) -> activit
 
 // A percentage is rounded down, which can't move it across a whole threshold.
 pub fn Clause.is_met(self, past: [Attempt], current: Purchase) -> Bool {
+  spec is_money = @measure is :amount | :spent | :spent_plus_this
+  claim result == match @reading(past, current) {
+    :saw(figure) => {
+      whole_units = if is_money { figure / 100 } else { figure }
+      if @comparison == :at_least { whole_units >= @threshold } else { whole_units < @threshold }
+    }
+    else => false
+  }
+
+  // Nobody is turned away, or let through, by how an average was rounded.
+  spec spent = activity.spending(@window, past, current)
+  claim if @measure == :versus_average and spent.count >= 3 {
+    is_reached = 100 * current.cents * spent.count >= @threshold * spent.cents
+    result == (is_reached == (@comparison == :at_least))
+  }
+
   // A purchase of one kind never meets a limit on another kind of spending.
   claim if @measure == :spent_plus_this and result { @window.includes(current, current) }
 

@@ -37,6 +37,16 @@ pub table Scope | label: Str {
 
 // `current` is the shop of the purchase that's being decided.
 pub fn Scope.includes(self, shop: Shop, current: Shop) -> Bool {
+  claim result == match self {
+    :anywhere => true
+    :online => shop.place == :online
+    :in_person => shop.place is :home | :mexico | :portugal | :japan
+    :abroad => shop.place is :mexico | :portugal | :japan
+    :same_shop => shop == current
+    :gift_cards => shop.trade == :gift_cards
+    :luxury => shop.trade == :luxury
+  }
+
   match self {
     :anywhere => true
     :online => shop.place == :online
@@ -54,7 +64,13 @@ pub data Window { period: Period = :hour, scope: Scope = :anywhere, under: Dolla
 
 // Whether `other` is in the window as it stands when `current` is being decided.
 pub fn Window.includes(self, other: Purchase, current: Purchase) -> Bool {
+  spec is_recent = current.at - @period.seconds <= other.at <= current.at
+  spec is_too_large = @under is some(dollars) and other.cents / 100 >= dollars
+  claim result == (is_recent and @scope.includes(other.shop, current.shop) and not is_too_large)
+
+  // No window takes in a later purchase, and one with no filters always has the current one.
   claim if other.at > current.at { not result }
+  claim if other == current and @scope == :anywhere and @under is none { result }
 
   @period.covers(other.at, current.at)
     and @scope.includes(other.shop, current.shop)
