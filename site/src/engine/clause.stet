@@ -147,9 +147,26 @@ pub fn Clause.is_met(self, past: [Attempt], current: Purchase) -> Bool {
   }
 }
 
+// Whether the attempt at `position` met the clause itself, and recently enough to still count.
+spec fn is_remembered(clause: Clause, past: [Attempt], position: Size, current: Purchase) -> Bool {
+  require position < past.size
+
+  earlier = past[position].purchase
+  clause.memory is some(memory)
+    and 0 <= current.at - earlier.at <= memory.seconds
+    and clause.is_met(past[..position], earlier)
+}
+
 // The position of the latest attempt that met the clause and is still remembered. Each is judged
 // by what was known at its own time.
 pub fn Clause.remembered(self, past: [Attempt], current: Purchase) -> Size? {
+  claim match result {
+    some(latest) => latest < past.size
+      and is_remembered(self, past, latest, current)
+      and every i in latest + 1..past.size { not is_remembered(self, past, i, current) }
+    none => every i in 0..past.size { not is_remembered(self, past, i, current) }
+  }
+
   memory = try @memory
   for i in reverse 0..past.size {
     earlier = past[i].purchase
@@ -160,6 +177,14 @@ pub fn Clause.remembered(self, past: [Attempt], current: Purchase) -> Size? {
 }
 
 pub fn Clause.holds(self, past: [Attempt], current: Purchase) -> Bool {
+  claim result
+    == (@is_met(past, current) or any i in 0..past.size { is_remembered(self, past, i, current) })
+
+  // No card stays under suspicion. After 30 quiet days, only this purchase can meet a clause.
+  claim if past.all(it => current.at - it.purchase.at > 30 * 24 * 60 * 60) {
+    result == @is_met(past, current)
+  }
+
   @is_met(past, current) or @remembered(past, current) is not none
 }
 
