@@ -47,3 +47,25 @@ test "a burst is remembered for just as long as the clause says" {
   // Being remembered doesn't start the hour again.
   expect not remembered.holds(past + [tried(60, 5, :approved)], buy(63, 500))
 }
+
+test "a memory includes its last second, and nothing after it" {
+  clause = Clause { measure: :amount, threshold: 100, memory: :minutes_2 }
+  past = [tried(0, 100, :approved)]
+  expect clause.holds(past, Purchase { ..buy(2, 5), at: 120 })
+  expect not clause.holds(past, Purchase { ..buy(2, 5), at: 121 })
+}
+
+test "a clause that a declined purchase met stays true, though nothing was spent" {
+  clause = Clause { measure: :spent_plus_this, threshold: 100, memory: :hour }
+  past = [tried(0, 500, :declined)]
+  expect clause.reading(past, buy(1, 5)) == :saw(500) and clause.holds(past, buy(1, 5))
+  expect not Clause { ..clause, measure: :spent }.holds(past, buy(1, 5))
+}
+
+test "a clause that was met at this shop stays true at another" {
+  window = Window { scope: :same_shop }
+  clause = Clause { measure: :attempts, window, threshold: 2, memory: :hour }
+  first = tried(0, 5, :approved, :crumb)
+  expect clause.holds([first, tried(1, 5, :approved, :crumb)], buy(2, 5, :volt))
+  expect not clause.holds([first, tried(1, 5, :approved, :hatch)], buy(2, 5, :volt))
+}
