@@ -1,6 +1,9 @@
 // Ready-made rules. They're plausible first guesses, and each leaves room to do better.
+import ../engine/activity
 import ../engine/clause { Clause }
+import ../engine/purchase { Attempt, Purchase }
 import ../engine/rule { Rule }
+import ../engine/shop { Shop }
 import ../engine/window { Window }
 
 pub const starting_rules: List<Rule> = [
@@ -80,3 +83,66 @@ pub const more_ideas: List<Rule> = [
     action: :decline,
   },
 ]
+
+// The brief's own example. After three purchases under $10, at different shops within 10 minutes,
+// the first starting rule fires on $150 or more for an hour, whatever else is on the card.
+pub proof fn three_small_then_big_fires(
+  past: [Attempt],
+  current: Purchase,
+  first: Size,
+  second: Size,
+  third: Size,
+) {
+  require first < second < third < past.size
+
+  spec a = past[first].purchase
+  spec b = past[second].purchase
+  spec c = past[third].purchase
+
+  require a.cents < 1_000 and b.cents < 1_000 and c.cents < 1_000
+  require a.shop != b.shop and b.shop != c.shop and a.shop != c.shop
+  require a.at <= b.at <= c.at <= a.at + 600
+  require current.cents >= 15_000 and c.at <= current.at <= c.at + 3_600
+
+  claim if starting_rules[0].clauses[0].is_met(past[..third], c) returns _ {
+    starting_rules[0].fires(past, current)
+  }
+
+  // The third purchase saw three shops, so it met the first clause, which is still remembered.
+  (burst, before) = (starting_rules[0].clauses[0], past[..third])
+  prove before[first] == past[first] and before[second] == past[second]
+  if activity.attempts(burst.window, before, c) returns tried {
+    prove tried.has(a) and tried.has(b) and tried.has(c)
+    pigeonhole([a, b, c], it => it.shop, Shop.all.filter(shop => tried.any(it => it.shop == shop)))
+  }
+
+  prove if activity.shops(burst.window, before, c) returns shops { shops >= 3 }
+  prove if burst.is_met(before, c) returns is_met { is_met }
+  prove if burst.is_met(before, c) returns _ and burst.holds(past, current) returns holds { holds }
+  prove starting_rules[0].clauses[1].holds(past, current)
+}
+
+// And it turns away nobody who's spending under $150, or who tried fewer than three purchases under
+// $10 in the last 70 minutes.
+pub proof fn three_small_then_big_spares_others(past: [Attempt], current: Purchase) {
+  spec small =
+    past.count(it => it.purchase.cents < 1_000 and current.at - it.purchase.at <= 70 * 60)
+
+  require current.cents < 15_000 or small < 3
+
+  claim not starting_rules[0].fires(past, current)
+
+  // A burst that's remembered ended within the hour, and began at most 10 minutes before that.
+  (burst, large) = (starting_rules[0].clauses[0], starting_rules[0].clauses[1])
+  prove large.holds(past, current) == (current.cents >= 15_000)
+  if current.cents >= 15_000 {
+    prove past.count(it => burst.window.includes(it.purchase, current)) <= small
+    prove if burst.is_met(past, current) returns is_met { not is_met }
+    if burst.remembered(past, current) returns some(i) {
+      then = past[i].purchase
+      prove past[..i + 1].count(it => burst.window.includes(it.purchase, then)) >= 3
+      prove past.count(it => burst.window.includes(it.purchase, then)) >= 3
+      prove small >= 3
+    }
+  }
+}

@@ -30,6 +30,7 @@ pub fn attempts(window: Window, past: [Attempt], current: Purchase) -> List<Purc
 pub fn shops(window: Window, past: [Attempt], current: Purchase) -> Int {
   spec tried = attempts(window, past, current)
   claim result == Shop.all.count(shop => tried.any(it => it.shop == shop))
+  claim result <= tried.size
 
   visited = Set.of(attempts(window, past, current).map(it => it.shop))
   proof size_is_a_count(visited, Shop.all, shop => tried.any(it => it.shop == shop))

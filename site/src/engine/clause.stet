@@ -120,6 +120,9 @@ fn usual_spending(window: Window, past: [Attempt], current: Purchase) -> activit
 
 // A percentage is rounded down, which can't move it across a whole threshold.
 pub fn Clause.is_met(self, past: [Attempt], current: Purchase) -> Bool {
+  claim @reading(past, current) returns _
+
+  // The figure, in whole dollars if it's money, is on the chosen side of the threshold.
   spec is_money = @measure is :amount | :spent | :spent_plus_this
   claim result == match @reading(past, current) {
     :saw(figure) => {
@@ -162,6 +165,7 @@ spec fn is_remembered(clause: Clause, past: [Attempt], position: Size, current: 
 pub fn Clause.remembered(self, past: [Attempt], current: Purchase) -> Size? {
   claim match result {
     some(latest) => latest < past.size
+      and @is_met(past[..latest], past[latest].purchase) returns _
       and is_remembered(self, past, latest, current)
       and every i in latest + 1..past.size { not is_remembered(self, past, i, current) }
     none => every i in 0..past.size { not is_remembered(self, past, i, current) }
