@@ -1,5 +1,6 @@
 // The figures for a whole backtest. They go by what happened to each purchase, and never add up
 // the rules' own figures, which overlap.
+import ../engine/purchase { Outcome }
 import ./case { Case }
 
 // Money is in cents. Fraud that was `flagged` went to review, but wasn't stopped.
@@ -19,15 +20,18 @@ spec fn tried_by_thief(case: Case) -> Int {
   case.lines.filter(it => it.story.is_fraud).sum(it => it.attempt.purchase.cents)
 }
 
-spec fn kept_from_thief(case: Case) -> Int {
+spec fn fraud_that_was(outcome: Outcome, case: Case) -> Int {
   case.lines
-    .filter(it => it.story.is_fraud and it.attempt.outcome == :declined)
+    .filter(it => it.story.is_fraud and it.attempt.outcome == outcome)
     .sum(it => it.attempt.purchase.cents)
 }
 
 pub fn Totals.of(cases: [Case]) -> Totals {
   // A theft and its money count once, however many rules fired.
-  claim result.prevented == cases.sum(kept_from_thief)
+  claim result.prevented == cases.sum(case => fraud_that_was(:declined, case))
+  claim result.flagged == cases.sum(case => fraud_that_was(:reviewed, case))
+  claim result.missed == cases.sum(case => fraud_that_was(:approved, case))
+  claim result.thefts == cases.count(case => any it in case.lines { it.story.is_fraud })
   claim result.caught == cases.count(case => any it in case.lines {
     it.story.is_fraud and it.attempt.outcome != :approved
   })
@@ -35,6 +39,9 @@ pub fn Totals.of(cases: [Case]) -> Totals {
   claim result.customers_declined == cases.count(case => any it in case.lines {
     not it.story.is_fraud and it.attempt.outcome == :declined
   })
+
+  // A purchase is reviewed once, whether it's fraud or not.
+  claim result.reviews == cases.sum(case => case.lines.count(it => it.attempt.outcome == :reviewed))
 
   // The report never takes credit for more fraud than there was, and loses none of it.
   claim result.caught <= result.thefts <= cases.size
@@ -54,6 +61,9 @@ pub fn Totals.of(cases: [Case]) -> Totals {
 fn Totals.add(edit self, case: Case) {
   claim @prevented + @flagged + @missed
     == old (@prevented + @flagged + @missed) + tried_by_thief(case)
+  claim @prevented == old @prevented + fraud_that_was(:declined, case)
+  claim @flagged == old @flagged + fraud_that_was(:reviewed, case)
+  claim @missed == old @missed + fraud_that_was(:approved, case)
 
   @thefts += Int(case.is_theft())
   @caught += Int(case.is_caught())
