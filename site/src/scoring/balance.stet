@@ -1,5 +1,6 @@
 // Weighs fraud stopped against its price, by the analyst's own estimates.
 import json { Json }
+import ./case { Case }
 import ./totals { Totals }
 
 pub type Cost = Int where 0 <= it <= 1_000_000, "Enter whole dollars, from 0 to 1,000,000."
@@ -19,6 +20,14 @@ pub Estimates is Json
 pub data Balance { prevented: Int, recovered: Int, customer_cost: Int, review_cost: Int }
 
 pub fn Balance.of(totals: Totals, estimates: Estimates) -> Balance {
+  claim result.prevented == totals.prevented
+  claim result.customer_cost == totals.customers_declined * (100 * estimates.customer_dollars)
+  claim result.review_cost == totals.reviews * (100 * estimates.review_dollars)
+
+  // What's recovered is her share of the reviewed fraud, rounded down to a cent.
+  spec hundredths = totals.flagged * estimates.recovered_percent
+  claim if totals.flagged >= 0 { 0 <= hundredths - 100 * result.recovered < 100 }
+
   Balance {
     prevented: totals.prevented,
     recovered: totals.flagged * estimates.recovered_percent / 100,
@@ -27,4 +36,27 @@ pub fn Balance.of(totals: Totals, estimates: Estimates) -> Balance {
   }
 }
 
-pub fn Balance.net(self) -> Int { @prevented + @recovered - @customer_cost - @review_cost }
+pub fn Balance.net(self) -> Int {
+  claim result + @customer_cost + @review_cost == @prevented + @recovered
+
+  @prevented + @recovered - @customer_cost - @review_cost
+}
+
+// No estimates make the rules look worth more than the fraud that they declined or sent to review.
+pub proof fn net_is_at_most_the_fraud_caught(cases: [Case], estimates: Estimates) {
+  claim if Totals.of(cases) returns totals {
+    Balance.of(totals, estimates).net() <= totals.prevented + totals.flagged
+  }
+}
+
+// Nor do rules look better for letting fraud go, or for bothering more people. Fraud that's
+// reviewed in place of being declined has been let go too.
+pub proof fn doing_worse_never_pays(better: Totals, worse: Totals, estimates: Estimates) {
+  require better.flagged >= 0 and worse.flagged >= 0
+  require worse.prevented <= better.prevented
+  require worse.prevented + worse.flagged <= better.prevented + better.flagged
+  require worse.customers_declined >= better.customers_declined and worse.reviews >= better.reviews
+  claim if Balance.of(worse, estimates) returns low and Balance.of(better, estimates) returns high {
+    if low.net() returns less and high.net() returns more { less <= more }
+  }
+}
