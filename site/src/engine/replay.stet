@@ -1,10 +1,11 @@
 // Replays one card's purchases in order. This is the only place where a past is put together.
 import ./purchase { Attempt, Purchase }
-import ./rule { Rule, decide }
+import ./rule { Rule, decide, is_obeyed }
 
 pub fn replay(rules: [Rule], purchases: [Purchase]) -> List<Attempt> {
   claim result.size == purchases.size
   claim every i in 0..purchases.size { result[i] == decide(rules, result[..i], purchases[i]) }
+  claim every attempt in result { is_obeyed(rules, attempt) }
 
   var past = List<Attempt>()
   for purchase in purchases { past.push(decide(rules, past, purchase)) }

@@ -22,6 +22,15 @@ pub fn Rule.fires(self, past: [Attempt], current: Purchase) -> Bool {
   @is_on and not @clauses.is_empty() and @clauses.all(clause => clause.holds(past, current))
 }
 
+// A rule that fired got at least what it asked for.
+pub spec fn is_obeyed(rules: [Rule], attempt: Attempt) -> Bool {
+  every i in attempt.fired {
+    i < rules.size
+      and attempt.outcome != :approved
+      and (rules[i].action == :review or attempt.outcome == :declined)
+  }
+}
+
 // Every rule is tried, so that each gets the credit or the blame. A decline outranks a review.
 pub fn decide(rules: [Rule], past: [Attempt], current: Purchase) -> Attempt {
   claim result.purchase == current
@@ -30,6 +39,7 @@ pub fn decide(rules: [Rule], past: [Attempt], current: Purchase) -> Attempt {
   claim (result.outcome == :approved) == every rule in rules { not rule.fires(past, current) }
   claim (result.outcome == :declined)
     == any rule in rules { rule.action == :decline and rule.fires(past, current) }
+  claim is_obeyed(rules, result)
 
   // Nobody is turned away by rules that only ask for a review, or are switched off.
   claim if rules.all(rule => rule.action == :review or not rule.is_on) {

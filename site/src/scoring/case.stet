@@ -1,7 +1,7 @@
 // A case is one card after its replay. This is where decisions first meet the true labels.
 import ../engine/purchase { Attempt, Outcome }
 import ../engine/replay { later_purchases_change_nothing, replay }
-import ../engine/rule { Rule }
+import ../engine/rule { Rule, is_obeyed }
 import ./card { Card, Story }
 
 pub data Line { attempt: Attempt, story: Story }
@@ -20,6 +20,8 @@ pub fn Case.new(rules: [Rule], card: Card) -> Case {
   claim every i, line in result.lines {
     line.attempt == decided[i] and line.story == card.history[i].story
   }
+
+  claim every line in result.lines { is_obeyed(rules, line.attempt) }
 
   attempts = replay(rules, card.purchases())
   var lines = List<Line>()
@@ -44,6 +46,9 @@ pub proof fn decisions_are_blind(rules: [Rule], one: Card, other: Card, shared: 
 // A card's case has the same position as the card.
 pub fn backtest(rules: [Rule], cards: [Card]) -> List<Case> {
   claim result.size == cards.size and every i, card in cards { result[i] == Case(rules, card) }
+  claim every case in result {
+    every line in case.lines { is_obeyed(rules, line.attempt) }
+  }
 
   cards.map(card => Case(rules, card))
 }

@@ -20,7 +20,7 @@ spec fn tried_by_thief(case: Case) -> Int {
   case.lines.filter(it => it.story.is_fraud).sum(it => it.attempt.purchase.cents)
 }
 
-spec fn fraud_that_was(outcome: Outcome, case: Case) -> Int {
+pub spec fn fraud_that_was(outcome: Outcome, case: Case) -> Int {
   case.lines
     .filter(it => it.story.is_fraud and it.attempt.outcome == outcome)
     .sum(it => it.attempt.purchase.cents)
