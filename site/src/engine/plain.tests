@@ -1,6 +1,7 @@
 // A slow, plain version of the engine, from README.md. It calls none of the engine's functions.
 import ./clause { Clause, Reading }
-import ./purchase { Attempt, Purchase }
+import ./purchase { Attempt, Outcome, Purchase }
+import ./rule { Rule }
 import ./shop { Shop }
 import ./window { Scope, Window }
 
@@ -68,4 +69,17 @@ pub fn last_met(clause: Clause, past: [Attempt], current: Purchase) -> Size? {
   }
 
   if is_met(clause, past, current) { past.size } else { found }
+}
+
+pub fn decide(rules: [Rule], past: [Attempt], purchase: Purchase) -> Attempt {
+  var fired = List<Size>()
+  for position, rule in rules {
+    holding = rule.clauses.count(clause => last_met(clause, past, purchase) is not none)
+    if rule.is_on and holding > 0 and holding == rule.clauses.size { fired.push(position) }
+  }
+
+  var outcome = Outcome.approved
+  if fired.size > 0 { outcome = :reviewed }
+  if fired.any(position => rules[position].action == :decline) { outcome = :declined }
+  Attempt { purchase, outcome, fired }
 }
