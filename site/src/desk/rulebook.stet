@@ -19,10 +19,19 @@ pub fn Rulebook.new(rules: [Rule]) -> Rulebook {
   book
 }
 
-pub fn Rulebook.position(self, id: Int) -> Size? { @rules.find_where(rule => rule.id == id) }
+pub fn Rulebook.position(self, id: Int) -> Size? {
+  claim every i, rule in @rules { (result == i) == (rule.id == id) }
+  claim if result is some(i) { i < @rules.size }
+
+  @rules.find_where(rule => rule.id == id)
+}
 
 // Adds a rule under a new id, at a position or else at the end.
 pub fn Rulebook.insert(edit self, position: Size, rule: Rule) {
+  spec at = min(position, old @rules.size)
+  claim @rules.size == old @rules.size + 1 and @rules.without(at) == old @rules
+  claim @rules[at] == Rule { ..rule, id: old @next_id }
+
   @rules.insert(min(position, @rules.size), Rule { ..rule, id: @next_id })
   @next_id += 1
 }
@@ -31,6 +40,11 @@ pub fn Rulebook.insert(edit self, position: Size, rule: Rule) {
 // is added.
 pub fn Rulebook.save(edit self, rule: Rule) {
   claim every i, other in old @rules { other.id == rule.id or @rules[i] == other }
+  claim if (old self).position(rule.id) is some(i) {
+    @rules == (old @rules).with_item_at(i, rule)
+  } else {
+    @rules == old @rules + [Rule { ..rule, id: old @next_id }]
+  }
 
   if @position(rule.id) is some(i) { @rules[i] = rule } else { @insert(@rules.size, rule) }
 }
@@ -43,9 +57,20 @@ pub fn Rulebook.rules_with(self, draft: Rule) -> List<Rule> {
 }
 
 pub fn Rulebook.switch(edit self, id: Int, is_on: Bool) {
+  claim @rules.size == old @rules.size
+  claim every i, rule in old @rules {
+    @rules[i] == if rule.id == id { Rule { ..rule, is_on } } else { rule }
+  }
+
   if @position(id) is some(i) { @rules[i].is_on = is_on }
 }
 
 pub fn Rulebook.remove(edit self, id: Int) {
+  claim if (old self).position(id) is some(i) {
+    @rules == (old @rules).without(i)
+  } else {
+    @rules == old @rules
+  }
+
   if @position(id) is some(i) { _ = @rules.remove(i) }
 }
