@@ -1,0 +1,94 @@
+// Opens the page on drawn rules and cards, and reads it back against the plain backtest.
+import test_tabs { css, wait }
+import ../app
+import ../engine/rule { Rule }
+import ../month/source { Months }
+import ../scoring/balance { Estimates }
+import ../scoring/card { Card }
+import ../scoring/drawn { draw_cards, draw_rules }
+import ../scoring/plain_report { rows_of }
+import ../views/numbers { dollars }
+import ../views/rule_parts { letter }
+import ./sample_page { figures, open_sample, table_rows }
+
+with test_tabs, Months = DrawnMonth {}
+
+const cards: List<Card> = [1, 2, 3, 4, 5, 6].flat_map(seed => draw_cards(seed))
+
+data DrawnMonth {}
+
+DrawnMonth is Months {
+  fn cards(self, number: Int) -> List<Card> { cards }
+}
+
+fn net(rules: [Rule]) -> Int { plain_report.net(rows_of(rules, cards), Estimates {}) }
+
+// Here the month is replayed with the rule switched off, where the page takes it out.
+fn worth(rules: [Rule], position: Size) -> Int {
+  var others: List<Rule> = rules
+  others[position].is_on = false
+  net(rules) - net(others)
+}
+
+fn theft_on(card: Card) -> Text {
+  fraud = card.history.filter(it => it.story.is_fraud)
+  "{card.holder} {fraud[0].story.label}, {dollars(fraud.sum(it => it.purchase.cents))}"
+}
+
+test "the overview has a plain version's figures, for drawn rules" {
+  set_time_limit(120s)
+  rules = draw_rules(each(1..=8))
+  rows = rows_of(rules, cards)
+  totals = plain_report.totals(rows)
+
+  tab = open_sample(rules)
+  [prevented, declined, _, benefit] = figures(tab) else panic("the scoreboard has four figures")
+  expect prevented == dollars(totals.prevented) and benefit == dollars(net(rules))
+  expect declined == "{totals.customers_declined}"
+  expect tab.texts(css(".score .context"))[2] == "{totals.reviews} in the month"
+  expect tab.texts(css(".thefts h2")) == ["{totals.caught} of {totals.thefts} thefts caught"]
+  expect tab.texts(css(".thefts li"))[1..]
+    == ["{dollars(totals.flagged)} only reviewed", "{dollars(totals.missed)} missed"]
+  expect tab.count(css(".tile")) == totals.thefts
+  expect tab.count(css(".person")) == totals.customers_declined
+
+  loads = plain_report.days(rows).map(day => day.fraud + day.honest)
+  expect tab.texts(css(".day .count")) == loads.filter(load => load > 0).map(load => "{load}")
+}
+
+test "each rule has a plain version's figures and worth, for drawn rules" {
+  set_time_limit(120s)
+  seed = each(1..=4)
+  rules = draw_rules(seed) + draw_rules(seed + 4)
+  rows = rows_of(rules, cards)
+
+  var table = List<Text>(), sole = List<Size>(), remarks = List<Text>()
+  for position, rule in rules {
+    if not rule.is_on { continue }
+    credit = plain_report.credit(rows, rules, position)
+    cells: List<Text> = [
+      "{letter(position)} {rule.name}", "{credit.caught}", "{credit.caught_alone.size}",
+      dollars(credit.prevented), "{credit.customers_declined}", "{credit.reviews}",
+      dollars(worth(rules, position)),
+    ]
+    table.push(cells.join(" | "))
+    sole += credit.caught_alone
+    if credit.caught == 0 {
+      remarks.push("It caught nothing.")
+    } else if credit.caught_alone.is_empty() {
+      remarks.push("Another rule also caught each of its thefts.")
+    }
+  }
+
+  tab = open_sample(rules)
+  tab.click("Rule by rule")
+  wait(1s)
+  expect table_rows(tab) == table
+  expect tab.texts(css(".catches p")) == remarks
+  expect tab.texts(css(".catch")) == sole.map(card => theft_on(cards[card]))
+
+  caught = plain_report.totals(rows).caught
+  expect tab.texts(css(".comparison hgroup p"))[0].starts_with(
+    "{caught} thefts caught: {sole.size} by one rule alone, and {caught - sole.size} by several."
+  )
+}
