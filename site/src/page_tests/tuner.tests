@@ -1,5 +1,7 @@
 import test_tabs { css, wait }
 import ../app
+import ../engine/clause { Clause }
+import ../engine/rule { Rule }
 import ../month/source { Months }
 import ../scoring/samples
 import ./sample_page { SampleMonths, drawn_size, figures, open_sample, set_field }
@@ -38,4 +40,27 @@ test "the bars follow a change of measure, and go when their clause does" {
   tab.click(css("[aria-label='Clause 2'] .remove"))
   wait(1s)
   expect tab.count(css(".tuner")) == 0
+}
+
+test "the bars of a second clause count the other rules, and follow the estimates" {
+  (large, watch) = (samples.rules[0], samples.rules[2])
+  always_true = Clause { measure: :attempts, threshold: 1 }
+  tab = open_sample([Rule { ..large, clauses: [always_true] + large.clauses }, watch])
+  tab.click("Edit Large")
+  tab.click(css("[aria-label='Clause 2'] .tune"))
+  wait(1s)
+
+  // Watch reviews whatever Large lets through, for $15 each, and recovers a quarter of the fraud.
+  expect tab.texts(css(".tuner .net")) == ["$418", "$418", "$638", "$638", "$638", "$873", "$183"]
+  expect tab.attribute(css(".tuner button:first-child"), "data-tip")
+    == "$900 prevented, 2 good customers declined, 3 reviews"
+
+  tab.type("Cost of a declined customer", "500")
+  tab.press("enter")
+  expect tab.texts(css(".tuner .missed .net")) == ["−$83", "−$83"]
+
+  tab.click(css(".threshold", text: "$800"))
+  wait(1s)
+  expect tab.texts(css(".readback strong")) == ["1 or more", "$800 or more"]
+  expect figures(tab)[3] == "$873"
 }
