@@ -1,8 +1,11 @@
 import test_tabs { css }
 import ../app
+import ../desk/ideas { starting_rules }
 import ../engine/clause { Clause }
 import ../engine/rule { Rule }
+import ../engine/samples { buy }
 import ../month/source { Months }
+import ../scoring/card { Card, Labeled }
 import ./sample_page { SampleMonths, drawn_size, open_sample }
 
 with test_tabs, Months = SampleMonths {}
@@ -61,4 +64,68 @@ test "a bar goes to its purchase, and there's no step past the last" {
   expect tab.texts(css(".verdict strong"))[0] == "Sent to review: $110.00 at Greenway Market"
   tab.press("right")
   expect tab.is_visible("Purchase 3 of 3") and tab.count(css(".future")) == 0
+}
+
+test "all that the rules could see is the purchases before this one, going either way" {
+  tab = open_sample()
+  tab.click("Dev was declined")
+  expect tab.is_visible("This is the card's first purchase.")
+  tab.click("Next purchase")
+  tab.click("Next purchase")
+  expect tab.texts(css(".earlier td")) == [
+    "1h 10m", "Aurum Jewelers In person", "Declined $320.00",
+    "1h 40m", "Volt Electronics In person", "Declined $350.00",
+  ]
+
+  tab.click("Previous purchase")
+  expect tab.texts(css(".earlier td"))
+    == ["30m 00s", "Volt Electronics In person", "Declined $350.00"]
+}
+
+test "a purchase that was only reviewed is shown as spent, and not as prevented" {
+  tab = open_sample()
+  tab.click("Ben: $0 of $250 prevented")
+  tab.click("Next purchase")
+  expect tab.texts(css(".earlier td")) == ["1m 00s", "GiftNow Cards Online", "$120.00"]
+  expect tab.count(css(".timeline .flagged")) == 2 and tab.count(css(".verdict.flagged")) == 1
+}
+
+test "each rule that's on has its own verdict, under its own letter" {
+  tab = open_sample()
+  tab.click("Use Luxury")
+  tab.click("Cat was declined")
+  expect tab.texts(css(".reason h4")) == ["A Large Decline", "C Watch Review"]
+  expect tab.count(css(".timeline .honest")) == 1 and tab.count(css(".timeline .missed")) == 1
+  tab.press("escape")
+  tab.click("Ben: $0 of $250 prevented")
+  expect tab.texts(css(".reason h4")) == ["A Large Didn't fire", "C Watch Review"]
+}
+
+test "a theft that no rule caught opens at its largest purchase" {
+  tab = open_sample([])
+  tab.click("Ann: $0 of $902 prevented")
+  expect tab.texts(css(".verdict strong"))[0] == "Approved: $900.00 at GadgetBarn"
+}
+
+// The brief's own example, with one large purchase on each side of the hour.
+data CardTesting {}
+
+CardTesting is Months {
+  fn cards(self, number: Int) -> List<Card> {
+    purchases = [
+      buy(0, 1, :tip_jar), buy(4, 2, :tune_box), buy(10, 9, :pixel_arcade),
+      buy(70, 150, :volt), buy(71, 800, :volt),
+    ]
+    [Card("Ann", purchases.map(purchase => Labeled { purchase, story: :card_testing }))]
+  }
+}
+
+test "three small purchases stay true for an hour, and no longer" with Months = CardTesting {} {
+  tab = open_sample(starting_rules[..1])
+  tab.click("Ann: $150 of $962 prevented")
+  expect tab.texts(css(".reading")) == ["saw 3, 1h 00m ago", "saw $150.00"]
+  expect tab.count(css(".check [aria-label=True]")) == 2
+  tab.click("Next purchase")
+  expect tab.texts(css(".reading")) == ["saw 0", "saw $800.00"]
+  expect tab.count(css(".check [aria-label=True]")) == 1
 }
