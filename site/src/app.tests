@@ -54,6 +54,14 @@ test "the first screen agrees with a plain version of the starting rules" {
   expect crowds.sum() == declined.size and crowds == crowds.sorted().reversed()
 }
 
+test "the next month is another one" {
+  (first, second) =
+    (make_month(1).sum(it => it.history.size), make_month(2).sum(it => it.history.size))
+  tab = open_tab("/")
+  tab.click("Next month")
+  expect first != second and tab.is_visible("{second.with_commas()} made-up purchases")
+}
+
 test "following the tip spares honest customers and loses nothing" {
   tab = open_tab("/")
   tab.click("Edit Three small, then big")

@@ -92,6 +92,11 @@ test "a threshold is kept for a measure of the same unit, and reset for another"
   expect tab.value("Threshold") == "100"
   set_field(tab, 1, "measure", "Different shops")
   expect tab.value("Threshold") == "3"
+
+  // An hour would seldom have three purchases to compare with.
+  set_field(tab, 1, "measure", "Amount against the average")
+  expect tab.texts(css(".readback"))
+    == ["this purchase is 500% or more of the average one within 30 days"]
 }
 
 test "Undo puts a deleted rule back in its place, even while a new one is being written" {
@@ -103,6 +108,28 @@ test "Undo puts a deleted rule back in its place, even while a new one is being 
   tab.click("Undo")
   tab.click("Save rule")
   expect rule_names(tab) == ["Large", "Luxury", "Watch", "Impossible travel"]
+}
+
+test "Undo doesn't switch on a rule that was off" {
+  tab = open_sample()
+  tab.click("Use Luxury")
+  tab.click("Delete Luxury")
+  tab.click("Undo")
+  expect not tab.is_checked("Use Luxury") and figures(tab)[1] == "1"
+}
+
+test "two tabs that are each writing a new rule keep both" {
+  (one, other) = (open_sample(), open_tab("/"))
+  one.click("Add a rule")
+  one.click("Impossible travel")
+  other.click("Add a rule")
+  other.click("Gift card habit")
+  expect other.texts(css(".editor .rule-tag")) == ["D"]
+  one.click("Save rule")
+  other.click("Save rule")
+  wait(1s)
+  expect rule_names(one) == ["Large", "Luxury", "Watch", "Impossible travel", "Gift card habit"]
+  expect rule_names(other) == rule_names(one)
 }
 
 test "an edit isn't lost when another tab deletes the rule" {

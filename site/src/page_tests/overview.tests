@@ -1,6 +1,8 @@
 import test_tabs { css }
 import ../app
+import ../engine/rule { Rule }
 import ../month/source { Months }
+import ../scoring/samples
 import ./sample_page { SampleMonths, drawn_size, open_sample }
 
 with test_tabs, Months = SampleMonths {}
@@ -27,6 +29,14 @@ test "each good customer who was declined appears once, a theft's victim among t
   expect tab.texts(css(".turned-away small")) == ["1 person", "1 person"]
   expect tab.count(css(".person")) == 2
   expect tab.is_visible("Cat was declined") and tab.is_visible("Dev was declined")
+}
+
+test "a customer who's declined on two outings is listed once, under the first" {
+  tab = open_sample([Rule { ..samples.rules[2], action: :decline }])
+
+  // Dev's third purchase, which is everyday shopping, is now declined too.
+  expect tab.texts(css(".turned-away h3")) == ["Splurge", "Shopping day"]
+  expect tab.count(css(".person")) == 2
 }
 
 test "reviews fall on their own days, and a day that's just at capacity isn't over it" {
