@@ -1,0 +1,266 @@
+# Mistakes for plant_mistakes.py. Paths are under site/src.
+
+# Five got past the page tests in the build. They weren't written down, so here is one for each of
+# the six checks that were added for them.
+
+The smallest crowd of declined customers comes first
+  file: views/overview.stet
+  right: .sorted_by(group => -group.cards.size)
+  wrong: .sorted_by(group => group.cards.size)
+  tests: app.tests
+
+Every bar of a replay goes to the first purchase
+  file: views/card_replay.stet
+  right: on.click={@step = i}
+  wrong: on.click={@step = 0}
+  tests: page_tests/card_replay.tests
+
+A replay steps past its last purchase
+  file: views/card_replay.stet
+  right: clamp(0, case.lines.size - 1)
+  wrong: clamp(0, case.lines.size)
+  tests: page_tests/card_replay.tests
+
+The editor shows the change in losses as the net
+  file: views/rule_editor.stet
+  right: <Change figure={:net}/>
+  wrong: <Change figure={:prevented}/>
+  tests: page_tests/editing.tests
+
+A rule's worth is left over from another month
+  file: desk/trials.stet
+  right: restart on rule_sets, desk.cards
+  wrong: restart on rule_sets
+  tests: page_tests/rule_report.tests
+
+The ledger names the missed fraud as what was reviewed
+  file: views/ledger.stet
+  right: exact_dollars(totals.flagged)
+  wrong: exact_dollars(totals.missed)
+  tests: page_tests/scoreboard.tests
+
+# Each of these once got past every test.
+
+Thefts caught alone are given as caught by several
+  file: views/rule_report.stet
+  right: {desk.totals.caught - alone} by several
+  wrong: {alone} by several
+  tests: page_tests/drawn_rules.tests
+
+Rules with a sole catch are counted, and not their thefts
+  file: views/rule_report.stet
+  right: @rows.sum(row => row.alone)
+  wrong: @rows.count(row => row.alone > 0)
+  tests: page_tests/drawn_rules.tests
+
+A rule whose catches are all shared caught nothing
+  file: views/rule_report.stet
+  right: if credit.caught == 0 {
+  wrong: if credit.caught_alone.size == 0 {
+  tests: page_tests/drawn_rules.tests
+
+A rule is shown with the whole month's losses prevented
+  file: views/rule_report.stet
+  right: prevented: credit.prevented,
+  wrong: prevented: if credit.prevented > 0 { desk.totals.prevented } else { 0 },
+  tests: page_tests/drawn_rules.tests
+
+The threshold chart leaves out the other rules
+  file: views/tuner.stet
+  right: desk.rules_with(with_threshold(rule, index, choice))
+  wrong: desk.rules_with(with_threshold(rule, index, choice)).filter(it => it.name == rule.name)
+  tests: page_tests/tuner.tests
+
+The threshold chart always varies the first clause
+  file: views/tuner.stet
+  right: rule.clauses[index].threshold = threshold
+  wrong: rule.clauses[min(index, 0)].threshold = threshold
+  tests: page_tests/tuner.tests
+
+A threshold that is picked goes to the first clause
+  file: views/rule_editor.stet
+  right: @rule.clauses[index].threshold = value
+  wrong: @rule.clauses[0].threshold = value
+  tests: page_tests/tuner.tests
+
+A threshold's tip calls all the fraud prevented
+  file: views/tuner.stet
+  right: dollars(totals.prevented)} prevented
+  wrong: dollars(totals.fraud())} prevented
+  tests: page_tests/tuner.tests
+
+A threshold that gains is colored as a loss
+  file: views/tuner.stet
+  right: (net else 0) < 0
+  wrong: (net else 0) > 0
+  tests: page_tests/tuner.tests
+
+All that the rules could see has the purchase being decided
+  file: views/card_replay.stet
+  right: <EarlierAttempts past={@past}
+  wrong: <EarlierAttempts past={case.lines[..max(@step, case.lines.size - 2)].map(it => it.attempt)}
+  tests: page_tests/card_replay.tests
+
+A reviewed purchase is struck out as declined
+  file: views/earlier_attempts.stet
+  right: attempt.outcome == :declined
+  wrong: attempt.outcome != :approved
+  tests: page_tests/card_replay.tests
+
+A remembered clause is labeled false
+  file: views/reasons.stet
+  right: if holds { "True" } else { "False" }
+  wrong: if clause.is_met(past, current) { "True" } else { "False" }
+  tests: page_tests/card_replay.tests
+
+A replay lists a rule that is off
+  file: views/reasons.stet
+  right: if not rule.is_on { continue }
+  wrong: if not rule.is_on and position > 99 { continue }
+  tests: page_tests/card_replay.tests
+
+A replay gives one rule another's verdict
+  file: views/reasons.stet
+  right: attempt.fired.has(position)
+  wrong: attempt.fired.size > position
+  tests: page_tests/card_replay.tests
+
+Reviewed fraud is colored as prevented
+  file: views/rule_parts.stet
+  right: true  | :reviewed => "flagged"
+  wrong: true  | :reviewed => "prevented"
+  tests: page_tests/card_replay.tests
+
+An honest purchase that was declined is colored as ordinary
+  file: views/rule_parts.stet
+  right: false | _         => "honest"
+  wrong: false | _         => "ordinary"
+  tests: page_tests/card_replay.tests
+
+A missed theft opens at its smallest purchase
+  file: scoring/case.stet
+  right: { -attempt.purchase.cents } else { i }
+  wrong: { attempt.purchase.cents } else { i }
+  tests: page_tests/card_replay.tests
+
+Previous purchase goes forward
+  file: views/card_replay.stet
+  right: on.click={on.move(-1)}
+  wrong: on.click={on.move(1)}
+  tests: page_tests/card_replay.tests
+
+A customer is listed under the last decline
+  file: scoring/breakdown.stet
+  right: first_where(line => line.is_wrongly
+  wrong: last_where(line => line.is_wrongly
+  tests: page_tests/overview.tests
+
+Setting the team's capacity resets the prices
+  file: views/review_load.stet
+  right: ..settings.estimates,
+  wrong: ..Estimates {},
+  tests: page_tests/scoreboard.tests
+
+Setting the share recovered resets the cost of a review
+  file: views/ledger.stet
+  right: recovered_percent: value,
+  wrong: recovered_percent: value, review_dollars: 15,
+  tests: page_tests/scoreboard.tests
+
+A rule can't be switched back on
+  file: views/rule_list.stet
+  right: desk.switch_rule(rule.id, checked)
+  wrong: desk.switch_rule(rule.id, false)
+  tests: page_tests/scoreboard.tests
+
+A new rule is lettered A
+  file: desk/desk.stet
+  right: else @book.value.rules.size)
+  wrong: else 0)
+  tests: page_tests/editing.tests
+
+Undo switches a rule on
+  file: desk/desk.stet
+  right: it.insert(position, rule)
+  wrong: it.insert(position, Rule { ..rule, is_on: true })
+  tests: page_tests/editing.tests
+
+A new comparison looks back two minutes
+  file: views/clause_fields.stet
+  right: @clause.window.period = :days_30
+  wrong: @clause.window.period = :minutes_2
+  tests: page_tests/editing.tests
+
+Every sample month is the first
+  file: month/source.stet
+  right: make_month(number)
+  wrong: make_month(min(number, 1))
+  tests: app.tests
+
+# These try the plain versions, and whether the drawn inputs reach the edges.
+
+A memory gives the earliest purchase that met it
+  file: engine/clause.stet
+  right: for i in reverse 0..past.size
+  wrong: for i in 0..past.size
+  tests: views/reasons.tests
+
+A remembered figure is read from the whole past
+  file: views/reasons.stet
+  right: reading_text(clause, past[..i], earlier)
+  wrong: reading_text(clause, past, earlier)
+  tests: views/reasons.tests
+
+A remembered purchase is its own past
+  file: engine/clause.stet
+  right: @is_met(past[..i], earlier)
+  wrong: @is_met(past[..i + 1], earlier)
+  tests: scoring/case.tests
+
+A figure on the threshold is under it
+  file: engine/clause.stet
+  right: :under => figure < limit
+  wrong: :under => figure <= limit
+  tests: scoring/case.tests
+
+A period leaves out its first second
+  file: engine/window.stet
+  right: now - then <= @seconds
+  wrong: now - then < @seconds
+  tests: scoring/case.tests
+
+$10 is under $10
+  file: engine/window.stet
+  right: other.cents < dollars * 100
+  wrong: other.cents <= dollars * 100
+  tests: scoring/case.tests
+
+Online is a country
+  file: engine/activity.stet
+  right: places.filter(place => place != :online)
+  wrong: places
+  tests: scoring/case.tests
+
+Only a theft that was caught is a theft
+  file: scoring/totals.stet
+  right: Int(case.is_theft())
+  wrong: Int(case.is_caught())
+  tests: scoring/case.tests
+
+A review at midnight falls on the day before
+  file: scoring/breakdown.stet
+  right: day_of(line.attempt.purchase.at)
+  wrong: day_of(max(line.attempt.purchase.at - 1, 0))
+  tests: scoring/case.tests
+
+A review rule is charged for another's declines
+  file: scoring/credit.stet
+  right: line.attempt.outcome == :reviewed
+  wrong: line.attempt.outcome != :approved
+  tests: scoring/case.tests
+
+Only whole dollars are recovered
+  file: scoring/balance.stet
+  right: totals.flagged * estimates.recovered_percent / 100
+  wrong: totals.flagged / 100 * estimates.recovered_percent
+  tests: scoring/case.tests
