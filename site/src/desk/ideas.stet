@@ -3,7 +3,6 @@ import ../engine/activity
 import ../engine/clause { Clause }
 import ../engine/purchase { Attempt, Purchase }
 import ../engine/rule { Rule }
-import ../engine/shop { Shop }
 import ../engine/window { Window }
 
 pub const starting_rules: List<Rule> = [
@@ -110,16 +109,11 @@ pub proof fn three_small_then_big_fires(
 
   // The third purchase saw three shops, so it met the first clause, which is still remembered.
   (burst, before) = (starting_rules[0].clauses[0], past[..third])
-  prove before[first] == past[first] and before[second] == past[second]
   if activity.attempts(burst.window, before, c) returns tried {
     prove tried.has(a) and tried.has(b) and tried.has(c)
-    pigeonhole([a, b, c], it => it.shop, Shop.all.filter(shop => tried.any(it => it.shop == shop)))
   }
 
   prove if activity.shops(burst.window, before, c) returns shops { shops >= 3 }
-  prove if burst.is_met(before, c) returns is_met { is_met }
-  prove if burst.is_met(before, c) returns _ and burst.holds(past, current) returns holds { holds }
-  prove starting_rules[0].clauses[1].holds(past, current)
 }
 
 // And it turns away nobody who's spending under $150, or who tried fewer than three purchases under
@@ -133,16 +127,12 @@ pub proof fn three_small_then_big_spares_others(past: [Attempt], current: Purcha
   claim not starting_rules[0].fires(past, current)
 
   // A burst that's remembered ended within the hour, and began at most 10 minutes before that.
-  (burst, large) = (starting_rules[0].clauses[0], starting_rules[0].clauses[1])
-  prove large.holds(past, current) == (current.cents >= 15_000)
+  burst = starting_rules[0].clauses[0]
   if current.cents >= 15_000 {
-    prove past.count(it => burst.window.includes(it.purchase, current)) <= small
     prove if burst.is_met(past, current) returns is_met { not is_met }
     if burst.remembered(past, current) returns some(i) {
       then = past[i].purchase
-      prove past[..i + 1].count(it => burst.window.includes(it.purchase, then)) >= 3
       prove past.count(it => burst.window.includes(it.purchase, then)) >= 3
-      prove small >= 3
     }
   }
 }
