@@ -6,6 +6,8 @@ Write rules over a card's recent activity, replay a month of made-up purchases t
     stet test           # some of the tests need Chromium
     stet prove
 
+`slow/plant_mistakes.py` plants each mistake in slow/mistakes.txt in a copy of the project, and sees that a test catches it. It takes about five minutes.
+
 ## Using it
 
 - **Edit or add a rule.** Its clauses count, total or compare activity over a sliding period, and it ends in review or decline. The results follow as you type. A clause can *stay true* for a while, which is how to say "three small purchases, and later a large one".
@@ -31,7 +33,7 @@ They choose the earlier purchases that a clause counts, totals or compares with.
 
 A purchase that can't meet a clause is neither "at least" nor "under". The card's replay gives the reason in place of a figure, such as "not for gift cards" or "not under $10", and the one for "Made" if it fails both.
 
-Once it's met, a clause that *stays true* does so for later purchases of any kind, and the replay shows what it saw then, and how long ago. There, "at this shop" means the shop of the purchase that met it.
+Once it's met, a clause that *stays true* does so for later purchases of any kind, and the replay shows what it saw then, and how long ago. There, "at this shop" means the shop of the purchase that met it. That purchase may have been declined, so a declined one that would have taken "Money spent, plus this one" to its limit keeps the clause true, though it's in no later total.
 
 ## Where the brief was silent
 
@@ -45,25 +47,44 @@ Once it's met, a clause that *stays true* does so for later purchases of any kin
 
 ## The rules that it keeps
 
-These are **proved** for any rules and purchases, for calls that return. It isn't proved that the code never panics.
+These are **proved** for any rules and purchases.
 
 | Rule | Where, in site/src |
 |-|-|
 | **A decision never sees later purchases or the true label.** Two cards that begin with the same purchases get the same decisions on them, however they're labeled and whatever follows. | `decisions_are_blind` in scoring/case.stet |
 | **A declined purchase is an attempt, and never money spent.** Adding one to a card's past changes no total, average or largest amount, and adds one to the attempts in any window that includes it. | engine/clause.stet, engine/activity.stet |
 | **A theft counts once,** however many rules caught it. So does its money, and so does a declined customer. Prevented, reviewed and missed fraud add up to exactly what the thieves tried. | `Totals.of` in scoring/totals.stet |
+| **The brief's example.** After three purchases under $10, at different shops within 10 minutes, the unedited "Three small, then big" fires on $150 or more for an hour. It never fires on less, or without three attempts under $10 in the last 70 minutes. | desk/ideas.stet |
+| A window takes in exactly the purchases that are in its period, and fit "Made" and "Each under". | engine/window.stet |
+| Each of the nine measures gives the figure that's described above, and has none only in the cases that are given there. A percentage is rounded down. | `Clause.reading` in engine/clause.stet, engine/activity.stet |
+| A clause is met exactly when it has a figure on the chosen side of its threshold. One that's right on it is "at least". | `Clause.is_met` in engine/clause.stet |
+| A clause holds exactly when this purchase meets it, or an earlier one did within "Stays true for". It remembers the latest of those earlier ones. | `Clause.holds` and `Clause.remembered` in engine/clause.stet |
 | An earlier purchase that a clause's window leaves out changes none of its figures. If it leaves out the purchase that's being decided, any other left-out purchase in its place gets the same count or total. | the two `…_left_out_adds_nothing` proofs in engine/clause.stet |
 | "Money spent, plus this one" has a total exactly when this purchase is in the window, and only then can this purchase meet it. The total is its amount plus what was spent in the window. | `Clause.reading` and `Clause.is_met` in engine/clause.stet |
 | When a clause has a reason in place of a figure, that reason is true of the purchase. | `Clause.reading` in engine/clause.stet |
 | A purchase is declined exactly when a decline rule fires, and approved exactly when no rule does. | `decide` in engine/rule.stet |
 | The thefts listed for one rule alone are exactly those that it caught and no other did. | scoring/credit.stet |
+| Prevented, reviewed and missed are the fraud that was declined, sent to review and approved. Each card with any fraud is one theft, and each reviewed purchase is one review. | `Totals.of` in scoring/totals.stet |
+| Each day has just its own reviews, fraud and honest, and the 30 days add up to the month's. Each theft and each declined customer is in just one story's group. | scoring/breakdown.stet |
+| A decline rule answers for the fraud and the good customers that it fired on, and a review rule for those of its purchases that weren't declined. No rule has more thefts caught, losses prevented, customers declined or reviews than the month has. | `Credit.of` and `no_rule_outdoes_the_total` in scoring/credit.stet |
+| The net benefit is the losses prevented, plus your share of the reviewed fraud rounded down to a cent, less your price for each declined customer and each review. It's never more than the fraud that was declined or reviewed, and never rises for letting fraud go or bothering more people. | scoring/balance.stet |
+| Saving, switching, deleting or restoring a rule changes no other rule, and no two share an id. | desk/rulebook.stet |
+
+**Where the proofs stop:**
+
+- They're about calls that return. It isn't proved that the code never panics.
+- They take the tables as given: each period's length, each shop's place and trade, and which stories are fraud.
+- They end at the figures. None says which rules and cards the page passes in, or what it draws and stores.
+
+These are **checked as it runs**: that a card's purchases are in order of time, that a review falls within the 30 days, and that thresholds and estimates are in range, whether they're typed or read from storage.
 
 These are **only tested**:
 
-- Which shops and amounts a window includes, the counts of shops, countries and declines, percentages, thresholds, and a clause's memory.
-- The words for a clause and for its reason. views/reasons.tests compares what the replay says with a plain version of each measure, under each filter.
-- Review counts, each rule's other figures, the net benefit, and the made-up months.
-- All that the page draws and saves. The tests in page_tests/ read it back on a five-card month that was scored by hand, and app.tests compares the full month with a plain version of the starting rules.
+- That no decision in a whole month depends on the order of the rules. That's in scoring/case.tests, which also compares whole backtests of drawn and ready-made rules with a plain version.
+- The words for a clause and for its reason. views/reasons.tests compares what the replay says with a plain version of each measure, under each filter, with and without "Stays true for".
+- A rule's worth, the thefts caught "by several", the threshold chart, the results of an unsaved edit, and the purchase that a card opens at.
+- The periods' lengths and the made-up months. Most rows of the table of shops have no check.
+- All that the page draws and saves. The tests in page_tests/ read it back on a five-card month that was scored by hand, and against the plain backtest for drawn rules. app.tests compares the full month with a plain version of the starting rules.
 
 ## The code
 
