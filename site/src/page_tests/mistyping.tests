@@ -28,3 +28,30 @@ test "a price with cents in Each under isn't taken for any amount" {
   wait(1s)
   expect figures(tab)[..2] == ["$2", "0"]
 }
+
+test "a mistyped number stays in its field, and is neither replayed nor saved" {
+  set_time_limit(120s)
+  name = each("threshold", "under")
+  text = each("2.99", "$5", "0", "1000001")
+  next_click = each(
+    "Review",
+    "Add a clause",
+    "Dismiss this tip",
+    css("[aria-label='Clause 1'] .tune"),
+    css("[aria-label='Clause 2'] .remove"),
+  )
+
+  tab = open_sample([small])
+  (saved, before) = (tab.stored(:local, "rulebook"), figures(tab))
+  tab.click("Edit Small")
+  set_field(tab, 1, name, text)
+  tab.click(next_click)
+  tab.click("Save rule")
+  wait(1s)
+  expect tab.stored(:local, "rulebook") == saved and figures(tab) == before
+  expect tab.value(css("[aria-label='Clause 1'] [name={name}]")) == text
+
+  set_field(tab, 1, name, "7")
+  tab.click("Save rule")
+  expect tab.texts(css(".sentence dd"))[0].contains("7")
+}
