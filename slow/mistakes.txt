@@ -79,8 +79,8 @@ The threshold chart always varies the first clause
 
 A threshold that is picked goes to the first clause
   file: views/rule_editor.stet
-  right: @rule.clauses[index].threshold = value
-  wrong: @rule.clauses[0].threshold = value
+  right: @rule.clauses[index].threshold.set(value)
+  wrong: @rule.clauses[0].threshold.set(value)
   tests: page_tests/tuner.tests
 
 A threshold's tip calls all the fraud prevented
@@ -187,8 +187,8 @@ Undo switches a rule on
 
 A new comparison looks back two minutes
   file: views/clause_fields.stet
-  right: @clause.window.period = :days_30
-  wrong: @clause.window.period = :minutes_2
+  right: @clause.window.period.set(:days_30)
+  wrong: @clause.window.period.set(:minutes_2)
   tests: page_tests/editing.tests
 
 Every sample month is the first

@@ -75,6 +75,14 @@ test "a rule needs a name and a clause" {
   expect tab.is_disabled("Save rule") and tab.is_disabled("Remove this clause")
 }
 
+test "the results follow a rule that has no name yet" {
+  tab = open_sample()
+  tab.click("Edit Large")
+  tab.type("Rule name", "")
+  set_field(tab, 1, "threshold", "125")
+  expect figures(tab)[0] == "$1,030"
+}
+
 test "removing a half-typed clause leaves the next one as it was" {
   tab = open_sample()
   tab.click("Edit Large")

@@ -50,8 +50,26 @@ test "a mistyped number stays in its field, and is neither replayed nor saved" {
   wait(1s)
   expect tab.stored(:local, "rulebook") == saved and figures(tab) == before
   expect tab.value(css("[aria-label='Clause 1'] [name={name}]")) == text
+  expect tab.has_text(css(".readback"), "The results are waiting for a whole number")
 
   set_field(tab, 1, name, "7")
   tab.click("Save rule")
   expect tab.texts(css(".sentence dd"))[0].contains("7")
+}
+
+test "an Each under that's been cleared means any amount" {
+  tab = open_sample([small])
+  tab.click("Edit Small")
+  set_field(tab, 1, "under", "")
+  tab.click("Save rule")
+  expect tab.texts(css(".sentence dd"))[0] == "1 or more attempts within 2 minutes"
+}
+
+test "a mistake in a field that's no longer drawn doesn't stop a save" {
+  tab = open_sample([small])
+  tab.click("Edit Small")
+  set_field(tab, 1, "under", "2.99")
+  set_field(tab, 1, "measure", "This purchase's amount")
+  tab.click("Save rule")
+  expect tab.texts(css(".sentence dd"))[0] == "this purchase is $500 or more"
 }

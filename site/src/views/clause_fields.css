@@ -5,4 +5,5 @@
 label { gap: 0.15rem; color: var(--muted-foreground); font-size: 0.78rem }
 select, .input { width: 100%; min-width: 0 }
 input { min-width: 0 }
-.input:has(:invalid) { border-color: var(--destructive); outline-color: var(--destructive) }
+.input:has(:invalid, [aria-invalid="true"]) { border-color: var(--destructive); outline-color: var(--destructive) }
+.fields > :global(.field-error) { grid-column: 1 / -1 }

@@ -1,23 +1,29 @@
 // The fields of one clause. Only those that its measure uses are drawn.
+import editing { Draft }
 import icons { Icon }
-import ../engine/clause { Clause, Comparison, Measure, least_history }
+import ../engine/clause { Clause, Comparison, Measure, Unit, least_history }
 import ../engine/window { Period, Scope }
 
-pub view ClauseFields(edit clause: Clause, joiner: Str, can_remove: Bool, on.remove) {
+pub view ClauseFields(edit clause: Draft<Clause>, joiner: Str, can_remove: Bool, on.remove) {
+  live measure = @clause.measure.value() else panic("the list of measures has no blank")
+
   // A threshold of 500 made sense in dollars, but wouldn't as a number of shops.
-  fn choose(measure: Measure) {
-    if measure.unit != @clause.measure.unit {
-      @clause.threshold = if measure.unit == :count { 3 } else { 500 }
-      if measure.unit == :percent { @clause.window.period = :days_30 }
+  fn choose(chosen: Measure) {
+    if chosen.unit != @measure.unit {
+      @clause.threshold.set(if chosen.unit == :count { 3 } else { 500 })
+      if chosen.unit == :percent { @clause.window.period.set(:days_30) }
     }
 
-    @clause.measure = measure
+    // This measure has no "Each under", so a mistake there couldn't be put right.
+    if chosen == :amount and @clause.window.value() is none { @clause.window.under.set(none) }
+
+    @clause.measure.set(chosen)
   }
 
   <div class="measure">
     <span class="joiner">{joiner}</span>
-    <select name="measure" aria-label="Measure" value={@clause.measure} on.change={choose(value)}>
-      for measure in Measure.all { <option value={measure.name}>{measure.label}</option> }
+    <select name="measure" aria-label="Measure" value={@measure} on.change={choose(value)}>
+      for choice in Measure.all { <option value={choice.name}>{choice.label}</option> }
     </select>
     <button
       type="button"
@@ -30,8 +36,8 @@ pub view ClauseFields(edit clause: Clause, joiner: Str, can_remove: Bool, on.rem
     </button>
   </div>
   <div class="fields">
-    <LimitFields clause={edit @clause}/>
-    <WindowFields clause={edit @clause}/>
+    <LimitFields clause={edit @clause} unit={@measure.unit}/>
+    <WindowFields clause={edit @clause} measure={@measure}/>
     <label>
       "Stays true for"
       <select name="memory" value={edit @clause.memory}>
@@ -40,30 +46,33 @@ pub view ClauseFields(edit clause: Clause, joiner: Str, can_remove: Bool, on.rem
       </select>
     </label>
   </div>
-  if hint(@clause.measure) is some(text) { <small class="muted">{text}</small> }
+  if hint(@measure) is some(text) { <small class="muted">{text}</small> }
 }
 
-view LimitFields(edit clause: Clause) {
+view LimitFields(edit clause: Draft<Clause>, unit: Unit) {
   <select name="comparison" aria-label="Comparison" value={edit @clause.comparison}>
     for comparison in Comparison.all {
       <option value={comparison.name}>{comparison.label}</option>
     }
   </select>
-  <div class="input">
-    if @clause.measure.unit == :dollars { <span>"$"</span> }
-    <input
-      name="threshold"
-      aria-label="Threshold"
-      inputmode="numeric"
-      required
-      value={edit @clause.threshold}
-    />
-    if @clause.measure.unit == :percent { <span>"%"</span> }
-  </div>
+  // A message about the number is drawn after its label, where there's room.
+  <label>
+    <div class="input">
+      if unit == :dollars { <span>"$"</span> }
+      <input
+        name="threshold"
+        aria-label="Threshold"
+        inputmode="numeric"
+        required
+        value={edit @clause.threshold}
+      />
+      if unit == :percent { <span>"%"</span> }
+    </div>
+  </label>
 }
 
-view WindowFields(edit clause: Clause) {
-  if @clause.measure != :amount {
+view WindowFields(edit clause: Draft<Clause>, measure: Measure) {
+  if measure != :amount {
     <label>
       "Within"
       <select name="period" value={edit @clause.window.period}>

@@ -1,4 +1,5 @@
 // The form for one rule. The results follow it as it changes.
+import editing { Draft }
 import icons { Icon }
 import unicode
 import ../desk/desk
@@ -10,7 +11,10 @@ import ./scoreboard { Change }
 import ./tuner { Tuner }
 
 pub view RuleEditor(position: Size, original: Rule) {
-  var rule = original
+  var opened = original
+
+  // A Draft keeps text that doesn't fit its field, and has no value until that's put right.
+  var rule = Draft.of(@opened)
 
   // Clauses have no ids, so their fields start over whenever one is removed.
   var removals = 0
@@ -18,15 +22,17 @@ pub view RuleEditor(position: Size, original: Rule) {
   // The position of the clause whose thresholds are being compared.
   var tuning: Size? = none
 
-  live name = unicode.trim(@rule.name)
+  live name = unicode.trim(@rule.name.text())
 
   // The pause saves replaying the month for each key of a number.
   task follow_edits {
     restart on @rule
 
     await sleep(150ms)
-    desk.try_out(@rule)
+    if @rule.value() is some(edited) { desk.try_out(edited) }
   }
+
+  fn save(edited: Rule) { desk.save_rule(Rule { ..edited, name: @name }) }
 
   fn remove_clause(index: Size) {
     _ = @rule.clauses.remove(index)
@@ -38,7 +44,9 @@ pub view RuleEditor(position: Size, original: Rule) {
     class="panel editor"
     aria-label="Edit a rule"
     tabindex="-1"
-    on.submit={desk.save_rule(Rule { ..@rule, name: @name })}
+    edits={edit @rule}
+    key={original.id}
+    on.submit={save(form)}
   >
     <header>
       <RuleTag position={position}/>
@@ -51,7 +59,7 @@ pub view RuleEditor(position: Size, original: Rule) {
       />
       <input type="checkbox" role="switch" aria-label="Use this rule" checked={edit @rule.is_on}/>
     </header>
-    if not @rule.is_on {
+    if @rule.is_on.value() == false {
       <p class="alert warning">"This rule is off, so it won't change the results."</p>
     }
     for i in 0..@rule.clauses.size key (@removals, i) {
@@ -60,7 +68,7 @@ pub view RuleEditor(position: Size, original: Rule) {
     <button
       type="button"
       class="ghost add"
-      on.click={@rule.clauses.push(Clause { measure: :attempts, threshold: 3 })}
+      on.click={@rule.clauses.push(Draft.of(Clause { measure: :attempts, threshold: 3 }))}
     >
       <Icon name={icons.plus}/>"Add a clause"
     </button>
@@ -73,7 +81,7 @@ pub view RuleEditor(position: Size, original: Rule) {
   </form>
 }
 
-view ClauseBox(edit rule: Rule, index: Size, edit tuning: Size?, on.remove) {
+view ClauseBox(edit rule: Draft<Rule>, index: Size, edit tuning: Size?, on.remove) {
   live is_tuning = @tuning == index
 
   <div class="clause" role="group" aria-label="Clause {index + 1}">
@@ -84,7 +92,13 @@ view ClauseBox(edit rule: Rule, index: Size, edit tuning: Size?, on.remove) {
       can_remove={@rule.clauses.size > 1}
       on.remove={on.remove()}
     />
-    <p class="readback"><ClauseText clause={@rule.clauses[index]}/></p>
+    if @rule.clauses[index].value() is some(clause) {
+      <p class="readback"><ClauseText clause={clause}/></p>
+    } else {
+      <p class="readback danger">
+        "The results are waiting for a whole number, from 1 to 1,000,000."
+      </p>
+    }
     <button
       type="button"
       class="link tune"
@@ -93,31 +107,36 @@ view ClauseBox(edit rule: Rule, index: Size, edit tuning: Size?, on.remove) {
     >
       if @is_tuning { "Hide other thresholds" } else { "Try other thresholds" }
     </button>
-    if @is_tuning {
+    if @is_tuning and @rule.value() is some(edited) {
       <Tuner
-        key={@rule.id}
-        rule={@rule}
+        key={edited.id}
+        rule={edited}
         index={index}
-        on.pick={@rule.clauses[index].threshold = value}
+        on.pick={@rule.clauses[index].threshold.set(value)}
       />
     }
   </div>
 }
 
-view ActionChoice(edit action: Action) {
+view ActionChoice(edit action: Draft<Action>) {
   <div class="ending">
     <span class="joiner">"then"</span>
     <div class="segmented" role="group" aria-label="Action">
       for choice in Action.all {
-        <button type="button" aria-pressed={@action == choice} on.click={@action = choice}>
+        <button
+          type="button"
+          aria-pressed={@action.value() == choice}
+          on.click={@action.set(choice)}
+        >
           {choice.label}
         </button>
       }
     </div>
     <small class="muted">
-      match @action {
-        :review => "It goes through, and a person checks it."
-        :decline => "It's refused on the spot."
+      if @action.value() is some(:review) {
+        "It goes through, and a person checks it."
+      } else {
+        "It's refused on the spot."
       }
     </small>
   </div>
