@@ -157,14 +157,14 @@ A customer is listed under the last decline
 
 Setting the team's capacity resets the prices
   file: views/review_load.stet
-  right: ..settings.estimates,
-  wrong: ..Estimates {},
+  right: it => it.reviews_a_day = value
+  wrong: it => { it.reviews_a_day = value; it.customer_dollars = 250 }
   tests: page_tests/scoreboard.tests
 
 Setting the share recovered resets the cost of a review
   file: views/ledger.stet
-  right: recovered_percent: value,
-  wrong: recovered_percent: value, review_dollars: 15,
+  right: it => it.recovered_percent = value
+  wrong: it => { it.recovered_percent = value; it.review_dollars = 15 }
   tests: page_tests/scoreboard.tests
 
 A rule can't be switched back on

@@ -1,5 +1,8 @@
 // What's on the analyst's desk: her rules, the month that they're tried on, and the results.
+import calls { Edit }
+import form_state
 import storage
+import unicode
 import widgets/toasts
 import ../engine/rule { Rule }
 import ../month/source { Months }
@@ -42,12 +45,23 @@ pub fn show_month(number: Int) { @month = number }
 
 pub fn rules_with(rule: Rule) -> List<Rule> { @book.value.rules_with(rule) }
 
+pub fn saved_rule(id: Int) -> Rule? { @book.value.rules.first_where(rule => rule.id == id) }
+
 pub fn try_out(rule: Rule) { @draft = rule }
 
 pub fn discard_draft() { @draft = none }
 
-pub fn save_rule(rule: Rule) {
-  @book.change(it => it.save(rule))
+// A tab that was frozen may have missed another's save, which the form has to show before its own.
+pub fn catch_up() { @book.read_again() }
+
+// This fails, and saves nothing, if the stored rule isn't the one that the form has shown.
+pub fn save_rule(change: Edit<Rule>) {
+  typed = form_state.typed(change)
+  @book.change(it => {
+    rule = if it.position(typed.id) is some(i) { change.over(it.rules[i]) } else { typed }
+    it.save(Rule { ..rule, name: unicode.trim(rule.name) })
+  })
+
   @draft = none
 }
 

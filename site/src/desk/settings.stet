@@ -7,6 +7,7 @@ live saved = storage.slot("estimates", Estimates {})
 
 pub live estimates = @saved.value
 
-pub fn set_estimates(changed: Estimates) { @saved.set(changed) }
+// The change is made to the newest saved estimates, which another tab may have set.
+pub fn change_estimates(change: pure fn(edit Estimates)) { @saved.change(change) }
 
 pub fn net_benefit(totals: Totals) -> Int { Balance.of(totals, @estimates).net() }

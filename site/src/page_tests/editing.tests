@@ -150,6 +150,24 @@ test "an edit isn't lost when another tab deletes the rule" {
   expect rule_names(tab) == ["Luxury", "Watch", "Larger"]
 }
 
+test "rules that were saved while storage was full are stored once there's room" {
+  tab = open_sample()
+  tab.set_storage_full(true)
+  for idea in ["Impossible travel", "Gift card habit"] {
+    tab.click("Add a rule")
+    tab.click(idea)
+    tab.click("Save rule")
+  }
+
+  expect tab.has_text(css("#notices"), "couldn't be saved")
+  tab.set_storage_full(false)
+  tab.click("Edit Gift card habit")
+  tab.type("Rule name", "Gifts")
+  tab.click("Save rule")
+  tab.reload()
+  expect rule_names(tab) == ["Large", "Luxury", "Watch", "Impossible travel", "Gifts"]
+}
+
 test "nothing that's clicked or typed at random breaks the page" {
   set_time_limit(120s)
   tab = open_sample()

@@ -96,6 +96,16 @@ test "where both tabs have changed the same part, she chooses which to keep" {
   expect stored_rules(tab) == [changed(samples.rules[0], part, name, threshold)]
 }
 
+test "the editor follows another tab that removes the clause whose thresholds are charted" {
+  large = samples.rules[0]
+  tab = open_sample([Rule { ..large, clauses: samples.rules[2].clauses + large.clauses }])
+  tab.click("Edit Large")
+  tab.click(css("[aria-label='Clause 2'] .tune"))
+  save_elsewhere(tab, large)
+  expect tab.texts(css(".readback")) == ["this purchase is $500 or more"]
+  expect tab.count(css(".tuner")) == 0 and tab.texts(css(".effect .change")) == ["No change"]
+}
+
 test "setting an estimate keeps the others, even if this tab hasn't heard that they changed" {
   theirs = Estimates {
     customer_dollars: 1,

@@ -55,6 +55,7 @@ view LimitFields(edit clause: Draft<Clause>, unit: Unit) {
       <option value={comparison.name}>{comparison.label}</option>
     }
   </select>
+
   // A message about the number is drawn after its label, where there's room.
   <label>
     <div class="input">

@@ -1,7 +1,7 @@
 // The sum behind the net benefit. Each estimate is a field in the line that it prices.
 import ../desk/desk
 import ../desk/settings
-import ../scoring/balance { Balance, Estimates }
+import ../scoring/balance { Balance }
 import ./numbers { exact_dollars }
 
 pub view Ledger() {
@@ -21,10 +21,7 @@ pub view Ledger() {
           aria-label="Percent recovered"
           inputmode="numeric"
           value={estimates.recovered_percent}
-          on.change={settings.set_estimates(Estimates {
-            ..settings.estimates,
-            recovered_percent: value,
-          })}
+          on.change={settings.change_estimates(it => it.recovered_percent = value)}
         />
         "% of {exact_dollars(totals.flagged)}"
       </Entry>
@@ -35,10 +32,7 @@ pub view Ledger() {
           aria-label="Cost of a declined customer"
           inputmode="numeric"
           value={estimates.customer_dollars}
-          on.change={settings.set_estimates(Estimates {
-            ..settings.estimates,
-            customer_dollars: value,
-          })}
+          on.change={settings.change_estimates(it => it.customer_dollars = value)}
         />
       </Entry>
       <Entry label="Reviews" cents={-balance.review_cost}>
@@ -48,10 +42,7 @@ pub view Ledger() {
           aria-label="Cost of a review"
           inputmode="numeric"
           value={estimates.review_dollars}
-          on.change={settings.set_estimates(Estimates {
-            ..settings.estimates,
-            review_dollars: value,
-          })}
+          on.change={settings.change_estimates(it => it.review_dollars = value)}
         />
       </Entry>
       <li class="net">"Net benefit"<span class="amount">{exact_dollars(balance.net())}</span></li>

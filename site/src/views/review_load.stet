@@ -2,7 +2,6 @@
 import ../desk/desk
 import ../desk/settings
 import ../month/calendar { day_name }
-import ../scoring/balance { Estimates }
 import ../scoring/breakdown { DayLoad, daily_reviews }
 import ./numbers { share }
 
@@ -22,10 +21,7 @@ pub view ReviewLoad() {
           aria-label="Reviews your team can do in a day"
           inputmode="numeric"
           value={@capacity}
-          on.change={settings.set_estimates(Estimates {
-            ..settings.estimates,
-            reviews_a_day: value,
-          })}
+          on.change={settings.change_estimates(it => it.reviews_a_day = value)}
         />
         " a day. "
         <strong>

@@ -11,10 +11,12 @@ import ./scoreboard { Change }
 import ./tuner { Tuner }
 
 pub view RuleEditor(position: Size, original: Rule) {
+  // The form follows the saved rule, so another tab's change comes in beside her own.
   var opened = original
+  live saved = desk.saved_rule(@opened.id) else @opened
 
   // A Draft keeps text that doesn't fit its field, and has no value until that's put right.
-  var rule = Draft.of(@opened)
+  var rule = Draft.of(@saved)
 
   // Clauses have no ids, so their fields start over whenever one is removed.
   var removals = 0
@@ -32,8 +34,6 @@ pub view RuleEditor(position: Size, original: Rule) {
     if @rule.value() is some(edited) { desk.try_out(edited) }
   }
 
-  fn save(edited: Rule) { desk.save_rule(Rule { ..edited, name: @name }) }
-
   fn remove_clause(index: Size) {
     _ = @rule.clauses.remove(index)
     @removals += 1
@@ -46,7 +46,7 @@ pub view RuleEditor(position: Size, original: Rule) {
     tabindex="-1"
     edits={edit @rule}
     key={original.id}
-    on.submit={save(form)}
+    on.submit={desk.save_rule(form)}
   >
     <header>
       <RuleTag position={position}/>
@@ -76,7 +76,9 @@ pub view RuleEditor(position: Size, original: Rule) {
     <footer>
       <span class="effect" role="status">"Net " <Change figure={:net}/></span>
       <button type="button" on.click={desk.discard_draft()}>"Cancel"</button>
-      <button class="primary" disabled={@name.is_empty()}>"Save rule"</button>
+      <button class="primary" disabled={@name.is_empty()} on.click={desk.catch_up()}>
+        "Save rule"
+      </button>
     </footer>
   </form>
 }
