@@ -59,6 +59,32 @@ test "every field of a new rule is saved, and outlasts a reload" {
   ]
 }
 
+test "the browser asks before a reload, only if there's an edit to lose" {
+  tab = open_sample()
+  tab.click("Edit Large")
+  match each(0..5) {
+    0 => set_field(tab, 1, "threshold", "125")
+    1 => set_field(tab, 1, "threshold", "oops")
+    2 => set_field(tab, 1, "measure", "Money already spent")
+    3 => tab.click("Add a clause")
+    else => tab.click("Review")
+  }
+
+  tab.reload()
+  expect tab.browser_messages() == ["Leave site?"]
+
+  tab.click("Edit Large")
+  tab.reload()
+  for button in ["Cancel", "Save rule"] {
+    tab.click("Edit Large")
+    set_field(tab, 1, "threshold", "125")
+    tab.click(button)
+    tab.reload()
+  }
+
+  expect tab.browser_messages().size == 1
+}
+
 test "a threshold that isn't a whole number in range can't be saved" {
   set_time_limit(120s)
   tab = open_sample()
