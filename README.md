@@ -17,7 +17,7 @@ Write rules over a card's recent activity, replay a month of made-up purchases t
 - **Open any card or purchase** to step through that card's month, and see what each clause saw.
 - **Go to another sample month** to see whether your rules hold up.
 
-Rules and estimates are saved in the browser. An edit that you haven't saved is lost on a reload.
+Rules and estimates are saved in the browser. The browser asks before a reload loses an edit, though a phone may not.
 
 ## What "Made" and "Each under" apply to
 

@@ -1,6 +1,8 @@
 // The form for one rule. The results follow it as it changes.
 import editing { Draft }
+import form_state
 import icons { Icon }
+import router
 import unicode
 import ../desk/desk
 import ../engine/clause { Clause }
@@ -34,6 +36,12 @@ pub view RuleEditor(position: Size, original: Rule) {
     if @rule.value() is some(edited) { desk.try_out(edited) }
   }
 
+  task guard_edits {
+    run while form_state.is_dirty("rule-editor")
+
+    await router.ask_before_leaving("Leave without saving this rule?")
+  }
+
   fn remove_clause(index: Size) {
     _ = @rule.clauses.remove(index)
     @removals += 1
@@ -41,6 +49,7 @@ pub view RuleEditor(position: Size, original: Rule) {
   }
 
   <form
+    id="rule-editor"
     class="panel editor"
     aria-label="Edit a rule"
     tabindex="-1"
