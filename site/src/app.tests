@@ -99,3 +99,12 @@ test "no column of a table is cut off in a small window" {
     }
   }
 }
+
+test "a phone shows the whole of each amount in a card's replay" {
+  set_time_limit(120s)
+  tab = open_tab("/")
+  tab.resize(390, 800)
+  tab.click("Dana Abara: $0 of $2,020 prevented")
+  (column, room) = (tab.bounding_box(css("th:last-child")), tab.bounding_box(css(".earlier")))
+  expect column.x + column.width <= room.x + room.width
+}
