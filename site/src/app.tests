@@ -108,3 +108,23 @@ test "a phone shows the whole of each amount in a card's replay" {
   (column, room) = (tab.bounding_box(css("th:last-child")), tab.bounding_box(css(".earlier")))
   expect column.x + column.width <= room.x + room.width
 }
+
+test "no table scrolls sideways or cuts a cell short, from a small phone up" {
+  set_time_limit(120s)
+  tab = open_tab("/")
+  match each("Rule by rule", "Purchases", "a replay") {
+    "a replay" => {
+      // Two purchases on, the table has its widest kind of cell, a declined $1,009.42.
+      tab.click("Yuki Chen: $1,332 of $1,338 prevented")
+      for _ in 0..2 { tab.click("Next purchase") }
+      expect tab.texts(css(".earlier del")).has("$1,009.42")
+    }
+    report => tab.click(report)
+  }
+
+  for width in [360, 390, 600, 880, 1_280] {
+    tab.resize(width, 800)
+    wait(1s)
+    expect not tab.overflows_horizontally(css(".data-table, .data-table td"))
+  }
+}
