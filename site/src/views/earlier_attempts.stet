@@ -8,10 +8,11 @@ import ./numbers { exact_dollars }
 data Row { position: Int, ago: Int, shop: Text, place: Text, cents: Int, is_declined: Bool }
 Row is fields.Fields
 
+// The shop takes the rest, and at least 120 pixels, which just fits a small phone.
 const columns = [
-  data_table.column("ago", "Ago", width: 84),
+  data_table.column("ago", "Ago", width: 80),
   data_table.column("shop", "Shop", cell_class: "wrap"),
-  data_table.column("cents", "Spent", width: 140),
+  data_table.column("cents", "Spent", width: 90, cell_class: "wrap"),
 ]
 
 fn row_of(position: Int, attempt: Attempt, now: Time) -> Row {
