@@ -1,4 +1,4 @@
-import test_tabs { css }
+import test_tabs { css, role, wait }
 import ../app
 import ../engine/rule { Rule }
 import ../month/source { Months }
@@ -53,6 +53,23 @@ test "reviews fall on their own days, and a day that's just at capacity isn't ov
   expect tab.is_visible("That's too few on 1 day.")
   expect drawn_size(tab, "{second_day} .honest", "height") == 50.0
   expect drawn_size(tab, ".capacity", "bottom") == 50.0
+}
+
+test "a keyboard can read each day's reviews" {
+  tab = open_sample()
+  tab.focus("Reviews your team can do in a day")
+  for summary in ["Jun 1: 1 fraud, 0 honest", "Jun 2: 1 fraud, 1 honest"] {
+    tab.press("tab")
+    wait(1s)
+    expect tab.texts(role(:tooltip)) == [summary]
+  }
+}
+
+test "a large team still sees each day's count" {
+  tab = open_sample()
+  tab.type("Reviews your team can do in a day", each("100", "10000"))
+  tab.press("enter")
+  expect tab.texts(css(".day .count")) == ["1", "2"]
 }
 
 test "with no rules, the overview says that nothing was stopped" {
