@@ -65,6 +65,19 @@ test "a keyboard can read each day's reviews" {
   }
 }
 
+test "Tab reaches whatever has a tooltip" {
+  // A card's replay spells out these two, which are a story's blurb and a rule's name.
+  said_elsewhere = ".group h3, .rule-tag"
+
+  tab = open_sample()
+  tab.click("Edit Large")
+  tab.click("Try other thresholds")
+  tab.click(each("Overview", "Rule by rule", "Purchases"))
+  wait(1s)
+  expect tab.count(css("[data-tip]")) > 7
+  expect tab.count(css("[data-tip]:not(button, [tabindex='0'], {said_elsewhere})")) == 0
+}
+
 test "a large team still sees each day's count" {
   tab = open_sample()
   tab.type("Reviews your team can do in a day", each("100", "10000"))
