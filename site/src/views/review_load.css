@@ -13,7 +13,7 @@
 }
 
 .day { position: relative; display: flex; flex-direction: column-reverse; min-height: 0; color: var(--muted-foreground); font-size: 0.7rem }
-.day:hover { background: var(--secondary) }
+.day:is(:hover, :focus-visible) { background: var(--secondary) }
 .day div { flex: none; background: var(--tone) }
 .count { align-self: center }
 .date { position: absolute; top: calc(100% + 0.2rem); white-space: nowrap }

@@ -8,7 +8,8 @@ import ./numbers { share }
 pub view ReviewLoad() {
   live days = daily_reviews(desk.cases)
   live capacity = settings.estimates.reviews_a_day
-  live top = max(@days.map(load => load.total()).max() else 0, @capacity)
+  live busiest = @days.map(load => load.total()).max() else 0
+  live top = max(@busiest, @capacity)
   live days_over = @days.count(load => load.total() > @capacity)
 
   <section class="panel review-load">
@@ -34,7 +35,10 @@ pub view ReviewLoad() {
       </p>
     </hgroup>
     <div class="chart">
-      for number, load in @days key number { <DayBar number={number} load={load} top={@top}/> }
+      for number, load in @days key number {
+        // Longer numbers would run into each other.
+        <DayBar number={number} load={load} top={@top} shows_count={@busiest < 100}/>
+      }
       <div class="capacity" style.bottom="{share(@capacity, @top)}%"></div>
     </div>
     <ul class="legend">
@@ -44,14 +48,13 @@ pub view ReviewLoad() {
   </section>
 }
 
-view DayBar(number: Int, load: DayLoad, top: Int) {
+view DayBar(number: Int, load: DayLoad, top: Int, shows_count: Bool) {
   summary = "{day_name(number)}: {load.fraud} fraud, {load.honest} honest"
 
-  <div class="day" role="img" aria-label={summary} data-tip={summary}>
+  <div class="day" role="img" tabindex="0" aria-label={summary} data-tip={summary}>
     <div class="flagged" style.height="{share(load.fraud, top)}%"></div>
     <div class="honest" style.height="{share(load.honest, top)}%"></div>
-    // Longer numbers would run into each other.
-    if load.total() > 0 and top < 100 { <span class="count">"{load.total()}"</span> }
+    if load.total() > 0 and shows_count { <span class="count">"{load.total()}"</span> }
     if number % 5 == 0 { <span class="date">{day_name(number)}</span> }
   </div>
 }
