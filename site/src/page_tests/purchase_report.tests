@@ -33,3 +33,11 @@ test "a purchase can be found by its shop, its amount or its story" {
     expect tab.texts(css(".row-link")) == [holder]
   }
 }
+
+test "an amount can be searched for as it's shown" {
+  tab = open_sample()
+  tab.click("Purchases")
+  tab.type(css("input[type=search]"), "$130.00")
+  wait(1s)
+  expect tab.texts(css(".row-link")) == ["Ben"]
+}
