@@ -41,3 +41,16 @@ test "an amount can be searched for as it's shown" {
   wait(1s)
   expect tab.texts(css(".row-link")) == ["Ben"]
 }
+
+test "whatever a cell says about a purchase finds that purchase" {
+  set_time_limit(120s)
+  tab = open_sample([])
+  tab.click("Purchases")
+  for row in table_rows(tab) {
+    for cell in row.split_text(" | ") {
+      tab.type(css("input[type=search]"), cell)
+      wait(1s)
+      expect tab.texts(css("tbody td")).has(cell)
+    }
+  }
+}
