@@ -8,16 +8,19 @@ import ../scoring/case { Case }
 import ./numbers { exact_dollars }
 import ./rule_parts { RuleTag, tone }
 
-// The search reads this as it's written, which it wouldn't a number of cents.
+// The search finds this without its commas, which it wouldn't a number of cents.
 type Usd = Decimal(2)
 
+// A column sorts by a number, and the search needs the text that's drawn for it too.
 data Row {
   card: Size,
   step: Size,
   holder: Text,
   at: Time,
+  at_text: Text,
   shop: Text,
   amount: Usd,
+  amount_text: Text,
   truth: Text,
   story: Text,
   outcome: Text,
@@ -27,8 +30,8 @@ Row is fields.Fields
 
 const columns = [
   data_table.column("holder", "Cardholder"),
-  data_table.column("at", "When", searchable: false),
-  data_table.column("amount", "Purchase", also_shows: ["shop"]),
+  data_table.column("at", "When", searchable: false, also_shows: ["at_text"]),
+  data_table.column("amount", "Purchase", also_shows: ["amount_text", "shop"]),
   data_table.column("truth", "Truth", filter: true, also_shows: ["story"]),
   data_table.column("outcome", "Decision", filter: true),
 ]
@@ -44,8 +47,10 @@ fn notable_rows(cases: [Case]) -> List<Row> {
         step,
         holder: case.holder,
         at: purchase.at,
+        at_text: moment_name(purchase.at),
         shop: purchase.shop.label,
         amount: Usd.units(purchase.cents),
+        amount_text: exact_dollars(purchase.cents),
         truth: if line.story.is_fraud { "Fraud" } else { "Honest" },
         story: line.story.label,
         outcome: line.attempt.outcome.label,
@@ -78,9 +83,9 @@ view Cell(row: Row, field: Str) {
     "holder" => <button class="link row-link" on.click={desk.open_purchase(row.card, row.step)}>
       {row.holder}
     </button>
-    "at" => "{moment_name(row.at)}"
+    "at" => "{row.at_text}"
     "amount" => <span>
-      "{exact_dollars(row.amount.units)} "<small class="muted">{row.shop}</small>
+      "{row.amount_text} "<small class="muted">{row.shop}</small>
     </span>
     "truth" => <span>"{row.truth} "<small class="muted">{row.story}</small></span>
     else => <span class="decision">
