@@ -264,3 +264,23 @@ Only whole dollars are recovered
   right: totals.flagged * estimates.recovered_percent / 100
   wrong: totals.flagged / 100 * estimates.recovered_percent
   tests: scoring/case.tests
+
+# These undo fixes from the independent review.
+
+The editor doesn't follow another tab's save
+  file: views/rule_editor.stet
+  right: desk.saved_rule(@opened.id) else @opened
+  wrong: desk.saved_rule(0) else @opened
+  tests: page_tests/two_tabs.tests
+
+A hidden mistake in Each under stops every save
+  file: views/clause_fields.stet
+  right: chosen == :amount and
+  wrong: chosen == :spent and
+  tests: page_tests/mistyping.tests
+
+A large capacity takes the counts off the chart
+  file: views/review_load.stet
+  right: @busiest < 100
+  wrong: @top < 100
+  tests: page_tests/overview.tests
