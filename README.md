@@ -6,18 +6,24 @@ Write rules over a card's recent activity, replay a month of made-up purchases t
     stet test           # some of the tests need Chromium
     stet prove
 
-`slow/plant_mistakes.py` plants each mistake in slow/mistakes.txt in a copy of the project, and sees that a test catches it. It takes about five minutes.
+`slow/plant_mistakes.py` plants each mistake in slow/mistakes.txt in a copy of the project, and sees that a test catches it. It takes about eight minutes.
+
+## Questions for the owner
+
+1. **Should a declined purchase keep "Money spent, plus this one" true?** It does, under "Stays true for". So a declined $900 can get a $3 coffee declined by a $600 spending limit, on a card that has spent nothing. The $900 is in no later total, but the brief says that it never counts as money spent. On month 1, with that limit as the only rule, staying true for 24 hours takes the good customers declined from 53 to 66. If only purchases that went through were remembered, "Stays true for" would do nothing in such a rule.
+2. **Should reviews beyond the team's capacity recover money?** They do. With a capacity of 0, the starting rules are still credited with $4,525 recovered on month 1. The alternative needs a rule for which reviews are dropped.
+3. **Should a theft count as caught when none of it was stopped?** It does, if a review rule fired. The starting rules catch all eight account takeovers on month 1, and prevent nothing in seven of them. The alternative is to count only declines.
 
 ## Using it
 
-- **Edit or add a rule.** Its clauses count, total or compare activity over a sliding period, and it ends in review or decline. The results follow as you type. A clause can *stay true* for a while, which is how to say "three small purchases, and later a large one".
+- **Edit or add a rule.** Its clauses count, total or compare activity over a sliding period, and it ends in review or decline. The results follow as you type, and wait while a number isn't a whole one. A clause can *stay true* for a while, which is how to say "three small purchases, and later a large one".
 - **Try other thresholds** charts the net benefit at seven values for one clause.
 - **Overview** has each theft, each good customer who was declined, the daily review load, and your cost estimates.
 - **Rule by rule** has what each rule is worth, and the thefts that only one rule caught.
 - **Open any card or purchase** to step through that card's month, and see what each clause saw.
 - **Go to another sample month** to see whether your rules hold up.
 
-Rules and estimates are saved in the browser. The browser asks before a reload loses an edit, though a phone may not.
+Rules and estimates are saved in the browser. The browser asks before a reload loses an edit, though a phone may not. If another tab changes the rule that you're editing, its change comes in beside yours, and Save asks which to keep where you've both changed the name or the clauses. If the saved rules can't be read, the page shows the starting rules without saying why, and keeps the old text in the browser's storage as `rulebook.unread`.
 
 ## What "Made" and "Each under" apply to
 
@@ -52,7 +58,7 @@ These are **proved** for any rules and purchases.
 | Rule | Where, in site/src |
 |-|-|
 | **A decision never sees later purchases or the true label.** Two cards that begin with the same purchases get the same decisions on them, however they're labeled and whatever follows. | `decisions_are_blind` in scoring/case.stet |
-| **A declined purchase is an attempt, and never money spent.** Adding one to a card's past changes no total, average or largest amount, and adds one to the attempts in any window that includes it. | engine/clause.stet, engine/activity.stet |
+| **A declined purchase is an attempt, and never money spent.** Adding one to a card's past changes no total, average or largest amount, and adds one to the attempts in any window that includes it. A clause that it met can still stay true, as in question 1. | engine/clause.stet, engine/activity.stet |
 | **A theft counts once,** however many rules caught it. So does its money, and so does a declined customer. Prevented, reviewed and missed fraud add up to exactly what the thieves tried. | `Totals.of` in scoring/totals.stet |
 | **The brief's example.** After three purchases under $10, at different shops within 10 minutes, the unedited "Three small, then big" fires on $150 or more for an hour. It never fires on less, or without three attempts under $10 in the last 70 minutes. | desk/ideas.stet |
 | A window takes in exactly the purchases that are in its period, and fit "Made" and "Each under". | engine/window.stet |
@@ -84,7 +90,8 @@ These are **only tested**:
 - The words for a clause and for its reason. views/reasons.tests compares what the replay says with a plain version of each measure, under each filter, with and without "Stays true for".
 - A rule's worth, the thefts caught "by several", the threshold chart, the results of an unsaved edit, and the purchase that a card opens at.
 - The periods' lengths and the made-up months. Most rows of the table of shops have no check.
-- All that the page draws and saves. The tests in page_tests/ read it back on a five-card month that was scored by hand, and against the plain backtest for drawn rules. app.tests compares the full month with a plain version of the starting rules.
+- That a mistyped number is never replayed or saved, and that a save doesn't undo another tab's.
+- All else that the page draws and saves. The tests in page_tests/ read it back on a five-card month that was scored by hand, and against the plain backtest for drawn rules. app.tests compares the full month with a plain version of the starting rules.
 
 ## The code
 
@@ -96,7 +103,7 @@ These are **only tested**:
 | desk/ | Keeps the rules, the draft and the estimates. |
 | views/ | Draws them. |
 
-It uses Stet's look, data table, dialog, tabs, menus, toasts, tooltips and icons. These parts might have fitted, and were left:
+It uses Stet's look, form drafts, data table, dialog, tabs, menus, toasts, tooltips and icons. These parts might have fitted, and were left:
 
 - extra/sortable, since the order of rules changes nothing.
 - extra/panes, since the page scrolls as one and becomes a single column on a phone.
