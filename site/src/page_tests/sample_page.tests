@@ -2,7 +2,8 @@
 import json
 import test_tabs { BrowserTab, css, open_blank_tab, wait }
 import ../desk/rulebook { Rulebook }
-import ../engine/rule { Rule }
+import ../engine/clause { Clause, Threshold }
+import ../engine/rule { Action, Rule }
 import ../month/source { Months }
 import ../scoring/card { Card }
 import ../scoring/samples
@@ -19,6 +20,16 @@ pub fn open_sample(rules: [Rule] = samples.rules) -> BrowserTab {
   tab.store(:local, "rulebook", json.encode(Rulebook(rules)))
   tab.visit("/")
   tab
+}
+
+// Opens the page with one rule, named Limit, on this purchase's amount.
+pub fn open_limit(threshold: Threshold, action: Action) -> BrowserTab {
+  open_sample([Rule { name: "Limit", clauses: [Clause { measure: :amount, threshold }], action }])
+}
+
+pub fn set_capacity(tab: BrowserTab, capacity: Int) {
+  tab.type("Reviews your team can do in a day", "{capacity}")
+  tab.press("enter")
 }
 
 pub fn figures(tab: BrowserTab) -> List<Text> { tab.texts(css(".score .figure")) }
