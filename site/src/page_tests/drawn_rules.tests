@@ -1,15 +1,17 @@
 // Opens the page on drawn rules and cards, and reads it back against the plain backtest.
-import test_tabs { css, wait }
+import json
+import test_tabs { BrowserTab, css, wait }
 import ../app
+import ../engine/clause { Clause, Threshold }
 import ../engine/rule { Rule }
 import ../month/source { Months }
 import ../scoring/balance { Estimates }
 import ../scoring/card { Card }
 import ../scoring/drawn { draw_cards, draw_rules }
 import ../scoring/plain_report { rows_of }
-import ../views/numbers { dollars }
+import ../views/numbers { dollars, short_dollars }
 import ../views/rule_parts { letter }
-import ./sample_page { figures, open_sample, table_rows }
+import ./sample_page { figures, open_sample, set_field, table_rows }
 
 with test_tabs, Months = DrawnMonth {}
 
@@ -21,13 +23,15 @@ DrawnMonth is Months {
   fn cards(self, number: Int) -> List<Card> { cards }
 }
 
-fn net(rules: [Rule]) -> Int { plain_report.net(rows_of(rules, cards), Estimates {}) }
+fn net(rules: [Rule], estimates: Estimates = Estimates {}) -> Int {
+  plain_report.net(rows_of(rules, cards), estimates)
+}
 
 // Here the month is replayed with the rule switched off, where the page takes it out.
-fn worth(rules: [Rule], position: Size) -> Int {
+fn worth(rules: [Rule], position: Size, estimates: Estimates = Estimates {}) -> Int {
   var others: List<Rule> = rules
   others[position].is_on = false
-  net(rules) - net(others)
+  net(rules, estimates) - net(others, estimates)
 }
 
 fn theft_on(card: Card) -> Text {
@@ -91,4 +95,43 @@ test "each rule has a plain version's figures and worth, for drawn rules" {
   expect tab.texts(css(".comparison hgroup p"))[0].starts_with(
     "{caught} thefts caught: {sole.size} by one rule alone, and {caught - sole.size} by several."
   )
+}
+
+fn review_from(threshold: Threshold) -> Rule {
+  Rule { name: "Limit", clauses: [Clause { measure: :amount, threshold }], action: :review }
+}
+
+fn decided(tab: BrowserTab) -> List<Text> {
+  figures(tab)[..3] + tab.texts(css("td:not(:last-child)"))
+}
+
+test "every net benefit follows a change of capacity at once, and no decision does" {
+  set_time_limit(120s)
+  others = draw_rules(each(1..=3))
+  (saved, edited) = ([review_from(100)] + others, [review_from(10)] + others)
+  tab = open_sample(saved)
+  tab.click("Edit Limit")
+  set_field(tab, 1, "threshold", "10")
+  tab.click("Try other thresholds")
+  tab.click("Rule by rule")
+  wait(1s)
+
+  before = decided(tab)
+  for reviews_a_day in [0, 1, 2, 10_000] {
+    estimates = Estimates { reviews_a_day }
+    tab.store(:local, "estimates", json.encode(estimates))
+    expect decided(tab) == before
+    expect figures(tab)[3] == dollars(net(edited, estimates))
+
+    gain = net(edited, estimates) - net(saved, estimates)
+    change = if gain > 0 { "Up {dollars(gain)}" } else { "Down {dollars(-gain)}" }
+    expect tab.texts(css(".effect .change")) == [if gain == 0 { "No change" } else { change }]
+
+    thresholds: List<Threshold> = [1, 2, 5, 10, 20, 50, 75]
+    expect tab.texts(css(".tuner .net"))
+      == thresholds.map(it => short_dollars(net([review_from(it)] + others, estimates)))
+
+    in_use = List.filled_by(edited.size, i => Size(i)).filter(i => edited[i].is_on)
+    expect tab.texts(css("td strong")) == in_use.map(i => dollars(worth(edited, i, estimates)))
+  }
 }

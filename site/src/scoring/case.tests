@@ -35,6 +35,12 @@ test "any rules on any cards get a plain version's decisions and figures" (
   expect_plain_report(draw_rules(seed), draw_cards(seed), estimates)
 }
 
+test "so they do with a team that's too small for its reviews" (seed: u32) {
+  for reviews_a_day in 0..5 {
+    expect_plain_report(draw_rules(seed), draw_cards(seed), Estimates { reviews_a_day })
+  }
+}
+
 test "so do all the ready-made rules together, on full months" {
   expect_plain_report(starting_rules + more_ideas, make_month(each(1, 2)), Estimates {})
 }

@@ -63,5 +63,7 @@ fn draw_card(edit rng: Rng, holder: Str) -> Card {
 
 pub fn draw_cards(seed: Int) -> List<Card> {
   var rng = random.stream(seed, 1)
-  List.filled_by(rng.below(9), i => draw_card(edit rng, "Holder {i + 1}"))
+
+  // The names aren't in alphabetical order, or its reverse.
+  List.filled_by(rng.below(9), i => draw_card(edit rng, "Holder {i * 4 % 9 + 1}"))
 }

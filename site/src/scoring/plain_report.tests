@@ -9,7 +9,7 @@ import ./credit { Credit }
 import ./totals { Totals }
 
 // The whole month is one flat list of these.
-pub data Row { card: Size, is_fraud: Bool, attempt: Attempt }
+pub data Row { card: Size, holder: Text, is_fraud: Bool, attempt: Attempt }
 
 pub fn rows_of(rules: [Rule], cards: [Card]) -> List<Row> {
   var rows = List<Row>()
@@ -17,7 +17,7 @@ pub fn rows_of(rules: [Rule], cards: [Card]) -> List<Row> {
     var past = List<Attempt>()
     for labeled in card.history {
       attempt = plain.decide(rules, past, labeled.purchase)
-      rows.push(Row { card: position, is_fraud: labeled.story.is_fraud, attempt })
+      rows.push(Row { card: position, holder: card.holder, is_fraud: labeled.story.is_fraud, attempt })
       past.push(attempt)
     }
   }
@@ -64,8 +64,35 @@ pub fn days(rows: [Row]) -> List<DayLoad> {
   })
 }
 
+fn goes_first(one: Row, other: Row) -> Bool {
+  (mine, theirs) = (one.attempt.purchase, other.attempt.purchase)
+  if mine.at != theirs.at { return mine.at < theirs.at }
+  if mine.cents != theirs.cents { return mine.cents > theirs.cents }
+  one.holder.lower_ascii() < other.holder.lower_ascii()
+}
+
+// Each day, the team takes one review at a time from that day's pile, which is in the cards' order.
+pub fn checked(rows: [Row], capacity: Int) -> List<Row> {
+  reviews = rows.filter(it => it.attempt.outcome == :reviewed)
+  var done = List<Row>()
+  for day in 0..30 {
+    var pile = reviews.filter(it => day * 86_400 <= it.attempt.purchase.at < (day + 1) * 86_400)
+    for _ in 0..min(capacity, pile.size) {
+      var next = 0
+      for i, row in pile {
+        if goes_first(row, pile[next]) { next = i }
+      }
+
+      done.push(pile.remove(next))
+    }
+  }
+
+  done
+}
+
 pub fn net(rows: [Row], estimates: Estimates) -> Int {
-  Totals { prevented, flagged, customers_declined, reviews, .. } = totals(rows)
+  Totals { prevented, customers_declined, .. } = totals(rows)
+  Totals { flagged, reviews, .. } = totals(checked(rows, estimates.reviews_a_day))
   dollars = customers_declined * estimates.customer_dollars + reviews * estimates.review_dollars
   (100 * prevented + estimates.recovered_percent * flagged) / 100 - 100 * dollars
 }
