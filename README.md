@@ -11,8 +11,6 @@ Write rules over a card's recent activity, replay a month of made-up purchases t
 ## Questions for the owner
 
 1. **Should a declined purchase keep "Money spent, plus this one" true?** It does, under "Stays true for". So a declined $900 can get a $3 coffee declined by a $600 spending limit, on a card that has spent nothing. The $900 is in no later total, but the brief says that it never counts as money spent. On month 1, with that limit as the only rule, staying true for 24 hours takes the good customers declined from 53 to 66. If only purchases that went through were remembered, "Stays true for" would do nothing in such a rule.
-2. **Should reviews beyond the team's capacity recover money?** They do. With a capacity of 0, the starting rules are still credited with $4,525 recovered on month 1. The alternative needs a rule for which reviews are dropped.
-3. **Should a theft count as caught when none of it was stopped?** It does, if a review rule fired. The starting rules catch all eight account takeovers on month 1, and prevent nothing in seven of them. The alternative is to count only declines.
 
 ## Using it
 
@@ -43,8 +41,10 @@ Once it's met, a clause that *stays true* does so for later purchases of any kin
 
 ## Where the brief was silent
 
-- **A review doesn't stop a purchase.** It counts as money spent, and not as a loss prevented. Letting a reviewer block the card would leak the true label into later decisions. Instead, the net benefit credits a share of reviewed fraud as recovered, which you set. The team's daily capacity is only a line on the chart, and doesn't change that share.
-- A theft is all the fraud on one card. It's *caught* if any rule fires on any of the thief's purchases.
+- **A review doesn't stop a purchase.** It counts as money spent, and not as a loss prevented. Letting a reviewer block the card would leak the true label into later decisions. Instead, the net benefit credits a share of the fraud in checked reviews as recovered. You set the share, and it's rounded down to a cent once for the month.
+- **Only a review that gets done counts.** Each day, from midnight to midnight, the team checks that day's first reviews, up to its capacity, in order of time across all cards. In the same second, the larger amount goes first, then the cardholder's name alphabetically, then the card's own order. The rest are *unchecked*, and cost and recover nothing. They aren't carried over, and neither is spare capacity.
+- Every net benefit follows the capacity, including Worth, the threshold chart and an unsaved edit's change. No decision does. "Reviews a day", the daily bars, each rule's reviews and the thefts' split of money count everything that was sent to review.
+- A theft is all the fraud on one card. It's *caught* if any rule fires on any of the thief's purchases, even if nothing was stopped or the review went unchecked.
 - A good customer is anyone who has an honest purchase declined, even a theft's victim, and counts once.
 - A decline outranks a review, so the order of rules doesn't matter.
 - A period includes both its ends. The purchase that's being decided counts as an attempt if it fits the clause, but isn't money spent yet. Only the measure "Money spent, plus this one" adds it in. A comparison with a card's average or largest purchase needs three that went through.

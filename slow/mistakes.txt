@@ -35,7 +35,7 @@ A rule's worth is left over from another month
 
 The ledger names the missed fraud as what was reviewed
   file: views/ledger.stet
-  right: exact_dollars(totals.flagged)
+  right: exact_dollars(checked.fraud_cents)
   wrong: exact_dollars(totals.missed)
   tests: page_tests/scoreboard.tests
 
@@ -261,8 +261,8 @@ A review rule is charged for another's declines
 
 Only whole dollars are recovered
   file: scoring/balance.stet
-  right: totals.flagged * estimates.recovered_percent / 100
-  wrong: totals.flagged / 100 * estimates.recovered_percent
+  right: checked.fraud_cents * estimates.recovered_percent / 100
+  wrong: checked.fraud_cents / 100 * estimates.recovered_percent
   tests: scoring/case.tests
 
 # These undo fixes from the independent review.

@@ -6,9 +6,9 @@ import unicode
 import widgets/toasts
 import ../engine/rule { Rule }
 import ../month/source { Months }
+import ../scoring/balance { Score }
 import ../scoring/case { backtest }
 import ../scoring/credit { Credit }
-import ../scoring/totals { Totals }
 import ./ideas { starting_rules }
 import ./rulebook { Rulebook }
 
@@ -29,14 +29,15 @@ pub live draft_position =
 pub var month = 1
 pub live cards = Months.cards(@month)
 pub live cases = backtest(@rules, @cards)
-pub live totals = Totals.of(@cases)
+pub live score = Score.of(@cases)
+pub live totals = @score.totals
 pub live credits = List.filled_by(@rules.size, i => Credit.of(@cases, i, @rules[i]))
 
 live is_editing = @draft is not none
 
-// While a rule is being edited, these are the totals without the edit.
-pub live saved_totals: Totals? = if @is_editing {
-  Totals.of(backtest(@book.value.rules, @cards))
+// While a rule is being edited, this is the score without the edit.
+pub live saved_score: Score? = if @is_editing {
+  Score.of(backtest(@book.value.rules, @cards))
 } else {
   none
 }

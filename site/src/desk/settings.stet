@@ -1,7 +1,6 @@
 // The analyst's estimates, which price the results and never change a decision.
 import storage
-import ../scoring/balance { Balance, Estimates }
-import ../scoring/totals { Totals }
+import ../scoring/balance { Balance, Estimates, Score }
 
 live saved = storage.slot("estimates", Estimates {})
 
@@ -10,4 +9,4 @@ pub live estimates = @saved.value
 // The change is made to the newest saved estimates, which another tab may have set.
 pub fn change_estimates(change: pure fn(edit Estimates)) { @saved.change(change) }
 
-pub fn net_benefit(totals: Totals) -> Int { Balance.of(totals, @estimates).net() }
+pub fn net_benefit(score: Score) -> Int { Balance.of(score, @estimates).net() }

@@ -1,7 +1,7 @@
 // Whole backtests, of rules that nobody chose.
 import ../desk/ideas { more_ideas, starting_rules }
 import ../month/month { make_month }
-import ./balance { Balance, Estimates }
+import ./balance { Balance, Estimates, Score }
 import ./breakdown { daily_reviews }
 import ./credit { Credit }
 import ./drawn { draw_cards, draw_rules }
@@ -22,7 +22,7 @@ fn expect_plain_report(rules: [Rule], cards: [Card], estimates: Estimates) {
   expect cases.map(case => case.holder) == cards.map(card => card.holder)
   expect Totals.of(cases) == plain_report.totals(rows)
   expect daily_reviews(cases) == plain_report.days(rows)
-  expect Balance.of(Totals.of(cases), estimates).net() == plain_report.net(rows, estimates)
+  expect Balance.of(Score.of(cases), estimates).net() == plain_report.net(rows, estimates)
   for position, rule in rules {
     expect Credit.of(cases, position, rule) == plain_report.credit(rows, rules, position)
   }

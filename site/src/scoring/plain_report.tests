@@ -17,7 +17,13 @@ pub fn rows_of(rules: [Rule], cards: [Card]) -> List<Row> {
     var past = List<Attempt>()
     for labeled in card.history {
       attempt = plain.decide(rules, past, labeled.purchase)
-      rows.push(Row { card: position, holder: card.holder, is_fraud: labeled.story.is_fraud, attempt })
+      rows.push(Row {
+        card: position,
+        holder: card.holder,
+        is_fraud: labeled.story.is_fraud,
+        attempt,
+      })
+
       past.push(attempt)
     }
   }

@@ -7,7 +7,8 @@ import ./numbers { exact_dollars }
 pub view Ledger() {
   totals = desk.totals
   estimates = settings.estimates
-  balance = Balance.of(totals, estimates)
+  checked = desk.score.workload(estimates).checked
+  balance = Balance.of(desk.score, estimates)
 
   <section class="panel ledger">
     <hgroup>
@@ -23,7 +24,7 @@ pub view Ledger() {
           value={estimates.recovered_percent}
           on.change={settings.change_estimates(it => it.recovered_percent = value)}
         />
-        "% of {exact_dollars(totals.flagged)}"
+        "% of {exact_dollars(checked.fraud_cents)}"
       </Entry>
       <Entry label="Good customers declined" cents={-balance.customer_cost}>
         "{totals.customers_declined} × $"
@@ -35,8 +36,8 @@ pub view Ledger() {
           on.change={settings.change_estimates(it => it.customer_dollars = value)}
         />
       </Entry>
-      <Entry label="Reviews" cents={-balance.review_cost}>
-        "{totals.reviews.with_commas()} × $"
+      <Entry label="Reviews checked" cents={-balance.review_cost}>
+        "{checked.reviews.with_commas()} × $"
         <input
           class="inline"
           aria-label="Cost of a review"

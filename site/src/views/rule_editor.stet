@@ -145,7 +145,7 @@ view ActionChoice(edit action: Draft<Action>) {
     </div>
     <small class="muted">
       if @action.value() is some(:review) {
-        "It goes through, and a person checks it."
+        "It goes through, and a person checks it if there's time."
       } else {
         "It's refused on the spot."
       }

@@ -4,6 +4,7 @@ import extra/data_table
 import ../desk/desk
 import ../desk/settings
 import ../desk/trials { trials }
+import ../scoring/balance { Score }
 import ../scoring/breakdown { theft_story }
 import ../scoring/totals { Totals }
 import ./numbers { dollars }
@@ -32,7 +33,7 @@ const columns = [
   data_table.column("worth", "Worth"),
 ]
 
-fn row_of(position: Size, without: Totals?) -> Row {
+fn row_of(position: Size, without: Score?) -> Row {
   credit = desk.credits[position]
   Row {
     position,
@@ -42,7 +43,7 @@ fn row_of(position: Size, without: Totals?) -> Row {
     prevented: credit.prevented,
     customers: credit.customers_declined,
     reviews: credit.reviews,
-    worth: without.map(totals => settings.net_benefit(desk.totals) - settings.net_benefit(totals)),
+    worth: without.map(score => settings.net_benefit(desk.score) - settings.net_benefit(score)),
   }
 }
 
@@ -67,7 +68,7 @@ pub view RuleReport() {
 
 view Comparison(positions: List<Size>) {
   live without_each = trials(positions.map(i => desk.rules[..i] + desk.rules[i + 1..]))
-  live rows = List.filled_by(positions.size, i => row_of(positions[i], @without_each.totals.get(i)))
+  live rows = List.filled_by(positions.size, i => row_of(positions[i], @without_each.scores.get(i)))
   live table = data_table.table(@rows, row => "{row.position}", columns)
 
   alone = @rows.sum(row => row.alone)

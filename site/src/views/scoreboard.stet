@@ -2,6 +2,7 @@
 import ../desk/desk
 import ../desk/settings
 import ../month/calendar { days_in_month }
+import ../scoring/balance { Score }
 import ../scoring/totals { Totals }
 import ./numbers { average, dollars, percent }
 
@@ -12,12 +13,12 @@ pub table Figure | label: Str                | tone: Literal | is_more_better: B
   net            | "Net benefit"             | "overall"     | true
 }
 
-fn amount(figure: Figure, totals: Totals) -> Int {
+fn amount(figure: Figure, score: Score) -> Int {
   match figure {
-    :prevented => totals.prevented
-    :customers => totals.customers_declined
-    :reviews => totals.reviews
-    :net => settings.net_benefit(totals)
+    :prevented => score.totals.prevented
+    :customers => score.totals.customers_declined
+    :reviews => score.totals.reviews
+    :net => settings.net_benefit(score)
   }
 }
 
@@ -44,17 +45,17 @@ pub view Scoreboard() {
     for figure in Figure.all {
       <div class="score {figure.tone}">
         <dt>{figure.label}</dt>
-        <dd class="figure">{figure.write(amount(figure, desk.totals))}</dd>
+        <dd class="figure">{figure.write(amount(figure, desk.score))}</dd>
         <dd class="context">{context(figure, desk.totals)}</dd>
-        if desk.saved_totals is not none { <dd><Change figure={figure}/></dd> }
+        if desk.saved_score is not none { <dd><Change figure={figure}/></dd> }
       </div>
     }
   </dl>
 }
 
 pub view Change(figure: Figure) {
-  saved = desk.saved_totals else return
-  difference = amount(figure, desk.totals) - amount(figure, saved)
+  saved = desk.saved_score else return
+  difference = amount(figure, desk.score) - amount(figure, saved)
 
   // One more review would round to nothing as a daily average.
   size = if figure == :reviews {

@@ -5,6 +5,7 @@ import ../desk/thresholds { nearby_thresholds }
 import ../desk/trials { trials }
 import ../engine/clause { Clause, Threshold }
 import ../engine/rule { Rule }
+import ../scoring/balance { Score }
 import ../scoring/totals { Totals }
 import ./numbers { dollars, share, short_dollars }
 import ./wording { threshold_of }
@@ -28,7 +29,7 @@ pub view Tuner(rule: Rule, index: Size, on.pick: Threshold) {
   }
 
   live tried = trials(@choices.map(choice => desk.rules_with(with_threshold(rule, index, choice))))
-  live tallest = @tried.totals.map(totals => settings.net_benefit(totals).abs()).max() else 0
+  live tallest = @tried.scores.map(score => settings.net_benefit(score).abs()).max() else 0
 
   <figure class="tuner">
     <figcaption>"Net benefit of all your rules, at each threshold"</figcaption>
@@ -36,7 +37,7 @@ pub view Tuner(rule: Rule, index: Size, on.pick: Threshold) {
       for i, threshold in @choices key threshold {
         <Choice
           label={threshold_of(Clause { ..@clause, threshold })}
-          totals={if @tried.is_done { @tried.totals.get(i) } else { none }}
+          score={if @tried.is_done { @tried.scores.get(i) } else { none }}
           tallest={@tallest}
           aria-pressed={threshold == @clause.threshold}
           on.click={on.pick(threshold)}
@@ -51,12 +52,12 @@ fn summary(totals: Totals) -> Text {
   "{dollars(totals.prevented)} prevented, {customers} declined, {totals.reviews.with_noun("review", "reviews")}"
 }
 
-view Choice(label: Str, totals: Totals?, tallest: Int, ...button) {
-  net = totals.map(it => settings.net_benefit(it))
+view Choice(label: Str, score: Score?, tallest: Int, ...button) {
+  net = score.map(it => settings.net_benefit(it))
   <button
     type="button"
     class="plain {if (net else 0) < 0 { "missed" } else { "prevented" }}"
-    data-tip={totals.map(summary)}
+    data-tip={score.map(it => summary(it.totals))}
     ...
   >
     <span class="track">

@@ -1,0 +1,41 @@
+import ../engine/clause { Clause }
+import ../engine/purchase { Purchase }
+import ../engine/rule { Rule }
+import ./card { Card, Labeled }
+import ./case { backtest }
+
+const review_all = Rule { clauses: [Clause { measure: :amount, threshold: 1 }], action: :review }
+
+// Each purchase is a time and a number of dollars.
+fn card_of(holder: Str, purchases: [(Int, Int)]) -> Card {
+  Card(holder, purchases.map(((at, dollars)) => Labeled {
+    purchase: Purchase { at, cents: dollars * 100, shop: :crumb },
+    story: :everyday,
+  }))
+}
+
+// Each checked review, as its cardholder and the purchase's number.
+fn checked(cards: [Card], capacity: Int) -> List<Text> {
+  queue_of(backtest([review_all], cards))
+    .filter(turn => turn.is_checked(capacity))
+    .map(turn => "{turn.review.holder} {turn.review.step + 1}")
+}
+
+test "time comes first, then the larger amount, then the name, then the card's own order" {
+  cards = [
+    card_of("Zoe", [(9, 1), (10, 5), (10, 7)]),
+    card_of("Ann", [(10, 5), (10, 5), (11, 900)]),
+    card_of("Ben", [(10, 5)]),
+  ]
+
+  order: List<Text> = ["Zoe 1", "Zoe 3", "Ann 1", "Ann 2", "Ben 1", "Zoe 2", "Ann 3"]
+  for capacity in 0..=7 { expect checked(cards, capacity) == order[..capacity] }
+}
+
+test "neither unchecked reviews nor spare capacity last past midnight" {
+  busy_day = [(0, 1), (1, 1), (86_399, 1)]
+  quiet_day = [(86_400, 1)]
+  last_day = [(29 * 86_400, 1), (29 * 86_400 + 1, 1), (30 * 86_400 - 1, 1)]
+  expect checked([card_of("Ann", busy_day[..] + quiet_day + last_day)], 2)
+    == ["Ann 1", "Ann 2", "Ann 4", "Ann 5", "Ann 6"]
+}
