@@ -16,9 +16,9 @@ Write rules over a card's recent activity, replay a month of made-up purchases t
 
 - **Edit or add a rule.** Its clauses count, total or compare activity over a sliding period, and it ends in review or decline. The results follow as you type, and wait while a number isn't a whole one. A clause can *stay true* for a while, which is how to say "three small purchases, and later a large one".
 - **Try other thresholds** charts the net benefit at seven values for one clause.
-- **Overview** has each theft, each good customer who was declined, the daily review load, and your cost estimates.
+- **Overview** has each theft, each good customer who was declined, the daily review load with what went unchecked, and your cost estimates.
 - **Rule by rule** has what each rule is worth, and the thefts that only one rule caught.
-- **Open any card or purchase** to step through that card's month, and see what each clause saw.
+- **Open any card or purchase** to step through that card's month, and see what each clause saw and whether a review went unchecked.
 - **Go to another sample month** to see whether your rules hold up.
 
 Rules and estimates are saved in the browser. The browser asks before a reload loses an edit, though a phone may not. If another tab changes the rule that you're editing, its change comes in beside yours, and Save asks which to keep where you've both changed the name or the clauses. If the saved rules can't be read, the page shows the starting rules without saying why, and keeps the old text in the browser's storage as `rulebook.unread`.

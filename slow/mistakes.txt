@@ -17,8 +17,8 @@ Every bar of a replay goes to the first purchase
 
 A replay steps past its last purchase
   file: views/card_replay.stet
-  right: clamp(0, case.lines.size - 1)
-  wrong: clamp(0, case.lines.size)
+  right: clamp(0, @case.lines.size - 1)
+  wrong: clamp(0, @case.lines.size)
   tests: page_tests/card_replay.tests
 
 The editor shows the change in losses as the net
@@ -98,7 +98,7 @@ A threshold that gains is colored as a loss
 All that the rules could see has the purchase being decided
   file: views/card_replay.stet
   right: <EarlierAttempts past={@past}
-  wrong: <EarlierAttempts past={case.lines[..max(@step, case.lines.size - 2)].map(it => it.attempt)}
+  wrong: <EarlierAttempts past={@case.lines[..max(@step, @case.lines.size - 2)].map(it => it.attempt)}
   tests: page_tests/card_replay.tests
 
 A reviewed purchase is struck out as declined

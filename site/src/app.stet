@@ -18,7 +18,7 @@ view Page() {
       <RuleList/>
       <Results/>
     </main>
-    if desk.opened is some((card, start)) { <CardReplay case={desk.cases[card]} start={start}/> }
+    if desk.opened is some((card, start)) { <CardReplay card={card} start={start}/> }
     <toasts.ToastList/>
     <tooltips.Tooltips/>
   </div>

@@ -6,7 +6,7 @@ import ../engine/rule { Rule }
 import ../engine/samples { buy }
 import ../month/source { Months }
 import ../scoring/card { Card, Labeled }
-import ./sample_page { SampleMonths, drawn_size, open_sample }
+import ./sample_page { SampleMonths, drawn_size, open_sample, set_capacity }
 
 with test_tabs, Months = SampleMonths {}
 
@@ -88,6 +88,29 @@ test "a purchase that was only reviewed is shown as spent, and not as prevented"
   tab.click("Next purchase")
   expect tab.texts(css(".earlier td")) == ["1m 00s", "GiftNow Cards Online", "$120.00"]
   expect tab.count(css(".timeline .flagged")) == 2 and tab.count(css(".verdict.flagged")) == 1
+}
+
+test "only the purchase that went unchecked says so, as she steps through a card" {
+  tab = open_sample()
+  set_capacity(tab, 1)
+  expect tab.is_visible("1 review went unchecked this month, holding $0.00 of fraud.")
+
+  // Each of Ben's reviews is the first of its day.
+  tab.click("Ben: $0 of $250 prevented")
+  for _ in 0..2 {
+    expect tab.count(css(".replay .unchecked")) == 0
+    tab.press("right")
+  }
+
+  tab.press("escape")
+  tab.click("Dev was declined")
+  for _ in 0..2 {
+    expect tab.count(css(".replay .unchecked")) == 0
+    tab.press("right")
+  }
+
+  expect tab.texts(css(".replay .unchecked"))
+    == ["This review went unchecked. It was number 2 on Jun 2, and your team can check 1 a day."]
 }
 
 test "each rule that's on has its own verdict, under its own letter" {

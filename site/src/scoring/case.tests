@@ -6,6 +6,7 @@ import ./breakdown { daily_reviews }
 import ./credit { Credit }
 import ./drawn { draw_cards, draw_rules }
 import ./plain_report
+import ./queue { Pile, Workload, queue_of }
 import ./totals { Totals }
 
 fn attempts_in(cases: [Case]) -> List<Attempt> {
@@ -23,6 +24,20 @@ fn expect_plain_report(rules: [Rule], cards: [Card], estimates: Estimates) {
   expect Totals.of(cases) == plain_report.totals(rows)
   expect daily_reviews(cases) == plain_report.days(rows)
   expect Balance.of(Score.of(cases), estimates).net() == plain_report.net(rows, estimates)
+
+  checked = plain_report.checked(rows, estimates.reviews_a_day)
+  (all, done) = (plain_report.totals(rows), plain_report.totals(checked))
+  expect Score.of(cases).workload(estimates) == Workload {
+    checked: Pile { reviews: done.reviews, fraud_cents: done.flagged },
+    unchecked: Pile {
+      reviews: all.reviews - done.reviews,
+      fraud_cents: all.flagged - done.flagged,
+    },
+  }
+
+  turns = queue_of(cases).filter(turn => turn.is_checked(estimates.reviews_a_day))
+  expect turns.map(it => (it.review.card, it.review.step)) == checked.map(it => (it.card, it.step))
+
   for position, rule in rules {
     expect Credit.of(cases, position, rule) == plain_report.credit(rows, rules, position)
   }

@@ -9,16 +9,17 @@ import ./credit { Credit }
 import ./totals { Totals }
 
 // The whole month is one flat list of these.
-pub data Row { card: Size, holder: Text, is_fraud: Bool, attempt: Attempt }
+pub data Row { card: Size, step: Size, holder: Text, is_fraud: Bool, attempt: Attempt }
 
 pub fn rows_of(rules: [Rule], cards: [Card]) -> List<Row> {
   var rows = List<Row>()
   for position, card in cards {
     var past = List<Attempt>()
-    for labeled in card.history {
+    for step, labeled in card.history {
       attempt = plain.decide(rules, past, labeled.purchase)
       rows.push(Row {
         card: position,
+        step,
         holder: card.holder,
         is_fraud: labeled.story.is_fraud,
         attempt,

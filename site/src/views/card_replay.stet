@@ -2,37 +2,42 @@
 import icons { Icon }
 import widgets/dialog
 import ../desk/desk
-import ../month/calendar { moment_name }
-import ../scoring/case { Case, Line }
+import ../desk/settings
+import ../month/calendar { day_name, day_of, moment_name }
+import ../scoring/case { Line }
+import ../scoring/queue { Turn }
 import ./earlier_attempts { EarlierAttempts }
 import ./numbers { exact_dollars, share }
 import ./reasons { Reasons }
 import ./rule_parts { tone }
 
-pub view CardReplay(case: Case, start: Size) {
+pub view CardReplay(card: Size, start: Size) {
   var step = start
+  live case = desk.cases[card]
 
-  fn move(by: Int) { @step = (@step + by).clamp(0, case.lines.size - 1) }
+  fn move(by: Int) { @step = (@step + by).clamp(0, @case.lines.size - 1) }
 
-  live past = case.lines[..@step].map(line => line.attempt)
-  live line = case.lines[@step]
+  live past = @case.lines[..@step].map(line => line.attempt)
+  live line = @case.lines[@step]
+  live turn = desk.score.queue.first_where(it => it.review.card == card and it.review.step == @step)
 
   <dialog.Dialog
     class="replay"
-    aria-label="{case.holder}'s card"
+    aria-label="{@case.holder}'s card"
     on.close={desk.close_card()}
     on.keydown.left={move(-1)}
     on.keydown.right={move(1)}
   >
     <div class="top">
-      <h2>"{case.holder}'s card"</h2>
-      <Stepper step={@step} count={case.lines.size} on.move={move(value)}/>
+      <h2>"{@case.holder}'s card"</h2>
+      <Stepper step={@step} count={@case.lines.size} on.move={move(value)}/>
       <button class="ghost icon" aria-label="Close" on.click={desk.close_card()}>
         <Icon name={icons.x}/>
       </button>
     </div>
-    <Timeline lines={case.lines} step={edit @step}/>
+    <Timeline lines={@case.lines} step={edit @step}/>
     <Verdict line={@line}/>
+    if @turn is some(turn) { <Unchecked turn={turn}/> }
     <div class="evidence">
       <Reasons rules={desk.rules} past={@past} attempt={@line.attempt}/>
       <EarlierAttempts past={@past} now={@line.attempt.purchase.at}/>
@@ -111,4 +116,15 @@ view Verdict(line: Line) {
       <small>{line.story.blurb}</small>
     </p>
   </div>
+}
+
+view Unchecked(turn: Turn) {
+  capacity = settings.estimates.reviews_a_day
+
+  if turn.is_checked(capacity) { return }
+
+  <p class="alert warning unchecked">
+    "This review went unchecked. It was number {(turn.ahead + 1).with_commas()} on "
+    "{day_name(day_of(turn.review.at))}, and your team can check {capacity.with_commas()} a day."
+  </p>
 }

@@ -3,7 +3,8 @@ import ../desk/desk
 import ../desk/settings
 import ../month/calendar { day_name }
 import ../scoring/breakdown { DayLoad, daily_reviews }
-import ./numbers { share }
+import ../scoring/queue { Pile }
+import ./numbers { exact_dollars, share }
 
 pub view ReviewLoad() {
   live days = daily_reviews(desk.cases)
@@ -11,6 +12,7 @@ pub view ReviewLoad() {
   live busiest = @days.map(load => load.total()).max() else 0
   live top = max(@busiest, @capacity)
   live days_over = @days.count(load => load.total() > @capacity)
+  live unchecked = desk.score.workload(settings.estimates).unchecked
 
   <section class="panel review-load">
     <hgroup>
@@ -33,6 +35,7 @@ pub view ReviewLoad() {
           }
         </strong>
       </p>
+      <p class="unchecked">{unchecked_text(@unchecked)}</p>
     </hgroup>
     <div class="chart">
       for number, load in @days key number {
@@ -46,6 +49,12 @@ pub view ReviewLoad() {
       <li class="honest">"{@days.sum(load => load.honest).with_commas()} honest"</li>
     </ul>
   </section>
+}
+
+fn unchecked_text(pile: Pile) -> Text {
+  if pile.reviews == 0 { return "No review went unchecked this month." }
+  reviews = pile.reviews.with_noun("review", "reviews")
+  "{reviews} went unchecked this month, holding {exact_dollars(pile.fraud_cents)} of fraud."
 }
 
 view DayBar(number: Int, load: DayLoad, top: Int, shows_count: Bool) {
