@@ -2,7 +2,7 @@
 import json
 import test_tabs { BrowserTab, css, wait }
 import ../app
-import ../engine/clause { Clause, Threshold }
+import ../engine/clause { Threshold }
 import ../engine/rule { Rule }
 import ../month/source { Months }
 import ../scoring/balance { Estimates }
@@ -11,7 +11,7 @@ import ../scoring/drawn { draw_cards, draw_rules }
 import ../scoring/plain_report { rows_of }
 import ../views/numbers { dollars, short_dollars }
 import ../views/rule_parts { letter }
-import ./sample_page { figures, open_sample, set_field, table_rows }
+import ./sample_page { figures, limit_rule, open_sample, set_field, table_rows }
 
 with test_tabs, Months = DrawnMonth {}
 
@@ -97,10 +97,6 @@ test "each rule has a plain version's figures and worth, for drawn rules" {
   )
 }
 
-fn review_from(threshold: Threshold) -> Rule {
-  Rule { name: "Limit", clauses: [Clause { measure: :amount, threshold }], action: :review }
-}
-
 fn decided(tab: BrowserTab) -> List<Text> {
   figures(tab)[..3] + tab.texts(css("td:not(:last-child)"))
 }
@@ -108,7 +104,7 @@ fn decided(tab: BrowserTab) -> List<Text> {
 test "every net benefit follows a change of capacity at once, and no decision does" {
   set_time_limit(120s)
   others = draw_rules(each(1..=3))
-  (saved, edited) = ([review_from(100)] + others, [review_from(10)] + others)
+  (saved, edited) = ([limit_rule(100, :review)] + others, [limit_rule(10, :review)] + others)
   tab = open_sample(saved)
   tab.click("Edit Limit")
   set_field(tab, 1, "threshold", "10")
@@ -129,7 +125,7 @@ test "every net benefit follows a change of capacity at once, and no decision do
 
     thresholds: List<Threshold> = [1, 2, 5, 10, 20, 50, 75]
     expect tab.texts(css(".tuner .net"))
-      == thresholds.map(it => short_dollars(net([review_from(it)] + others, estimates)))
+      == thresholds.map(it => short_dollars(net([limit_rule(it, :review)] + others, estimates)))
 
     in_use = List.filled_by(edited.size, i => Size(i)).filter(i => edited[i].is_on)
     expect tab.texts(css("td strong")) == in_use.map(i => dollars(worth(edited, i, estimates)))

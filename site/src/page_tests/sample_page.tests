@@ -22,9 +22,12 @@ pub fn open_sample(rules: [Rule] = samples.rules) -> BrowserTab {
   tab
 }
 
-// Opens the page with one rule, named Limit, on this purchase's amount.
+pub fn limit_rule(threshold: Threshold, action: Action) -> Rule {
+  Rule { name: "Limit", clauses: [Clause { measure: :amount, threshold }], action }
+}
+
 pub fn open_limit(threshold: Threshold, action: Action) -> BrowserTab {
-  open_sample([Rule { name: "Limit", clauses: [Clause { measure: :amount, threshold }], action }])
+  open_sample([limit_rule(threshold, action)])
 }
 
 pub fn set_capacity(tab: BrowserTab, capacity: Int) {
