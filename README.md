@@ -15,7 +15,7 @@ Write rules over a card's recent activity, replay a month of made-up purchases t
 ## Using it
 
 - **Edit or add a rule.** Its clauses count, total or compare activity over a sliding period, and it ends in review or decline. The results follow as you type, and wait while a number isn't a whole one. A clause can *stay true* for a while, which is how to say "three small purchases, and later a large one".
-- **Try other thresholds** charts the net benefit at seven values for one clause.
+- **Try other thresholds** charts the net benefit at seven values for one clause. Gains rise from a zero line and losses hang below it, on one scale.
 - **Overview** has each theft, each good customer who was declined, the daily review load with what went unchecked, and your cost estimates.
 - **Rule by rule** has what each rule is worth, and the thefts that only one rule caught.
 - **Open any card or purchase** to step through that card's month, and see what each clause saw and whether a review went unchecked.

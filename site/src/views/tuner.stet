@@ -15,6 +15,16 @@ fn with_threshold(take rule: Rule, index: Size, threshold: Threshold) -> Rule {
   rule
 }
 
+// The cents at the bottom and the top of the chart, which always takes in zero.
+data Scale { low: Int, high: Int }
+
+fn Scale.length(self, cents: Int) -> F64 { share(cents.abs(), @high - @low) }
+
+fn Scale.level(self, cents: Int) -> F64 { @length(cents - @low) }
+
+// A narrow chart's column has room for six characters.
+fn is_long(label: Str) -> Bool { label.char_count() > 6 }
+
 pub view Tuner(rule: Rule, index: Size, on.pick: Threshold) {
   live clause = rule.clauses[index]
 
@@ -29,16 +39,19 @@ pub view Tuner(rule: Rule, index: Size, on.pick: Threshold) {
   }
 
   live tried = trials(@choices.map(choice => desk.rules_with(with_threshold(rule, index, choice))))
-  live tallest = @tried.scores.map(score => settings.net_benefit(score).abs()).max() else 0
+  live scores: List<Score> = if @tried.is_done { @tried.scores } else { [] }
+  live nets = @scores.map(score => settings.net_benefit(score))
+  live scale = Scale { low: min(@nets.min() else 0, 0), high: max(@nets.max() else 0, 0) }
+  live labels = @choices.map(threshold => threshold_of(Clause { ..@clause, threshold }))
 
   <figure class="tuner">
     <figcaption>"Net benefit of all your rules, at each threshold"</figcaption>
-    <div class="bars">
+    <div class="bars" class.long-nets={@nets.any(net => is_long(short_dollars(net)))} class.long-thresholds={@labels.any(is_long)}>
       for i, threshold in @choices key threshold {
         <Choice
-          label={threshold_of(Clause { ..@clause, threshold })}
-          score={if @tried.is_done { @tried.scores.get(i) } else { none }}
-          tallest={@tallest}
+          label={@labels[i]}
+          score={@scores.get(i)}
+          scale={@scale}
           aria-pressed={threshold == @clause.threshold}
           on.click={on.pick(threshold)}
         />
@@ -52,7 +65,7 @@ fn summary(totals: Totals) -> Text {
   "{dollars(totals.prevented)} prevented, {customers} declined, {totals.reviews.with_noun("review", "reviews")}"
 }
 
-view Choice(label: Str, score: Score?, tallest: Int, ...button) {
+view Choice(label: Str, score: Score?, scale: Scale, ...button) {
   net = score.map(it => settings.net_benefit(it))
   <button
     type="button"
@@ -60,9 +73,10 @@ view Choice(label: Str, score: Score?, tallest: Int, ...button) {
     data-tip={score.map(it => summary(it.totals))}
     ...
   >
+    <span class="net">{net.map(short_dollars) else "…"}</span>
     <span class="track">
-      <span class="net">{net.map(short_dollars) else "…"}</span>
-      <span class="bar" style.height="{share((net else 0).abs(), tallest)}%"></span>
+      <span class="bar" style.bottom="{scale.level(min(net else 0, 0))}%" style.height="{scale.length(net else 0)}%"></span>
+      <span class="zero" style.bottom="{scale.level(0)}%"></span>
     </span>
     <span class="threshold">{label}</span>
   </button>
