@@ -21,7 +21,9 @@ Write rules over a card's recent activity, replay a month of made-up purchases t
 - **Open any card or purchase** to step through that card's month, and see what each clause saw and whether a review went unchecked.
 - **Go to another sample month** to see whether your rules hold up.
 
-Rules and estimates are saved in the browser. The browser asks before a reload loses an edit, though a phone may not. If another tab changes the rule that you're editing, its change comes in beside yours, and Save asks which to keep where you've both changed the name or the clauses. If the saved rules can't be read, the page shows the starting rules without saying why, and keeps the old text in the browser's storage as `rulebook.unread`.
+Rules and estimates are saved in the browser. The browser asks before a reload loses an edit, though a phone may not. If another tab changes the rule that you're editing, its change comes in beside yours, and Save asks which to keep where you've both changed the name or the clauses.
+
+If the saved rules or estimates can't be read, the page shows the starting ones, with a notice for each. A notice stays until you dismiss it or save over what it's about. One that's dismissed comes back on the next visit, if the text still can't be read. Saving over it keeps the old text in the browser's storage, as `rulebook.unread` or `estimates.unread`.
 
 ## What "Made" and "Each under" apply to
 

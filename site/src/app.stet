@@ -6,6 +6,7 @@ import ./views/card_replay { CardReplay }
 import ./views/masthead { Masthead }
 import ./views/results { Results }
 import ./views/rule_list { RuleList }
+import ./views/unreadable { UnreadableNotices }
 import ./views/welcome { Welcome }
 
 with Months = MadeUpMonths {}
@@ -14,6 +15,7 @@ view Page() {
   <div class="page">
     <Masthead/>
     <Welcome/>
+    <UnreadableNotices/>
     <main class="desk">
       <RuleList/>
       <Results/>

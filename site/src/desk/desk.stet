@@ -13,6 +13,7 @@ import ./ideas { starting_rules }
 import ./rulebook { Rulebook }
 
 live book = storage.slot("rulebook", Rulebook(starting_rules))
+pub live is_unreadable = @book.is_unreadable
 
 // The rule that's being edited. The results include it, but nothing is stored until it's saved.
 pub var draft: Rule? = none
@@ -58,9 +59,13 @@ pub fn catch_up() { @book.read_again() }
 // This fails, and saves nothing, if the stored rule isn't the one that the form has shown.
 pub fn save_rule(change: Edit<Rule>) {
   typed = form_state.typed(change)
+  was_unreadable = @book.is_unreadable
   @book.change(it => {
     rule = if it.position(typed.id) is some(i) { change.over(it.rules[i]) } else { typed }
     it.save(Rule { ..rule, name: unicode.trim(rule.name) })
+
+    // A slot only writes a value that has changed, and she may save a starting rule just as it is.
+    if was_unreadable { it.skip_id() }
   })
 
   @draft = none

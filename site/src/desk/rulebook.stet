@@ -49,6 +49,13 @@ pub fn Rulebook.save(edit self, rule: Rule) {
   if @position(rule.id) is some(i) { @rules[i] = rule } else { @insert(@rules.size, rule) }
 }
 
+// Makes this a different book with the same rules.
+pub fn Rulebook.skip_id(edit self) {
+  claim @rules == old @rules and self != old self
+
+  @next_id += 1
+}
+
 // The rules as they would be if `draft` were saved.
 pub fn Rulebook.rules_with(self, draft: Rule) -> List<Rule> {
   var book = copy self

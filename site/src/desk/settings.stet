@@ -5,6 +5,7 @@ import ../scoring/balance { Balance, Estimates, Score }
 live saved = storage.slot("estimates", Estimates {})
 
 pub live estimates = @saved.value
+pub live is_unreadable = @saved.is_unreadable
 
 // The change is made to the newest saved estimates, which another tab may have set.
 pub fn change_estimates(change: pure fn(edit Estimates)) { @saved.change(change) }

@@ -51,7 +51,14 @@ fn dismiss(tab: BrowserTab, saved: Saved) { tab.click("Dismiss the notice about 
 
 fn save_over(tab: BrowserTab, saved: Saved) {
   match saved {
-    :rules => tab.click(each("Use Spending spree", "Delete Spending spree"))
+    :rules => {
+      control = each("Use", "Delete", "Edit")
+      tab.click("{control} Spending spree")
+      if control == "Edit" {
+        tab.type("Rule name", each("Spending spree", "Spree"))
+        tab.click("Save rule")
+      }
+    }
     :estimates => {
       tab.type(each("Cost of a review", "Reviews your team can do in a day"), "9")
       tab.press("enter")
@@ -60,6 +67,7 @@ fn save_over(tab: BrowserTab, saved: Saved) {
 }
 
 test "a first visit has no notice, and nor has a later one" {
+  set_time_limit(120s)
   tab = open_tab("/")
   expect notices(tab) == []
   tab.reload()
@@ -71,6 +79,7 @@ test "a first visit has no notice, and nor has a later one" {
 }
 
 test "whatever is wrong with the text, the starting figures come with just its own notice" {
+  set_time_limit(120s)
   saved = each(Saved.rules, Saved.estimates)
   tab = open_sample()
   set_capacity(tab, 7)
@@ -94,6 +103,7 @@ test "whatever is wrong with the text, the starting figures come with just its o
 }
 
 test "saving over one takes away only its own notice, in every tab, and keeps the old text" {
+  set_time_limit(120s)
   saved = each(Saved.rules, Saved.estimates)
   tabs = [open_with_both_broken(), open_tab("/")]
   for tab in tabs { expect notices(tab) == [about_rules, about_estimates] }

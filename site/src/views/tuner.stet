@@ -46,7 +46,11 @@ pub view Tuner(rule: Rule, index: Size, on.pick: Threshold) {
 
   <figure class="tuner">
     <figcaption>"Net benefit of all your rules, at each threshold"</figcaption>
-    <div class="bars" class.long-nets={@nets.any(net => is_long(short_dollars(net)))} class.long-thresholds={@labels.any(is_long)}>
+    <div
+      class="bars"
+      class.long-nets={@nets.any(net => is_long(short_dollars(net)))}
+      class.long-thresholds={@labels.any(is_long)}
+    >
       for i, threshold in @choices key threshold {
         <Choice
           label={@labels[i]}
@@ -75,7 +79,11 @@ view Choice(label: Str, score: Score?, scale: Scale, ...button) {
   >
     <span class="net">{net.map(short_dollars) else "…"}</span>
     <span class="track">
-      <span class="bar" style.bottom="{scale.level(min(net else 0, 0))}%" style.height="{scale.length(net else 0)}%"></span>
+      <span
+        class="bar"
+        style.bottom="{scale.level(min(net else 0, 0))}%"
+        style.height="{scale.length(net else 0)}%"
+      ></span>
       <span class="zero" style.bottom="{scale.level(0)}%"></span>
     </span>
     <span class="threshold">{label}</span>
