@@ -146,3 +146,15 @@ test "the shop is the reason before the amount, and a remembered total comes bef
     "Sent to review: $2,000.00 at Volt Electronics (saw $9.00, 1m 00s ago)",
   ]
 }
+
+test "a total that's remembered from a declined purchase says so" {
+  set_time_limit(120s)
+  tab = open_rule([Clause { ..total(600, Window {}), memory: :day }], :decline)
+  expect figures(tab)[1] == "66"
+  tab.click("Sam Fischer was declined")
+  tab.click(css(".timeline button:nth-child(21)"))
+  expect tab.texts(css(".reading")) == ["saw $682.76"]
+  tab.press("right")
+  expect tab.texts(css(".verdict strong"))[0].starts_with("Declined: $1.90 at ")
+  expect tab.texts(css(".reading")) == ["saw $682.76, 10m 55s ago, on a declined attempt"]
+}
