@@ -8,7 +8,7 @@ import ../engine/shop { Shop }
 import ../engine/window { Window }
 import ../month/source { MadeUpMonths, Months }
 import ../scoring/card { Card, Labeled }
-import ./sample_page { figures, open_sample }
+import ./sample_page { figures, open_sample, set_capacity }
 
 with test_tabs, Months = MadeUpMonths {}
 
@@ -89,7 +89,12 @@ test "a limit on spending abroad declines nothing at home" {
 
 test "a total of small purchases sends no large one to review" {
   tab = open_rule([small_purchases], :review)
-  expect reviews(tab) == ["0 fraud", "81 honest"] and figures(tab)[3] == "−$1,215"
+  expect reviews(tab) == ["0 fraud", "81 honest"] and figures(tab)[3] == "−$1,155"
+
+  // A team that checks five a day leaves four of them, which a larger one has to pay for.
+  expect tab.texts(css(".day .count")).filter_map(it => it.to_int()).sum(it => max(it - 5, 0)) == 4
+  set_capacity(tab, 81)
+  expect figures(tab)[3] == "−$1,215"
 }
 
 test "a total that has been met stays true for a later purchase of another kind" {
