@@ -39,7 +39,11 @@ fn plain_words(clause: Clause, past: [Attempt], current: Purchase) -> Text {
 fn plain_finding(clause: Clause, past: [Attempt], current: Purchase) -> Text {
   if plain.last_met(clause, past, current) is some(i) and i < past.size {
     then = past[i].purchase
-    return "{plain_words(clause, past[..i], then)}, {(current.at - then.at) / 60}m 00s ago"
+    words = "{plain_words(clause, past[..i], then)}, {(current.at - then.at) / 60}m 00s ago"
+    return match (clause.measure, past[i].outcome) {
+      (:spent_plus_this, :declined) => "{words}, on a declined attempt"
+      else => words
+    }
   }
 
   plain_words(clause, past, current)
@@ -82,6 +86,24 @@ test "a clause that stays true reports what it last saw, and how long ago" (
       for memory in [Period.minutes_5, :minutes_15] {
         expect_plain_findings(Clause { measure, window, comparison, threshold, memory }, history)
       }
+    }
+  }
+}
+
+test "a remembered figure of money spent is never more than went through, unless it says why" (
+  steps: Steps,
+  comparison: Comparison,
+  threshold: Amount,
+) {
+  history = history_of(steps)
+  for measure in [Measure.spent, :spent_plus_this] {
+    clause = Clause { measure, comparison, threshold, memory: :hour }
+    for i, attempt in history {
+      words = finding(clause, history[..i], attempt.purchase)
+      if not words.ends_with(" ago") { continue }
+      cents = words.cut(',').0.replace("saw $", "").replace(".", "").to_int() else panic("no figure in {words}")
+      expect cents
+        <= history[..i].filter(it => it.outcome != :declined).sum(it => it.purchase.cents)
     }
   }
 }
