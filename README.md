@@ -8,10 +8,6 @@ Write rules over a card's recent activity, replay a month of made-up purchases t
 
 `slow/plant_mistakes.py` plants each mistake in slow/mistakes.txt in a copy of the project, and sees that a test catches it. It takes about eight minutes.
 
-## Questions for the owner
-
-1. **Should a declined purchase keep "Money spent, plus this one" true?** It does, under "Stays true for". So a declined $900 can get a $3 coffee declined by a $600 spending limit, on a card that has spent nothing. The $900 is in no later total, but the brief says that it never counts as money spent. On month 1, with that limit as the only rule, staying true for 24 hours takes the good customers declined from 53 to 66. If only purchases that went through were remembered, "Stays true for" would do nothing in such a rule.
-
 ## Using it
 
 - **Edit or add a rule.** Its clauses count, total or compare activity over a sliding period, and it ends in review or decline. The results follow as you type, and wait while a number isn't a whole one. A clause can *stay true* for a while, which is how to say "three small purchases, and later a large one".
@@ -39,7 +35,7 @@ They choose the earlier purchases that a clause counts, totals or compares with.
 
 A purchase that can't meet a clause is neither "at least" nor "under". The card's replay gives the reason in place of a figure, such as "not for gift cards" or "not under $10", and the one for "Made" if it fails both.
 
-Once it's met, a clause that *stays true* does so for later purchases of any kind, and the replay shows what it saw then, and how long ago. There, "at this shop" means the shop of the purchase that met it. That purchase may have been declined, so a declined one that would have taken "Money spent, plus this one" to its limit keeps the clause true, though it's in no later total.
+Once it's met, a clause that *stays true* does so for later purchases of any kind, and the replay shows what it saw then, and how long ago. There, "at this shop" means the shop of the purchase that met it. That purchase may have been declined, so a declined one that would have taken "Money spent, plus this one" to its limit keeps the clause true. That remembers an attempt, and puts it in no total. The replay then adds ", on a declined attempt" to what that measure saw. It goes by the purchase whose figure it shows, which is the latest that met the clause.
 
 ## Where the brief was silent
 
@@ -60,7 +56,7 @@ These are **proved** for any rules and purchases.
 | Rule | Where, in site/src |
 |-|-|
 | **A decision never sees later purchases or the true label.** Two cards that begin with the same purchases get the same decisions on them, however they're labeled and whatever follows. | `decisions_are_blind` in scoring/case.stet |
-| **A declined purchase is an attempt, and never money spent.** Adding one to a card's past changes no total, average or largest amount, and adds one to the attempts in any window that includes it. A clause that it met can still stay true, as in question 1. | engine/clause.stet, engine/activity.stet |
+| **A declined purchase is an attempt, and never money spent.** Adding one to a card's past changes no total, average or largest amount, and adds one to the attempts in any window that includes it. A clause that it met can still stay true, as described above. | engine/clause.stet, engine/activity.stet |
 | **A theft counts once,** however many rules caught it. So does its money, and so does a declined customer. Prevented, reviewed and missed fraud add up to exactly what the thieves tried. | `Totals.of` in scoring/totals.stet |
 | **The brief's example.** After three purchases under $10, at different shops within 10 minutes, the unedited "Three small, then big" fires on $150 or more for an hour. It never fires on less, or without three attempts under $10 in the last 70 minutes. | desk/ideas.stet |
 | A window takes in exactly the purchases that are in its period, and fit "Made" and "Each under". | engine/window.stet |

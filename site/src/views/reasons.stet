@@ -47,7 +47,11 @@ view Check(clause: Clause, past: [Attempt], current: Purchase) {
 fn finding(clause: Clause, past: [Attempt], current: Purchase) -> Text {
   if not clause.is_met(past, current) and clause.remembered(past, current) is some(i) {
     earlier = past[i].purchase
-    return "{reading_text(clause, past[..i], earlier)}, {span_name(current.at - earlier.at)} ago"
+    words = "{reading_text(clause, past[..i], earlier)}, {span_name(current.at - earlier.at)} ago"
+
+    // That total took in the purchase itself, so it would read as money that was spent.
+    was_never_spent = clause.measure == :spent_plus_this and past[i].outcome == :declined
+    return if was_never_spent { "{words}, on a declined attempt" } else { words }
   }
 
   reading_text(clause, past, current)

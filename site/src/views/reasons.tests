@@ -101,7 +101,8 @@ test "a remembered figure of money spent is never more than went through, unless
     for i, attempt in history {
       words = finding(clause, history[..i], attempt.purchase)
       if not words.ends_with(" ago") { continue }
-      cents = words.cut(',').0.replace("saw $", "").replace(".", "").to_int() else panic("no figure in {words}")
+      cents = words.cut(',').0.replace("saw $", "").replace(".", "").to_int()
+        else panic("no figure in {words}")
       expect cents
         <= history[..i].filter(it => it.outcome != :declined).sum(it => it.purchase.cents)
     }
