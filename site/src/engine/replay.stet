@@ -5,6 +5,7 @@ import ./rule { Rule, decide, is_obeyed }
 pub fn replay(rules: [Rule], purchases: [Purchase]) -> List<Attempt> {
   claim result.size == purchases.size
   claim every i in 0..purchases.size { result[i] == decide(rules, result[..i], purchases[i]) }
+  claim every i, attempt in result { attempt.purchase == purchases[i] }
   claim every attempt in result { is_obeyed(rules, attempt) }
 
   var past = List<Attempt>()

@@ -63,7 +63,15 @@ pub proof fn net_is_at_most_the_fraud_caught(cases: [Case], estimates: Estimates
   }
 }
 
-// Nor do rules look better for letting fraud go, for declining more customers or for having more
+// A team that checks nothing recovers nothing, and costs nothing.
+pub proof fn no_team_is_no_gain(score: Score, estimates: Estimates) {
+  require estimates.reviews_a_day == 0
+  claim if Balance.of(score, estimates) returns balance {
+    balance.recovered == 0 and balance.review_cost == 0
+  }
+}
+
+// Rules never look better for letting fraud go, for declining more customers or for having more
 // reviews checked. Fraud has been let go too if it's checked in place of being declined, or left
 // unchecked.
 pub proof fn doing_worse_never_pays(better: Score, worse: Score, estimates: Estimates) {

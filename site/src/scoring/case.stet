@@ -16,9 +16,11 @@ pub data Case { holder: Text, lines: List<Line> }
 pub fn Case.new(rules: [Rule], card: Card) -> Case {
   spec decided = replay(rules, card.purchases())
   claim replay(rules, card.purchases()) returns _
-  claim result.lines.size == card.history.size
+  claim result.holder == card.holder and result.lines.size == card.history.size
   claim every i, line in result.lines {
-    line.attempt == decided[i] and line.story == card.history[i].story
+    line.attempt == decided[i]
+      and line.attempt.purchase == card.history[i].purchase
+      and line.story == card.history[i].story
   }
 
   claim every line in result.lines { is_obeyed(rules, line.attempt) }
@@ -45,6 +47,7 @@ pub proof fn decisions_are_blind(rules: [Rule], one: Card, other: Card, shared: 
 
 // A card's case has the same position as the card.
 pub fn backtest(rules: [Rule], cards: [Card]) -> List<Case> {
+  claim every card in cards { Case(rules, card) returns _ }
   claim result.size == cards.size and every i, card in cards { result[i] == Case(rules, card) }
   claim every case in result {
     every line in case.lines { is_obeyed(rules, line.attempt) }
