@@ -106,8 +106,6 @@ proof fn ahead_are_earlier(reviews: [Review], position: Size) {
 
   review = reviews[position]
   prove reviews[position..].count(it => is_ahead(it, review)) == 0
-  count_same(reviews[..position], it => is_ahead(it, review), it => is_on(review.at / 86_400, it))
-  count_join(reviews[..position], reviews[position..], it => is_ahead(it, review))
 }
 
 // The labels are only looked at once the order is settled.
@@ -245,9 +243,6 @@ proof fn review_is_in_both(rules: [Rule], one: [Card], other: [Card], now: Time,
   }
 
   if backtest(rules, one) returns cases and review.at <= now and is_review_in(cases, review) {
-    history = one[review.card].history
-    prove history[review.step].purchase.at == review.at
-    prove every i in 0..=review.step { history[i].purchase.at <= history[review.step].purchase.at }
     decisions_are_blind(rules, one[review.card], other[review.card], review.step + 1)
   }
 }
