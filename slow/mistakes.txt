@@ -284,3 +284,65 @@ A large capacity takes the counts off the chart
   right: @busiest < 100
   wrong: @top < 100
   tests: page_tests/overview.tests
+
+# These are about the team's capacity, the threshold chart, the notices and a declined attempt.
+
+The team checks one review more than it can
+  file: scoring/queue.stet
+  right: { @ahead < capacity }
+  wrong: { @ahead <= capacity }
+  tests: scoring/case.tests
+
+The smaller of two reviews in a second goes first
+  file: scoring/queue.stet
+  right: (it.at, -it.cents,
+  wrong: (it.at, it.cents,
+  tests: scoring/case.tests
+
+Reviews that tie go by their cards, and not by name
+  file: scoring/queue.stet
+  right: it.holder[..], it.card,
+  wrong: it.card,
+  tests: scoring/case.tests
+
+The daily load gives the checked reviews as unchecked
+  file: views/review_load.stet
+  right: (settings.estimates).unchecked
+  wrong: (settings.estimates).checked
+  tests: page_tests/capacity.tests
+
+A replay calls every purchase on a card unchecked
+  file: views/card_replay.stet
+  right: it.review.step == @step
+  wrong: it.review.step >= @step
+  tests: page_tests/card_replay.tests
+
+A loss rises from the zero line
+  file: views/tuner.stet
+  right: scale.level(min(net else 0, 0))
+  wrong: scale.level(0)
+  tests: page_tests/tuner_layout.tests
+
+Long figures on the threshold chart run into each other
+  file: views/tuner.stet
+  right: label.char_count() > 6
+  wrong: label.char_count() > 60
+  tests: page_tests/tuner_layout.tests
+
+Unreadable rules get a notice about estimates too
+  file: views/unreadable.stet
+  right: if settings.is_unreadable {
+  wrong: if settings.is_unreadable or desk.is_unreadable {
+  tests: page_tests/unreadable.tests
+
+Saving a starting rule as it is leaves the unreadable ones
+  file: desk/desk.stet
+  right: if was_unreadable {
+  wrong: if not was_unreadable {
+  tests: page_tests/unreadable.tests
+
+A remembered total that was only reviewed is called declined
+  file: views/reasons.stet
+  right: past[i].outcome == :declined
+  wrong: past[i].outcome != :approved
+  tests: views/reasons.tests
