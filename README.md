@@ -6,7 +6,7 @@ Write rules over a card's recent activity, replay a month of made-up purchases t
     stet test           # some of the tests need Chromium
     stet prove
 
-`slow/plant_mistakes.py` plants each mistake in slow/mistakes.txt in a copy of the project, and sees that a test catches it. It takes about eight minutes.
+`slow/plant_mistakes.py` plants each mistake in slow/mistakes.txt in a copy of the project, and sees that a test catches it. It takes about twelve minutes.
 
 ## Using it
 
@@ -71,13 +71,16 @@ These are **proved** for any rules and purchases.
 | Prevented, reviewed and missed are the fraud that was declined, sent to review and approved. Each card with any fraud is one theft, and each reviewed purchase is one review. | `Totals.of` in scoring/totals.stet |
 | Each day has just its own reviews, fraud and honest, and the 30 days add up to the month's. Each theft and each declined customer is in just one story's group. | scoring/breakdown.stet |
 | A decline rule answers for the fraud and the good customers that it fired on, and a review rule for those of its purchases that weren't declined. No rule has more thefts caught, losses prevented, customers declined or reviews than the month has. | `Credit.of` and `no_rule_outdoes_the_total` in scoring/credit.stet |
-| The net benefit is the losses prevented, plus your share of the reviewed fraud rounded down to a cent, less your price for each declined customer and each review. It's never more than the fraud that was declined or reviewed, and never rises for letting fraud go or bothering more people. | scoring/balance.stet |
+| **No day has more reviews checked than the team's capacity,** or leaves one unchecked while there's room. Those that are checked are that day's first, in the order given above, and each purchase that was sent to review has one place in it. The checked and the unchecked add up to the month's reviews, and so does their fraud. | `queue_of` and `Workload.of` in scoring/queue.stet |
+| **Whether a review is checked never depends on a true label, or on a later second.** Two months with the same cardholders and the same purchases up to some second give the reviews until then the same places in their days. | `checks_are_blind` in scoring/queue.stet |
+| **Only a checked review costs or recovers anything.** The net benefit is the losses prevented, plus your share of the fraud in checked reviews rounded down to a cent, less your price for each declined customer and each checked review. It's never more than the fraud that was declined or reviewed. It's never higher for rules that decline no more fraud, decline or check no more in all, and have at least as many customers declined and reviews checked. | scoring/balance.stet |
 | Saving, switching, deleting or restoring a rule changes no other rule, and no two share an id. | desk/rulebook.stet |
 
 **Where the proofs stop:**
 
 - They're about calls that return. It isn't proved that the code never panics.
 - They take the tables as given: each period's length, each shop's place and trade, and which stories are fraud.
+- They compare names letter by letter, with capitals first. That's alphabetical for the made-up names.
 - They end at the figures. None says which rules and cards the page passes in, or what it draws and stores.
 
 These are **checked as it runs**: that a card's purchases are in order of time, that a review falls within the 30 days, and that thresholds and estimates are in range, whether they're typed or read from storage.
@@ -85,9 +88,12 @@ These are **checked as it runs**: that a card's purchases are in order of time, 
 These are **only tested**:
 
 - That no decision in a whole month depends on the order of the rules. That's in scoring/case.tests, which also compares whole backtests of drawn and ready-made rules with a plain version.
+- **That the capacity never changes a decision.** The proved replay is given only rules and cards, and a test sees that the page's decisions stay put as the capacity changes, while each net benefit follows it.
 - The words for a clause and for its reason. views/reasons.tests compares what the replay says with a plain version of each measure, under each filter, with and without "Stays true for".
 - A rule's worth, the thefts caught "by several", the threshold chart, the results of an unsaved edit, and the purchase that a card opens at.
 - The periods' lengths and the made-up months. Most rows of the table of shops have no check.
+- Where the threshold chart's bars end, and that its labels fit from 360 px up, which are measured in Chromium.
+- The notices about what couldn't be read, and which purchase a replay calls unchecked.
 - That a mistyped number is never replayed or saved, and that a save doesn't undo another tab's.
 - All else that the page draws and saves. The tests in page_tests/ read it back on a five-card month that was scored by hand, and against the plain backtest for drawn rules. app.tests compares the full month with a plain version of the starting rules.
 
@@ -96,7 +102,7 @@ These are **only tested**:
 | In site/src | |
 |-|-|
 | engine/ | Decides purchases. It has no type for a true label. |
-| scoring/ | Puts the labels back, and adds up the results. |
+| scoring/ | Puts the labels back, queues the reviews, and adds up the results. |
 | month/ | Makes up the purchases. |
 | desk/ | Keeps the rules, the draft and the estimates. |
 | views/ | Draws them. |
@@ -108,5 +114,6 @@ It uses Stet's look, form drafts, data table, dialog, tabs, menus, toasts, toolt
 - combobox, since each choice is from a short list.
 - shortcuts, since the only keys are two arrows in one dialog.
 - filters, since a clause is about a period of a card's history, and not one row.
+- toasts, for the notices about what couldn't be read, since the page can't take a toast away once you've saved.
 
 Stet has no part for charts here, so those are plain elements.
