@@ -1,6 +1,6 @@
 # Card Fraud Rule Backtester
 
-Write rules over a card's recent activity, replay a month of made-up purchases through them, and weigh the fraud that they stop against the honest customers that they turn away. It's a web page with no server, written in Stet. Stet's pages are experimental, and this one has been tried only in Chromium.
+Write rules over a card's recent activity, replay a month of made-up purchases or a file of your own through them, and weigh the fraud that they stop against the honest customers that they turn away. It's a web page with no server, written in Stet. Stet's pages are experimental, and this one has been tried only in Chromium.
 
     stet run --watch    # serves it at http://127.0.0.1:8080, and needs Node 22.15 or later
     stet test           # some of the tests need Chromium
@@ -16,10 +16,47 @@ Write rules over a card's recent activity, replay a month of made-up purchases t
 - **Rule by rule** has what each rule is worth, and the thefts that only one rule caught.
 - **Open any card or purchase** to step through that card's month, and see what each clause saw and whether a review went unchecked.
 - **Go to another sample month** to see whether your rules hold up.
+- **Load my purchases** replays a file of your own, and **Download decisions** saves what the rules decided.
 
 Rules and estimates are saved in the browser. The browser asks before a reload loses an edit, though a phone may not. If another tab changes the rule that you're editing, its change comes in beside yours, and Save asks which to keep where you've both changed the name or the clauses.
 
 If the saved rules or estimates can't be read, the page shows the starting ones, with a notice for each. A notice stays until you dismiss it or save over what it's about. One that's dismissed comes back on the next visit, if the text still can't be read. Saving over it keeps the old text in the browser's storage, as `rulebook.unread` or `estimates.unread`.
+
+## Your own purchases
+
+"Load my purchases" opens a UTF-8 CSV file. Its first row names these columns, once each, in any order.
+
+| Column | What it holds |
+|-|-|
+| card | Any text but empty. It serves as the cardholder's name. |
+| time | A real date and time, as `2026-03-07 14:05:09`. Every day has 24 hours. |
+| amount | Dollars, from 0.01 to 1000000, with at most two decimals, and no sign or commas. |
+| shop | Any text but empty. |
+| place | `online`, or any two letters from A to Z for a country. `US` is home, and the others are abroad. |
+| category | `gift_cards`, `luxury` or `other`. |
+| label | `fraud` or `honest`. |
+
+    card,time,amount,shop,place,category,label
+    K1,2024-02-29 00:20:00,400,GadgetHut,online,luxury,fraud
+    K2,2024-03-03 09:00:00,4.00,"Bean, Inc.",US,other,honest
+
+**A file may have 100,000 purchases, 1,000 on one card, and 92 days.** Its days run from its earliest date to its latest, including empty ones, and each has its bar and the team's capacity.
+
+- Spaces around a cell don't count, and capitals matter only in card and shop. Other columns and blank lines are ignored, and so is a row whose cells are all empty.
+- Rows come in any order. A card's purchases are replayed in order of time, and in the file's order within one second. Identical rows are separate purchases.
+- Two purchases are at the same shop when both shop and place match. Category goes by the row.
+- **A file is replayed whole or not at all.** One that breaks the form or a limit, or has no purchases, is refused and changes no result. For bad rows, the page says how many there are, and gives the line and the faults of the first ten. That's the line of the text on which the row starts.
+- A row with more cells than the header is bad, since a stray comma may have split one. A row may leave off its last cells, if those columns are ignored.
+
+The file takes the sample month's place everywhere, so what this page says of "the month" goes for it too. It has no stories, so its thefts form one group, and so do its declined customers. Your rules, estimates and unsaved edit stay as they are. Another file replaces it, "Back to the samples" returns to the month that you left, and a reload to month 1. **Your purchases are never sent anywhere, or kept in the browser's storage.**
+
+### Downloading
+
+"Download decisions" saves every purchase that's being replayed, as the page now decides it, with any unsaved edit. Rows go by time, then card alphabetically, then the card's own order. After the seven columns come `decision`, which is `approved`, `declined`, `review_checked` or `review_unchecked`, and `rules`, the names of those that fired, in your list's order, joined by "; ". A sample month is June 2026, and its countries are US, MX, PT and JP.
+
+**Loading a download gives the same decisions and the same net benefit,** under the same rules and estimates.
+
+A name that a spreadsheet would run as a formula, such as a shop called `=1+1`, is written with a `'` before it. That mark comes off again when a file with just a download's nine columns is loaded. In any other file, a `'` is part of the name.
 
 ## What "Made" and "Each under" apply to
 
@@ -40,7 +77,7 @@ Once it's met, a clause that *stays true* does so for later purchases of any kin
 ## Where the brief was silent
 
 - **A review doesn't stop a purchase.** It counts as money spent, and not as a loss prevented. Letting a reviewer block the card would leak the true label into later decisions. Instead, the net benefit credits a share of the fraud in checked reviews as recovered. You set the share, and it's rounded down to a cent once for the month.
-- **Only a review that gets done counts.** Each day, from midnight to midnight, the team checks that day's first reviews, up to its capacity, in order of time across all cards. In the same second, the larger amount goes first, then the cardholder's name alphabetically, then the card's own order. The rest are *unchecked*, and cost and recover nothing. They aren't carried over, and neither is spare capacity.
+- **Only a review that gets done counts.** Each day, from midnight to midnight, the team checks that day's first reviews, up to its capacity, in order of time across all cards. In the same second, the larger amount goes first, then the cardholder's name alphabetically, then the card's own order. Capitals and accents only decide between names that are otherwise the same. The rest are *unchecked*, and cost and recover nothing. They aren't carried over, and neither is spare capacity.
 - Every net benefit follows the capacity, including Worth, the threshold chart and an unsaved edit's change. No decision does. "Reviews a day", the daily bars, each rule's reviews and the thefts' split of money count everything that was sent to review.
 - A theft is all the fraud on one card. It's *caught* if any rule fires on any of the thief's purchases, even if nothing was stopped or the review went unchecked.
 - A good customer is anyone who has an honest purchase declined, even a theft's victim, and counts once.
