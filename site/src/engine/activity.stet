@@ -1,7 +1,6 @@
 // Counts and totals of a card's recent activity. In each, `past` is the card's earlier attempts,
 // and `current` is the purchase that's being decided.
 import ./purchase { Attempt, Price, Purchase }
-import ./shop { Place, Shop }
 import ./window { Window }
 
 // Everything that was tried in the window, whatever came of it. The current purchase is an attempt
@@ -27,48 +26,26 @@ pub fn attempts(window: Window, past: [Attempt], current: Purchase) -> List<Purc
   tried
 }
 
+// Each value counts where it first appears.
+spec fn different<T: Key + Copy>(values: [T]) -> Int {
+  range_list(0, values.size).count(i => not values[..i].has(values[i]))
+}
+
 pub fn shops(window: Window, past: [Attempt], current: Purchase) -> Int {
   spec tried = attempts(window, past, current)
-  claim result == Shop.all.count(shop => tried.any(it => it.shop == shop))
+  claim result == different(tried.map(it => it.shop))
   claim result <= tried.size
 
-  visited = Set.of(attempts(window, past, current).map(it => it.shop))
-  proof size_is_a_count(visited, Shop.all, shop => tried.any(it => it.shop == shop))
-  visited.size
+  Set.of(attempts(window, past, current).map(it => it.shop)).size
 }
 
 // An online purchase says nothing about where the card is, so it has no country.
 pub fn countries(window: Window, past: [Attempt], current: Purchase) -> Int {
   spec tried = attempts(window, past, current)
-  claim result
-    == Place.all.count(place => place != :online and tried.any(it => it.shop.place == place))
+  claim result == different(tried.map(it => it.shop.place).filter(place => place != :online))
 
   places = attempts(window, past, current).map(it => it.shop.place)
-  visited = Set.of(places.filter(place => place != :online))
-  proof size_is_a_count(
-    visited,
-    Place.all,
-    place => place != :online and tried.any(it => it.shop.place == place),
-  )
-  visited.size
-}
-
-// A set of just the chosen values is as large as the number that are chosen.
-proof fn size_is_a_count<T: Key + Copy>(found: Set<T>, all: [T], is_chosen: fn(T) -> Bool) {
-  require all.all_distinct(it => it)
-  require every it: T { all.has(it) and found.has(it) == is_chosen(it) }
-  claim found.size == all.count(is_chosen)
-
-  // Neither has more values than the other.
-  (keys, chosen) = (found.items().map(it => it.key), all.filter(is_chosen))
-  prove chosen.all_distinct(it => it)
-  prove every it in chosen { found.has(it) }
-  prove every it: T {
-    if found.has(it) { keys.has(it) }
-  }
-
-  pigeonhole(chosen, it => it, keys)
-  pigeonhole(found.items(), it => it.key, chosen)
+  Set.of(places.filter(place => place != :online)).size
 }
 
 pub fn declines(window: Window, past: [Attempt], current: Purchase) -> Int {

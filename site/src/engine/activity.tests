@@ -1,4 +1,5 @@
 import ./samples { buy, tried }
+import ./shop { Shop }
 import ./window { Period, Scope }
 
 test "a declined purchase is an attempt, but isn't money spent" {
@@ -64,4 +65,17 @@ test "each scope keeps its own purchases" {
   ]
   totals = Scope.all.map(scope => spending(Window { scope }, past, buy(5, 99, :crumb)).cents / 100)
   expect totals == [15, 10, 5, 4, 1, 2, 12]
+}
+
+test "a shop is a name and a place, whatever it sells" {
+  here = buy(1, 5, :crumb)
+  others = [
+    Purchase { ..here, category: :gift_cards },
+    Purchase { ..here, shop: Shop { ..here.shop, place: :online } },
+    Purchase { ..here, shop: Shop { ..here.shop, name: "CRUMB BAKERY" } },
+  ]
+  past = others.map(purchase => Attempt { purchase, outcome: :approved })
+  expect shops(Window {}, past, here) == 3
+  expect attempts(Window { scope: :same_shop }, past, here) == [others[0], here]
+  expect attempts(Window { scope: :gift_cards }, past, here) == [others[0]]
 }

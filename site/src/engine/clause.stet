@@ -42,7 +42,7 @@ pub type Reading = saw(Int) | not_made(Scope) | not_under(Dollars) | too_little_
 
 pub fn Clause.reading(self, past: [Attempt], current: Purchase) -> Reading {
   spec paid = past.filter(it => it.outcome != :declined and @window.includes(it.purchase, current))
-  spec is_in_scope = @window.scope.includes(current.shop, current.shop)
+  spec is_in_scope = @window.scope.includes(current, current)
   spec earlier = past.filter(it => @window.includes(it.purchase, current))
   spec spent_cents = paid.sum(it => it.purchase.cents)
 
@@ -91,7 +91,7 @@ pub fn Clause.reading(self, past: [Attempt], current: Purchase) -> Reading {
   }
 
   match @measure {
-    :amount | :spent_plus_this if not @window.scope.includes(current.shop, current.shop) =>
+    :amount | :spent_plus_this if not @window.scope.includes(current, current) =>
       :not_made(@window.scope)
     :spent_plus_this if @window.under is some(dollars) and current.cents >= dollars * 100 =>
       :not_under(dollars)

@@ -5,22 +5,22 @@ import ./rule { Rule }
 import ./shop { Shop }
 import ./window { Scope, Window }
 
-fn is_made(scope: Scope, shop: Shop, this_shop: Shop) -> Bool {
+fn is_made(scope: Scope, purchase: Purchase, this_shop: Shop) -> Bool {
+  Purchase { shop, category, .. } = purchase
   match scope {
     :anywhere => true
     :online => shop.place == :online
-    :in_person => shop.place is :home | :mexico | :portugal | :japan
-    :abroad => shop.place is :mexico | :portugal | :japan
-    :same_shop => shop == this_shop
-    :gift_cards => shop is :gift_now | :voucher_hub
-    :luxury => shop.trade == :luxury
+    :in_person => shop.place is :home | :abroad(_)
+    :abroad => shop.place is :abroad(_)
+    :same_shop => shop.name == this_shop.name and shop.place == this_shop.place
+    :gift_cards => category == :gift_cards
+    :luxury => category == :luxury
   }
 }
 
 pub fn reading(clause: Clause, past: [Attempt], current: Purchase) -> Reading {
   Window { period, scope, under } = clause.window
-  if clause.measure is :amount | :spent_plus_this
-      and not is_made(scope, current.shop, current.shop) {
+  if clause.measure is :amount | :spent_plus_this and not is_made(scope, current, current.shop) {
     return :not_made(scope)
   }
 
@@ -30,8 +30,9 @@ pub fn reading(clause: Clause, past: [Attempt], current: Purchase) -> Reading {
 
   var tried = List<Shop>(), paid = List<Int>(), declines = 0
   for i in 0..=past.size {
-    Purchase { at, cents, shop } = if i == past.size { current } else { past[i].purchase }
-    if at < current.at - period.seconds or not is_made(scope, shop, current.shop) { continue }
+    purchase = if i == past.size { current } else { past[i].purchase }
+    Purchase { at, cents, shop, .. } = purchase
+    if at < current.at - period.seconds or not is_made(scope, purchase, current.shop) { continue }
     if under is some(limit) and cents / 100 >= limit { continue }
     tried.push(shop)
     if i == past.size { continue }

@@ -6,7 +6,10 @@ pub type Time = Int where 0 <= it <= 1_000_000_000
 
 pub type Price = Int where 1 <= it <= 100_000_000
 
-pub data Purchase { at: Time, cents: Price, shop: Shop }
+// This goes with the purchase, since one shop can sell gift cards and groceries.
+pub type Category = gift_cards | luxury | other
+
+pub data Purchase { at: Time, cents: Price, shop: Shop, category: Category }
 
 // A purchase that's sent to review still goes through. Only a decline stops the money.
 pub table Outcome | label: Str {

@@ -1,10 +1,10 @@
+import ../month/shops { SampleShop }
 import ./purchase { Attempt, Outcome, Purchase }
-import ./shop { Shop }
 
-pub fn buy(minute: Int, dollars: Int, shop: Shop = :greenway) -> Purchase {
-  Purchase { at: minute * 60, cents: dollars * 100, shop }
+pub fn buy(minute: Int, dollars: Int, shop: SampleShop = :greenway) -> Purchase {
+  shop.sell(minute * 60, dollars * 100)
 }
 
-pub fn tried(minute: Int, dollars: Int, outcome: Outcome, shop: Shop = :greenway) -> Attempt {
+pub fn tried(minute: Int, dollars: Int, outcome: Outcome, shop: SampleShop = :greenway) -> Attempt {
   Attempt { purchase: buy(minute, dollars, shop), outcome }
 }

@@ -1,53 +1,18 @@
-// The made-up shops where cards are used. Every cardholder lives in the United States.
+// Where a card is used. Every cardholder lives in the United States.
 
-pub table Place | label: Str {
-  online        | "Online"
-  home          | "In person"
-  mexico        | "Mexico"
-  portugal      | "Portugal"
-  japan         | "Japan"
+// A country abroad is known by two capital letters.
+pub type Place = online | home | abroad(Text)
+
+pub fn Place.label(self) -> Text {
+  match self {
+    :online => "Online"
+    :home => "In person"
+    :abroad("MX") => "Mexico"
+    :abroad("PT") => "Portugal"
+    :abroad("JP") => "Japan"
+    :abroad(country) => country
+  }
 }
 
-pub fn Place.is_abroad(self) -> Bool { self != :online and self != :home }
-
-pub type Trade = snacks | groceries | dining | fuel | digital | goods | luxury | gift_cards
-
-pub table Shop  | label: Str          | trade: Trade | place: Place {
-  early_bird    | "Early Bird Coffee" | :snacks      | :home
-  crumb         | "Crumb Bakery"      | :snacks      | :home
-  corner_news   | "Corner News"       | :snacks      | :home
-  juice_stop    | "Juice Stop"        | :snacks      | :home
-  orchard_stall | "Orchard Stall"     | :snacks      | :home
-  greenway      | "Greenway Market"   | :groceries   | :home
-  pantry_plus   | "Pantry Plus"       | :groceries   | :home
-  basket_drop   | "BasketDrop"        | :groceries   | :online
-  noodle_house  | "Noodle House"      | :dining      | :home
-  marlows       | "Marlow's Diner"    | :dining      | :home
-  dish_dash     | "DishDash"          | :dining      | :online
-  northline     | "Northline Fuel"    | :fuel        | :home
-  tune_box      | "TuneBox"           | :digital     | :online
-  pixel_arcade  | "Pixel Arcade"      | :digital     | :online
-  cloud_locker  | "CloudLocker"       | :digital     | :online
-  page_turner   | "PageTurner Books"  | :digital     | :online
-  tip_jar       | "TipJar"            | :digital     | :online
-  hatch         | "Hatch Hardware"    | :goods       | :home
-  thread        | "Thread & Co."      | :goods       | :home
-  summit        | "Summit Sports"     | :goods       | :home
-  parcelly      | "Parcelly"          | :goods       | :online
-  volt          | "Volt Electronics"  | :luxury      | :home
-  aurum         | "Aurum Jewelers"    | :luxury      | :home
-  gadget_barn   | "GadgetBarn"        | :luxury      | :online
-  lens_loft     | "LensLoft Cameras"  | :luxury      | :online
-  watch_vault   | "WatchVault"        | :luxury      | :online
-  gift_now      | "GiftNow Cards"     | :gift_cards  | :online
-  voucher_hub   | "VoucherHub"        | :gift_cards  | :online
-  la_ceiba      | "Taquería La Ceiba" | :dining      | :mexico
-  mercado_sol   | "Mercado del Sol"   | :goods       | :mexico
-  plata_fina    | "Plata Fina"        | :luxury      | :mexico
-  tasca_azul    | "Tasca Azul"        | :dining      | :portugal
-  loja_do_rio   | "Loja do Rio"       | :goods       | :portugal
-  ouro_velho    | "Ouro Velho"        | :luxury      | :portugal
-  ramen_kaze    | "Ramen Kaze"        | :dining      | :japan
-  sakura_store  | "Sakura Store"      | :goods       | :japan
-  denki_town    | "Denki Town"        | :luxury      | :japan
-}
+// Two purchases are at the same shop when both the name and the place match.
+pub data Shop { name: Text, place: Place }

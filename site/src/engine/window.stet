@@ -1,6 +1,5 @@
 // A window chooses which of a card's purchases a clause looks at.
 import ./purchase { Purchase, Time }
-import ./shop { Shop }
 
 pub table Period | label: Str   | seconds: Int {
   minutes_2      | "2 minutes"  | 120
@@ -35,26 +34,27 @@ pub table Scope | label: Str {
   luxury        | "for luxury goods"
 }
 
-// `current` is the shop of the purchase that's being decided.
-pub fn Scope.includes(self, shop: Shop, current: Shop) -> Bool {
+// `current` is the purchase that's being decided.
+pub fn Scope.includes(self, other: Purchase, current: Purchase) -> Bool {
+  spec place = other.shop.place
   claim result == match self {
     :anywhere => true
-    :online => shop.place == :online
-    :in_person => shop.place is :home | :mexico | :portugal | :japan
-    :abroad => shop.place is :mexico | :portugal | :japan
-    :same_shop => shop == current
-    :gift_cards => shop.trade == :gift_cards
-    :luxury => shop.trade == :luxury
+    :online => place == :online
+    :in_person => place is :home | :abroad(_)
+    :abroad => place != :online and place != :home
+    :same_shop => other.shop.name == current.shop.name and place == current.shop.place
+    :gift_cards => other.category == :gift_cards
+    :luxury => other.category == :luxury
   }
 
   match self {
     :anywhere => true
-    :online => shop.place == :online
-    :in_person => shop.place != :online
-    :abroad => shop.place.is_abroad()
-    :same_shop => shop == current
-    :gift_cards => shop.trade == :gift_cards
-    :luxury => shop.trade == :luxury
+    :online => other.shop.place is :online
+    :in_person => other.shop.place is not :online
+    :abroad => other.shop.place is :abroad(_)
+    :same_shop => other.shop == current.shop
+    :gift_cards => other.category == :gift_cards
+    :luxury => other.category == :luxury
   }
 }
 
@@ -66,13 +66,13 @@ pub data Window { period: Period = :hour, scope: Scope = :anywhere, under: Dolla
 pub fn Window.includes(self, other: Purchase, current: Purchase) -> Bool {
   spec is_recent = current.at - @period.seconds <= other.at <= current.at
   spec is_too_large = @under is some(dollars) and other.cents / 100 >= dollars
-  claim result == (is_recent and @scope.includes(other.shop, current.shop) and not is_too_large)
+  claim result == (is_recent and @scope.includes(other, current) and not is_too_large)
 
   // No window takes in a later purchase, and one with no filters always has the current one.
   claim if other.at > current.at { not result }
   claim if other == current and @scope == :anywhere and @under is none { result }
 
   @period.covers(other.at, current.at)
-    and @scope.includes(other.shop, current.shop)
+    and @scope.includes(other, current)
     and (if @under is some(dollars) { other.cents < dollars * 100 } else { true })
 }

@@ -1,10 +1,10 @@
 // A diary is one card's month while it's being made up. A story sets its clock, and then waits and
 // buys as a person would.
 import random { Rng }
-import ../engine/purchase { Purchase }
-import ../engine/shop { Place, Shop, Trade }
+import ../engine/shop { Place }
 import ../scoring/card { Labeled, Story }
 import ./calendar { day, days_in_month, hour }
+import ./shops { SampleShop, Trade }
 
 pub data Diary { rng: Rng, history: List<Labeled> = [], story: Story = :everyday, now: Int = 0 }
 
@@ -22,9 +22,9 @@ pub fn Diary.go_to(edit self, day_number: Int) {
 pub fn Diary.wait(edit self, least: Int, most: Int) { @now += @rng.between(least, most) }
 
 // The price is between two amounts in dollars, and is more often near the lower.
-pub fn Diary.buy(edit self, shop: Shop, least: Int, most: Int) {
+pub fn Diary.buy(edit self, shop: SampleShop, least: Int, most: Int) {
   cents = min(@rng.between(least * 100, most * 100), @rng.between(least * 100, most * 100))
-  @history.push(Labeled { purchase: Purchase { at: @now, cents, shop }, story: @story })
+  @history.push(Labeled { purchase: shop.sell(@now, cents), story: @story })
 }
 
 pub fn Diary.buy_any(edit self, trade: Trade, place: Place, least: Int, most: Int) {
@@ -35,6 +35,6 @@ pub fn Diary.pick<T: Copy>(edit self, choices: [T]) -> T {
   @rng.choice(choices) else panic("a story only picks from lists that have something in them")
 }
 
-pub fn shops_of(trade: Trade, place: Place) -> List<Shop> {
-  Shop.all.filter(shop => shop.trade == trade and shop.place == place)
+pub fn shops_of(trade: Trade, place: Place) -> List<SampleShop> {
+  SampleShop.all.filter(shop => shop.trade == trade and shop.place == place)
 }

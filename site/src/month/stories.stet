@@ -1,9 +1,10 @@
 // What thieves and honest people do. Each theft is followed by the honest story that looks like it,
 // so that no rule is free.
-import ../engine/shop { Place, Shop }
+import ../engine/shop { Place }
 import ../scoring/card { Story }
 import ./calendar { day_of, days_in_month, hour, minute }
 import ./diary { Diary, shops_of }
+import ./shops { SampleShop, japan, mexico, portugal }
 
 pub fn tell(edit diary: Diary, story: Story) {
   diary.begin(story, days: days_needed(story))
@@ -17,7 +18,7 @@ pub fn tell(edit diary: Diary, story: Story) {
     :cloned_card => cloned_card(edit diary)
     :vacation => vacation(edit diary)
     :takeover => takeover(edit diary)
-    :splurge => diary.buy(diary.pick(Shop.all.filter(is_near_luxury)), 250, 1_500)
+    :splurge => diary.buy(diary.pick(SampleShop.all.filter(is_near_luxury)), 250, 1_500)
     :slow_drip => slow_drip(edit diary)
     :presents => presents(edit diary)
   }
@@ -28,10 +29,12 @@ table days_needed(story: Story) -> Int {
   else                    => 2
 }
 
-fn is_near_luxury(shop: Shop) -> Bool { shop.trade == :luxury and not shop.place.is_abroad() }
+fn is_near_luxury(shop: SampleShop) -> Bool {
+  shop.trade == :luxury and shop.place is not :abroad(_)
+}
 
-const mall: List<Shop> = [:hatch, :thread, :summit, :volt, :aurum]
-const countries: List<Place> = Place.all.filter(place => place.is_abroad())
+const mall: List<SampleShop> = [:hatch, :thread, :summit, :volt, :aurum]
+const countries: List<Place> = [mexico, portugal, japan]
 
 fn everyday(edit diary: Diary) {
   for _ in 0..diary.rng.between(10, 34) {
@@ -128,7 +131,7 @@ fn vacation(edit diary: Diary) {
   }
 
   // A traveler can't also be shopping at home, or while on the plane.
-  flight = if country == :mexico { 3 * hour } else { 9 * hour }
+  flight = if country == mexico { 3 * hour } else { 9 * hour }
   (left, returned) = (arrival - flight, diary.now + flight)
   diary.history.retain(
     it => it.purchase.shop.place != :home or not (left <= it.purchase.at <= returned)

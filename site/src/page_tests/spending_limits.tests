@@ -2,10 +2,10 @@
 import test_tabs { BrowserTab, css }
 import ../app
 import ../engine/clause { Clause, Threshold }
-import ../engine/purchase { Price, Purchase }
+import ../engine/purchase { Price }
 import ../engine/rule { Action, Rule }
-import ../engine/shop { Shop }
 import ../engine/window { Window }
+import ../month/shops { SampleShop }
 import ../month/source { MadeUpMonths, Months }
 import ../scoring/card { Card, Labeled }
 import ./sample_page { figures, open_sample, set_capacity }
@@ -13,16 +13,13 @@ import ./sample_page { figures, open_sample, set_capacity }
 with test_tabs, Months = MadeUpMonths {}
 
 // A month in which a thief makes these purchases on Ann's card, a minute apart.
-data OneCard { purchases: List<(Price, Shop)> }
+data OneCard { purchases: List<(Price, SampleShop)> }
 
 OneCard is Months {
   fn cards(self, number: Int) -> List<Card> {
     var history = List<Labeled>()
     for minute, (cents, shop) in @purchases {
-      history.push(Labeled {
-        purchase: Purchase { at: minute * 60, cents, shop },
-        story: :takeover,
-      })
+      history.push(Labeled { purchase: shop.sell(minute * 60, cents), story: :takeover })
     }
 
     [Card("Ann", history)]

@@ -2,7 +2,7 @@
 // threshold, the end of a period or midnight, and a cent or a second to either side.
 import random { Rng }
 import ../engine/clause { Clause, Comparison, Measure }
-import ../engine/purchase { Purchase }
+import ../engine/purchase { Category, Purchase }
 import ../engine/rule { Action, Rule }
 import ../engine/shop { Shop }
 import ../engine/window { Period, Scope, Window }
@@ -11,8 +11,15 @@ import ./card { Card, Labeled, Story }
 const gaps = [0, 1, 59, 60, 60, 120, 300, 600, 1_800, 3_600, 43_200, 86_400, 604_800]
 const prices = [1, 500, 999, 1_000, 1_000, 2_000, 4_999, 5_000, 10_000, 100_000_000]
 
+// Some share a name or a place, and any may sell anything.
 const shops: List<Shop> = [
-  :crumb, :volt, :tune_box, :gadget_barn, :gift_now, :la_ceiba, :denki_town,
+  Shop { name: "Crumb", place: :home },
+  Shop { name: "Volt", place: :home },
+  Shop { name: "Volt", place: :online },
+  Shop { name: "volt", place: :online },
+  Shop { name: "GiftNow", place: :online },
+  Shop { name: "Crumb", place: :abroad("FR") },
+  Shop { name: "Denki Town", place: :abroad("JP") },
 ]
 
 const last_second = 30 * 86_400 - 1
@@ -53,7 +60,8 @@ fn draw_card(edit rng: Rng, holder: Str) -> Card {
   stories = Story.all.filter(story => is_robbed or not story.is_fraud)
   var history = List<Labeled>(), at = pick(edit rng, [0, 86_340, 21 * 86_400])
   for _ in 0..rng.below(13) {
-    purchase = Purchase { at, cents: pick(edit rng, prices), shop: pick(edit rng, shops) }
+    (cents, shop) = (pick(edit rng, prices), pick(edit rng, shops))
+    purchase = Purchase { at, cents, shop, category: pick(edit rng, Category.all) }
     history.push(Labeled { purchase, story: pick(edit rng, stories) })
     at = min(at + pick(edit rng, gaps), last_second)
   }

@@ -1,6 +1,6 @@
 import ../engine/clause { Clause }
-import ../engine/purchase { Purchase }
 import ../engine/rule { Rule }
+import ../month/shops { SampleShop }
 import ./card { Card, Labeled }
 import ./case { backtest }
 
@@ -9,7 +9,7 @@ const review_all = Rule { clauses: [Clause { measure: :amount, threshold: 1 }], 
 // Each purchase is a time and a number of dollars.
 fn card_of(holder: Str, purchases: [(Int, Int)]) -> Card {
   Card(holder, purchases.map(((at, dollars)) => Labeled {
-    purchase: Purchase { at, cents: dollars * 100, shop: :crumb },
+    purchase: SampleShop.crumb.sell(at, dollars * 100),
     story: :everyday,
   }))
 }

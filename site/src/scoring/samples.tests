@@ -2,8 +2,8 @@
 import ../engine/clause { Clause }
 import ../engine/rule { Rule }
 import ../engine/samples { buy }
-import ../engine/shop { Shop }
 import ../engine/window { Window }
+import ../month/shops { SampleShop }
 import ./card { Card, Labeled, Story }
 
 pub const rules: List<Rule> = [
@@ -27,7 +27,7 @@ pub const rules: List<Rule> = [
   },
 ]
 
-fn on_day(day: Int, minute: Int, dollars: Int, shop: Shop, story: Story) -> Labeled {
+fn on_day(day: Int, minute: Int, dollars: Int, shop: SampleShop, story: Story) -> Labeled {
   Labeled { purchase: buy((day - 1) * 24 * 60 + minute, dollars, shop), story }
 }
 

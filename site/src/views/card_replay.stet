@@ -75,7 +75,7 @@ view Timeline(lines: [Line], edit step: Size) {
     for i, line in lines key i {
       purchase = line.attempt.purchase
       summary =
-        "{moment_name(purchase.at)}: {exact_dollars(purchase.cents)} at {purchase.shop.label}"
+        "{moment_name(purchase.at)}: {exact_dollars(purchase.cents)} at {purchase.shop.name}"
       <button
         class="plain {tone(line.story.is_fraud, line.attempt.outcome)}"
         class.future={i > @step}
@@ -105,9 +105,9 @@ view Verdict(line: Line) {
   <div class="verdict {tone(line.story.is_fraud, line.attempt.outcome)}">
     <p>
       <strong>
-        "{line.attempt.outcome.label}: {exact_dollars(purchase.cents)} at {purchase.shop.label}"
+        "{line.attempt.outcome.label}: {exact_dollars(purchase.cents)} at {purchase.shop.name}"
       </strong>
-      <small>"{moment_name(purchase.at)} · {purchase.shop.place.label}"</small>
+      <small>"{moment_name(purchase.at)} · {purchase.shop.place.label()}"</small>
     </p>
     <p>
       <strong>

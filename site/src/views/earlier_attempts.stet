@@ -20,8 +20,8 @@ fn row_of(position: Int, attempt: Attempt, now: Time) -> Row {
   Row {
     position,
     ago: now - attempt.purchase.at,
-    shop: shop.label,
-    place: shop.place.label,
+    shop: shop.name,
+    place: shop.place.label(),
     cents: attempt.purchase.cents,
     is_declined: attempt.outcome == :declined,
   }

@@ -48,7 +48,7 @@ fn notable_rows(cases: [Case]) -> List<Row> {
         holder: case.holder,
         at: purchase.at,
         at_text: moment_name(purchase.at),
-        shop: purchase.shop.label,
+        shop: purchase.shop.name,
         amount: Usd.units(purchase.cents),
         amount_text: exact_dollars(purchase.cents),
         truth: if line.story.is_fraud { "Fraud" } else { "Honest" },

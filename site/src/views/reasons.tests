@@ -2,21 +2,21 @@
 import ../engine/clause { Comparison, Measure }
 import ../engine/plain
 import ../engine/purchase { Outcome }
-import ../engine/shop { Shop }
 import ../engine/window { Period, Scope, Window }
+import ../month/shops { SampleShop }
 
 // These are small, so that purchases often fall on the edge of a period or of "Each under".
 type Minutes = Int where 0 <= it <= 6
 type Amount = Int where 1 <= it <= 4
 
-data Step { gap: Minutes, dollars: Amount, is_cent_less: Bool, shop: Shop, outcome: Outcome }
+data Step { gap: Minutes, dollars: Amount, is_cent_less: Bool, shop: SampleShop, outcome: Outcome }
 type Steps = List<Step> where it.size <= 10
 
 fn history_of(steps: [Step]) -> List<Attempt> {
   var history = List<Attempt>(), at = 0
   for step in steps {
     at += step.gap * 60
-    purchase = Purchase { at, cents: step.dollars * 100 - Int(step.is_cent_less), shop: step.shop }
+    purchase = step.shop.sell(at, step.dollars * 100 - Int(step.is_cent_less))
     history.push(Attempt { purchase, outcome: step.outcome })
   }
 
