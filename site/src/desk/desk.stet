@@ -5,6 +5,7 @@ import storage
 import unicode
 import widgets/toasts
 import ../engine/rule { Rule }
+import ../month/calendar { june }
 import ../month/source { Months }
 import ../scoring/balance { Score }
 import ../scoring/case { backtest }
@@ -29,6 +30,7 @@ pub live draft_position =
 
 pub var month = 1
 pub live cards = Months.cards(@month)
+pub live calendar = june
 pub live cases = backtest(@rules, @cards)
 pub live score = Score.of(@cases)
 pub live totals = @score.totals

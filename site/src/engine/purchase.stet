@@ -1,7 +1,7 @@
 // What a bank knows about a purchase. Nothing in engine/ can say whether one is really fraud.
 import ./shop { Shop }
 
-// Seconds since the month began.
+// Seconds since the first day began.
 pub type Time = Int where 0 <= it <= 1_000_000_000
 
 pub type Price = Int where 1 <= it <= 100_000_000

@@ -1,21 +1,38 @@
-// Every made-up month is a June.
+// The days that are being replayed, and how their times are written.
+import time { Date }
 import ../engine/purchase { Time }
 
 pub const minute = 60
 pub const hour = 60 * minute
 pub const day = 24 * hour
 pub const days_in_month = 30
+pub const most_days = 92
+
+pub type DayCount = Int where 1 <= it <= most_days
+
+// A purchase's Time counts from the midnight at which `first` begins.
+pub data Calendar { first: Date, days: DayCount }
+
+// Every made-up month is this one.
+pub const june = Calendar { first: Date { year: 2026, month: 6, day: 1 }, days: days_in_month }
 
 // Days are numbered from 0.
 pub fn day_of(at: Time) -> Int { at / day }
 
-pub fn day_name(number: Int) -> Text { "Jun {number + 1}" }
+pub fn Calendar.date(self, number: Int) -> Date {
+  Date.from_day_number(@first.day_number() + number)
+}
+
+pub fn Calendar.day_name(self, number: Int) -> Text {
+  date = @date(number)
+  "{time.month_names[date.month - 1].first_bytes(3)} {date.day}"
+}
 
 pub fn clock_time(at: Time) -> Text {
   "{(at % day / hour).zero_pad(2)}:{(at % hour / minute).zero_pad(2)}"
 }
 
-pub fn moment_name(at: Time) -> Text { "{day_name(day_of(at))}, {clock_time(at)}" }
+pub fn Calendar.moment_name(self, at: Time) -> Text { "{@day_name(day_of(at))}, {clock_time(at)}" }
 
 // A length of time, rounded down.
 pub fn span_name(seconds: Int) -> Text {
@@ -31,5 +48,10 @@ pub fn span_name(seconds: Int) -> Text {
 }
 
 expect [3_599, 3_600, 90_000].map(span_name) == ["59m 59s", "1h 00m", "1d 1h"]
-expect moment_name(0) == "Jun 1, 00:00"
-expect moment_name(30 * 86_400 - 1) == "Jun 30, 23:59"
+expect june.moment_name(0) == "Jun 1, 00:00"
+expect june.moment_name(30 * 86_400 - 1) == "Jun 30, 23:59"
+
+test "days have their real names, over a leap day" {
+  calendar = Calendar { first: Date { year: 2023, month: 12, day: 3 }, days: 92 }
+  expect [0, 29, 88, 91].map(it => calendar.day_name(it)) == ["Dec 3", "Jan 1", "Feb 29", "Mar 3"]
+}

@@ -1,5 +1,5 @@
 // The totals, split by story and by day.
-import ../month/calendar { day_of, days_in_month }
+import ../month/calendar { DayCount, day_of }
 import ./card { Story }
 import ./case { Case, Line }
 import ./totals { Totals }
@@ -61,8 +61,8 @@ spec fn reviews_on(day: Int, is_fraud: Bool, lines: [Line]) -> Int {
   )
 }
 
-pub fn daily_reviews(cases: [Case]) -> List<DayLoad> {
-  claim result.size == 30
+pub fn daily_reviews(cases: [Case], day_count: DayCount) -> List<DayLoad> {
+  claim result.size == day_count
   claim every day, load in result {
     load.fraud == cases.sum(case => reviews_on(day, true, case.lines))
       and load.honest == cases.sum(case => reviews_on(day, false, case.lines))
@@ -73,7 +73,7 @@ pub fn daily_reviews(cases: [Case]) -> List<DayLoad> {
     result.sum(load => load.fraud + load.honest) == totals.reviews
   }
 
-  var days = List.filled(days_in_month, DayLoad {})
+  var days = List.filled(day_count, DayLoad {})
   for card, case in cases {
     invariant days.sum(it => it.fraud + it.honest) == cases[..card].sum(it => reviews_in(it.lines))
 

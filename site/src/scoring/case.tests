@@ -1,5 +1,6 @@
 // Whole backtests, of rules that nobody chose.
 import ../desk/ideas { more_ideas, starting_rules }
+import ../month/calendar { DayCount }
 import ../month/month { make_month }
 import ./balance { Balance, Estimates, Score }
 import ./breakdown { daily_reviews }
@@ -17,12 +18,12 @@ fn outcomes(rules: [Rule], cards: [Card]) -> List<Outcome> {
   attempts_in(backtest(rules, cards)).map(attempt => attempt.outcome)
 }
 
-fn expect_plain_report(rules: [Rule], cards: [Card], estimates: Estimates) {
+fn expect_plain_report(rules: [Rule], cards: [Card], estimates: Estimates, days: DayCount = 30) {
   (cases, rows) = (backtest(rules, cards), plain_report.rows_of(rules, cards))
   expect attempts_in(cases) == rows.map(row => row.attempt)
   expect cases.map(case => case.holder) == cards.map(card => card.holder)
   expect Totals.of(cases) == plain_report.totals(rows)
-  expect daily_reviews(cases) == plain_report.days(rows)
+  expect daily_reviews(cases, days) == plain_report.days(rows, days)
   expect Balance.of(Score.of(cases), estimates).net() == plain_report.net(rows, estimates)
 
   checked = plain_report.checked(rows, estimates.reviews_a_day)
@@ -54,6 +55,15 @@ test "so they do with a team that's too small for its reviews" (seed: u32) {
   for reviews_a_day in 0..5 {
     expect_plain_report(draw_rules(seed), draw_cards(seed), Estimates { reviews_a_day })
   }
+}
+
+test "so they do over any number of days" (seed: u32, days: DayCount) {
+  expect_plain_report(
+    draw_rules(seed),
+    draw_cards(seed, days),
+    Estimates { reviews_a_day: 2 },
+    days,
+  )
 }
 
 test "so do all the ready-made rules together, on full months" {

@@ -22,8 +22,6 @@ const shops: List<Shop> = [
   Shop { name: "Denki Town", place: :abroad("JP") },
 ]
 
-const last_second = 30 * 86_400 - 1
-
 fn pick<T: Copy>(edit rng: Rng, choices: [T]) -> T { choices[rng.below(choices.size)] }
 
 fn draw_clause(edit rng: Rng) -> Clause {
@@ -55,10 +53,11 @@ pub fn draw_rules(seed: Int) -> List<Rule> {
   })
 }
 
-fn draw_card(edit rng: Rng, holder: Str) -> Card {
+fn draw_card(edit rng: Rng, holder: Str, days: Int) -> Card {
+  last_second = days * 86_400 - 1
   is_robbed = rng.chance(0.6)
   stories = Story.all.filter(story => is_robbed or not story.is_fraud)
-  var history = List<Labeled>(), at = pick(edit rng, [0, 86_340, 21 * 86_400])
+  var history = List<Labeled>(), at = pick(edit rng, [0, 86_340, max(days - 9, 0) * 86_400])
   for _ in 0..rng.below(13) {
     (cents, shop) = (pick(edit rng, prices), pick(edit rng, shops))
     purchase = Purchase { at, cents, shop, category: pick(edit rng, Category.all) }
@@ -69,9 +68,9 @@ fn draw_card(edit rng: Rng, holder: Str) -> Card {
   Card(holder, history)
 }
 
-pub fn draw_cards(seed: Int) -> List<Card> {
+pub fn draw_cards(seed: Int, days: Int = 30) -> List<Card> {
   var rng = random.stream(seed, 1)
 
   // The names aren't in alphabetical order, or its reverse.
-  List.filled_by(rng.below(9), i => draw_card(edit rng, "Holder {i * 4 % 9 + 1}"))
+  List.filled_by(rng.below(9), i => draw_card(edit rng, "Holder {i * 4 % 9 + 1}", days))
 }

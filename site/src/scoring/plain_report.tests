@@ -63,9 +63,9 @@ pub fn credit(rows: [Row], rules: [Rule], position: Size) -> Credit {
   }
 }
 
-pub fn days(rows: [Row]) -> List<DayLoad> {
+pub fn days(rows: [Row], day_count: Size = 30) -> List<DayLoad> {
   reviews = rows.filter(it => it.attempt.outcome == :reviewed)
-  List.filled_by(30, day => {
+  List.filled_by(day_count, day => {
     today = reviews.filter(it => day * 86_400 <= it.attempt.purchase.at < (day + 1) * 86_400)
     DayLoad { fraud: today.count(it => it.is_fraud), honest: today.count(it => not it.is_fraud) }
   })
@@ -82,7 +82,7 @@ fn goes_first(one: Row, other: Row) -> Bool {
 pub fn checked(rows: [Row], capacity: Int) -> List<Row> {
   reviews = rows.filter(it => it.attempt.outcome == :reviewed)
   var done = List<Row>()
-  for day in 0..30 {
+  for day in 0..92 {
     var pile = reviews.filter(it => day * 86_400 <= it.attempt.purchase.at < (day + 1) * 86_400)
     for _ in 0..min(capacity, pile.size) {
       var next = 0

@@ -1,7 +1,7 @@
 // The order in which the team takes each day's reviews, and how far it gets.
 import ../engine/purchase { Price, Time }
 import ../engine/rule { Rule }
-import ../month/calendar { day_of, days_in_month }
+import ../month/calendar { day_of, most_days }
 import ./card { Card }
 import ./case { Case, backtest, decisions_are_blind }
 import ./totals { fraud_that_was }
@@ -125,7 +125,7 @@ pub fn queue_of(cases: [Case]) -> List<Turn> {
   }
 
   // No day has more checked than the team's capacity, or leaves one while there's room for it.
-  claim every day in 0..30 {
+  claim every day in 0..92 {
     every capacity: Size {
       result.count(turn => is_on(day, turn.review) and turn.is_checked(capacity))
         == min(capacity, result.count(turn => is_on(day, turn.review)))
@@ -133,19 +133,19 @@ pub fn queue_of(cases: [Case]) -> List<Turn> {
   }
 
   reviews = in_order(reviews_in(cases))
-  var queue = List<Turn>(), waiting = List.filled(days_in_month, 0)
+  var queue = List<Turn>(), waiting = List.filled(most_days, 0)
   for position, review in reviews {
     invariant queue.map(turn => turn.review) == reviews[..position]
     invariant every turn in queue { turn.fraud_cents == fraud_in(cases, turn.review) }
     invariant queue.sum(turn => turn.fraud_cents)
       == reviews[..position].sum(it => fraud_in(cases, it))
     invariant every turn in queue { turn.ahead == reviews.count(it => is_ahead(it, turn.review)) }
-    invariant every day in 0..30 {
+    invariant every day in 0..92 {
       waiting[day] == reviews[..position].count(it => is_on(day, it))
     }
 
-    invariant every day in 0..30 { waiting[day] == queue.count(turn => is_on(day, turn.review)) }
-    invariant every day in 0..30 {
+    invariant every day in 0..92 { waiting[day] == queue.count(turn => is_on(day, turn.review)) }
+    invariant every day in 0..92 {
       every capacity: Size {
         queue.count(turn => is_on(day, turn.review) and turn.is_checked(capacity))
           == min(capacity, waiting[day])

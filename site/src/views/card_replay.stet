@@ -3,7 +3,7 @@ import icons { Icon }
 import widgets/dialog
 import ../desk/desk
 import ../desk/settings
-import ../month/calendar { day_name, day_of, moment_name }
+import ../month/calendar { day_of }
 import ../scoring/case { Line }
 import ../scoring/queue { Turn }
 import ./earlier_attempts { EarlierAttempts }
@@ -75,7 +75,7 @@ view Timeline(lines: [Line], edit step: Size) {
     for i, line in lines key i {
       purchase = line.attempt.purchase
       summary =
-        "{moment_name(purchase.at)}: {exact_dollars(purchase.cents)} at {purchase.shop.name}"
+        "{desk.calendar.moment_name(purchase.at)}: {exact_dollars(purchase.cents)} at {purchase.shop.name}"
       <button
         class="plain {tone(line.story.is_fraud, line.attempt.outcome)}"
         class.future={i > @step}
@@ -107,7 +107,7 @@ view Verdict(line: Line) {
       <strong>
         "{line.attempt.outcome.label}: {exact_dollars(purchase.cents)} at {purchase.shop.name}"
       </strong>
-      <small>"{moment_name(purchase.at)} · {purchase.shop.place.label()}"</small>
+      <small>"{desk.calendar.moment_name(purchase.at)} · {purchase.shop.place.label()}"</small>
     </p>
     <p>
       <strong>
@@ -125,6 +125,6 @@ view Unchecked(turn: Turn) {
 
   <p class="alert warning unchecked">
     "This review went unchecked. It was number {(turn.ahead + 1).with_commas()} on "
-    "{day_name(day_of(turn.review.at))}, and your team can check {capacity.with_commas()} a day."
+    "{desk.calendar.day_name(day_of(turn.review.at))}, and your team can check {capacity.with_commas()} a day."
   </p>
 }

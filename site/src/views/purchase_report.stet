@@ -3,7 +3,7 @@ import fields
 import extra/data_table
 import ../desk/desk
 import ../engine/purchase { Time }
-import ../month/calendar { moment_name }
+import ../month/calendar { Calendar }
 import ../scoring/case { Case }
 import ./numbers { exact_dollars }
 import ./rule_parts { RuleTag, tone }
@@ -36,7 +36,7 @@ const columns = [
   data_table.column("outcome", "Decision", filter: true),
 ]
 
-fn notable_rows(cases: [Case]) -> List<Row> {
+fn notable_rows(cases: [Case], calendar: Calendar) -> List<Row> {
   var rows = List<Row>()
   for card, case in cases {
     for step, line in case.lines {
@@ -47,7 +47,7 @@ fn notable_rows(cases: [Case]) -> List<Row> {
         step,
         holder: case.holder,
         at: purchase.at,
-        at_text: moment_name(purchase.at),
+        at_text: calendar.moment_name(purchase.at),
         shop: purchase.shop.name,
         amount: Usd.units(purchase.cents),
         amount_text: exact_dollars(purchase.cents),
@@ -62,7 +62,7 @@ fn notable_rows(cases: [Case]) -> List<Row> {
 }
 
 pub view PurchaseReport() {
-  live rows = notable_rows(desk.cases)
+  live rows = notable_rows(desk.cases, desk.calendar)
   live table =
     data_table.table(@rows, row => "{row.card}-{row.step}", columns, default_sort: "-amount")
 

@@ -1,13 +1,12 @@
 // A bar for each day's reviews, against what the team can handle.
 import ../desk/desk
 import ../desk/settings
-import ../month/calendar { day_name }
 import ../scoring/breakdown { DayLoad, daily_reviews }
 import ../scoring/queue { Pile }
 import ./numbers { exact_dollars, share }
 
 pub view ReviewLoad() {
-  live days = daily_reviews(desk.cases)
+  live days = daily_reviews(desk.cases, desk.calendar.days)
   live capacity = settings.estimates.reviews_a_day
   live busiest = @days.map(load => load.total()).max() else 0
   live top = max(@busiest, @capacity)
@@ -58,12 +57,13 @@ fn unchecked_text(pile: Pile) -> Text {
 }
 
 view DayBar(number: Int, load: DayLoad, top: Int, shows_count: Bool) {
-  summary = "{day_name(number)}: {load.fraud} fraud, {load.honest} honest"
+  name = desk.calendar.day_name(number)
+  summary = "{name}: {load.fraud} fraud, {load.honest} honest"
 
   <div class="day" role="img" tabindex="0" aria-label={summary} data-tip={summary}>
     <div class="flagged" style.height="{share(load.fraud, top)}%"></div>
     <div class="honest" style.height="{share(load.honest, top)}%"></div>
     if load.total() > 0 and shows_count { <span class="count">"{load.total()}"</span> }
-    if number % 5 == 0 { <span class="date">{day_name(number)}</span> }
+    if number % 5 == 0 { <span class="date">{name}</span> }
   </div>
 }

@@ -1,7 +1,6 @@
 // The headline figures. While a rule is being edited, each says how far the edit has moved it.
 import ../desk/desk
 import ../desk/settings
-import ../month/calendar { days_in_month }
 import ../scoring/balance { Score }
 import ../scoring/totals { Totals }
 import ./numbers { average, dollars, percent }
@@ -26,7 +25,7 @@ fn Figure.write(self, value: Int) -> Text {
   match self {
     :prevented | :net => dollars(value)
     :customers => "{value}"
-    :reviews => average(value, days_in_month)
+    :reviews => average(value, desk.calendar.days)
   }
 }
 
