@@ -2,7 +2,11 @@ import ./queue { Review }
 
 // Only a review's place in its day and the fraud in it go into the price.
 fn turn(ahead: Int, fraud_cents: Int) -> Turn {
-  Turn { review: Review { at: 0, cents: 1, holder: "Ann", card: 0, step: 0 }, ahead, fraud_cents }
+  Turn {
+    review: Review { at: 0, cents: 1, holder: "Ann", sort_name: "ann", card: 0, step: 0 },
+    ahead,
+    fraud_cents,
+  }
 }
 
 test "each line has its own estimate, and part of a cent isn't recovered" {

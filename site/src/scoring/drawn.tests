@@ -22,6 +22,9 @@ const shops: List<Shop> = [
   Shop { name: "Denki Town", place: :abroad("JP") },
 ]
 
+// These aren't in alphabetical order, or its reverse, and two differ only in their capitals.
+const holders: List<Text> = ["Ann", "eve", "Zoe", "dev", "Omar", "ann", "Gus", "ben"]
+
 fn pick<T: Copy>(edit rng: Rng, choices: [T]) -> T { choices[rng.below(choices.size)] }
 
 fn draw_clause(edit rng: Rng) -> Clause {
@@ -71,6 +74,5 @@ fn draw_card(edit rng: Rng, holder: Str, days: Int) -> Card {
 pub fn draw_cards(seed: Int, days: Int = 30) -> List<Card> {
   var rng = random.stream(seed, 1)
 
-  // The names aren't in alphabetical order, or its reverse.
-  List.filled_by(rng.below(9), i => draw_card(edit rng, "Holder {i * 4 % 9 + 1}", days))
+  List.filled_by(rng.below(9), i => draw_card(edit rng, holders[i], days))
 }

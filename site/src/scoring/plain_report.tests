@@ -75,7 +75,7 @@ fn goes_first(one: Row, other: Row) -> Bool {
   (mine, theirs) = (one.attempt.purchase, other.attempt.purchase)
   if mine.at != theirs.at { return mine.at < theirs.at }
   if mine.cents != theirs.cents { return mine.cents > theirs.cents }
-  one.holder.lower_ascii() < other.holder.lower_ascii()
+  (one.holder.lower_ascii(), one.holder[..]) < (other.holder.lower_ascii(), other.holder[..])
 }
 
 // Each day, the team takes one review at a time from that day's pile, which is in the cards' order.

@@ -2,13 +2,14 @@
 import ../engine/purchase { Price, Time }
 import ../engine/rule { Rule }
 import ../month/calendar { day_of, most_days }
+import ./alphabet { sort_name }
 import ./card { Card }
 import ./case { Case, backtest, decisions_are_blind }
 import ./totals { fraud_that_was }
 
 // A purchase that was sent to review, as the team first sees it, with no label. `card` is a
 // position in the list of cases, and `step` is one in that case's lines.
-pub data Review { at: Time, cents: Price, holder: Text, card: Size, step: Size }
+pub data Review { at: Time, cents: Price, holder: Text, sort_name: Text, card: Size, step: Size }
 
 // `ahead` is how many of that day's reviews go first. It's the same whatever the capacity is.
 pub data Turn { review: Review, ahead: Int, fraud_cents: Int } where ahead >= 0 and fraud_cents >= 0
@@ -19,6 +20,7 @@ spec fn is_review_in(cases: [Case], review: Review) -> Bool {
   review.card < cases.size
     and review.step < cases[review.card].lines.size
     and review.holder == cases[review.card].holder
+    and review.sort_name == sort_name(cases[review.card].holder)
     and cases[review.card].lines[review.step].attempt.outcome == :reviewed
     and cases[review.card].lines[review.step].attempt.purchase.at == review.at
     and cases[review.card].lines[review.step].attempt.purchase.cents == review.cents
@@ -39,6 +41,7 @@ spec fn is_on(day: Int, review: Review) -> Bool { day * 86_400 <= review.at < (d
 spec fn goes_first(one: Review, other: Review) -> Bool {
   if one.at != other.at { return one.at < other.at }
   if one.cents != other.cents { return one.cents > other.cents }
+  if one.sort_name != other.sort_name { return one.sort_name < other.sort_name }
   if one.holder != other.holder { return one.holder < other.holder }
   if one.card != other.card { return one.card < other.card }
   one.step < other.step
@@ -75,6 +78,7 @@ fn reviews_in(cases: [Case]) -> List<Review> {
         at: purchase.at,
         cents: purchase.cents,
         holder: case.holder,
+        sort_name: sort_name(case.holder),
         card,
         step,
       })
@@ -91,7 +95,7 @@ fn in_order(reviews: [Review]) -> List<Review> {
     every i in 0..j { goes_first(result[i], result[j]) }
   }
 
-  reviews.sorted_by(it => (it.at, -it.cents, it.holder[..], it.card, it.step))
+  reviews.sorted_by(it => (it.at, -it.cents, it.sort_name[..], it.holder[..], it.card, it.step))
 }
 
 // In a list that's in order, those that are ahead of a review are the earlier ones on its day.

@@ -32,6 +32,12 @@ test "time comes first, then the larger amount, then the name, then the card's o
   for capacity in 0..=7 { expect checked(cards, capacity) == order[..capacity] }
 }
 
+test "names go alphabetically, whatever their capitals and accents and the cards' order" {
+  names: List<Text> = ["Adam", "adam", "Bea", "Émile", "eve", "Zoe"]
+  cards = each(names, names.reversed()).map(name => card_of(name, [(10, 5)]))
+  expect checked(cards, 6) == names.map(name => "{name} 1")
+}
+
 test "neither unchecked reviews nor spare capacity last past midnight" {
   busy_day = [(0, 1), (1, 1), (86_399, 1)]
   quiet_day = [(86_400, 1)]

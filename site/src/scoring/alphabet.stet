@@ -1,0 +1,13 @@
+import unicode
+
+// A name without its capitals and accents, so that `<` puts "adam" and "Émile" before "Zoe".
+pub fn sort_name(name: Str) -> Text {
+  var letters = ""
+  for letter in unicode.nfd(name).chars {
+    if unicode.mark_category(letter) is none { letters.push_char(unicode.lower_char(letter)) }
+  }
+
+  letters
+}
+
+expect sort_name("Émile ÅBERG 2") == "emile aberg 2"
