@@ -1,0 +1,94 @@
+// Reads a CSV file's text as rows: all of them, or none.
+import csv
+import unicode
+import ./refusal { BadRow, Fault, Refusal, most_purchases }
+import ./row { BadCells, Column, Row }
+
+const most_listed = 10
+
+// `positions` has each column's place in a row, and `width` counts the ignored columns too.
+data Header { positions: List<Size>, width: Size }
+
+fn Header.read(cells: [Text]) -> Header {
+  names = cells.map(cell => unicode.trim(cell).lower_ascii())
+  missing = Column.all.filter(column => not names.has(column.name))
+  if not missing.is_empty() { fail Refusal.missing_columns(missing) }
+
+  repeated = Column.all.filter(column => names.count(name => name == column.name) > 1)
+  if not repeated.is_empty() { fail Refusal.repeated_columns(repeated) }
+
+  Header { positions: Column.all.filter_map(column => names.find(column.name)), width: names.size }
+}
+
+fn Header.read_row(self, cells: [Text]) -> Row {
+  // A comma that should have been in quotes would turn 1,000.00 into 1.
+  if cells.size > @width { fail Fault.too_many_cells }
+
+  chosen: List<Text> = @positions.map(position => unicode.trim(cells.get(position) else ""))
+  Row.read(chosen) catch BadCells(bad) { fail Fault.bad_cells(bad.columns) }
+}
+
+// What has been read so far. Only the first few bad rows are kept.
+data Sheet {
+  header: Header? = none,
+  rows: List<Row> = [],
+  bad_count: Int = 0,
+  bad_rows: List<BadRow> = [],
+}
+
+fn Sheet.add(edit self, line: Int, cells: [Text]) {
+  // A spreadsheet saves a blank row as a line of commas.
+  if cells.all(cell => unicode.trim(cell).is_empty()) { return }
+
+  some(header) = @header else {
+    @header = Header.read(cells)
+    return
+  }
+
+  row = header.read_row(cells) catch fault {
+    @add_fault(line, fault)
+    return
+  }
+
+  if @rows.size == most_purchases { fail Refusal.too_many_purchases }
+  @rows.push(row)
+}
+
+fn Sheet.add_fault(edit self, line: Int, fault: Fault) {
+  if @header is none { fail Refusal.bad_header(BadRow { line, fault }) }
+  @bad_count += 1
+  if @bad_count <= most_listed { @bad_rows.push(BadRow { line, fault }) }
+}
+
+pub fn read_rows(text: Str) -> List<Row> {
+  strict = csv.repair(text, ',', csv.Leniency { trim_around_quotes: true })
+  var lines = strict.split('\n'), reader = csv.line_reader(','), sheet = Sheet {}
+
+  // A quote that's left open then spoils only its own row, so the other bad ones can be counted.
+  reader.reread_after_error = true
+  reader.max_row_bytes = strict.size + 1
+
+  loop {
+    step = if reader.reread_next() is some(again) {
+      again
+    } else if lines.next() is some(line) {
+      reader.add_line(line)
+    } else if reader.is_mid_row() {
+      reader.end()
+    } else {
+      break
+    }
+
+    match step {
+      :row => sheet.add(reader.line, reader.row)
+      :invalid(kind) => sheet.add_fault(reader.line, :not_csv(kind))
+      :need_input => {}
+    }
+  }
+
+  if sheet.bad_count > 0 {
+    fail Refusal.bad_rows(count: sheet.bad_count, first: sheet.bad_rows)
+  }
+
+  sheet.rows
+}
