@@ -1,8 +1,10 @@
 // Why a file isn't loaded, and how that's put.
 import csv
+import ../month/calendar { most_days }
 import ./row { Column }
 
 pub const most_purchases = 100_000
+pub const most_on_a_card = 1_000
 
 pub type Fault = not_csv(csv.ErrorKind) | too_many_cells | bad_cells(List<Column>)
 
@@ -14,7 +16,10 @@ pub type Refusal =
   | missing_columns(List<Column>)
   | repeated_columns(List<Column>)
   | bad_rows(count: Int, first: List<BadRow>)
+  | no_purchases
   | too_many_purchases
+  | too_many_on_a_card(holder: Text, count: Int)
+  | too_many_days(Int)
 
 pub fn BadRow.text(self) -> Text {
   fault: Text = match @fault {
@@ -36,6 +41,9 @@ pub fn Refusal.text(self) -> Text {
     :bad_rows(count, first) if count > first.size =>
       "It has {count.with_commas()} bad rows. These are the first {first.size}."
     :bad_rows(count, _) => "It has {count.with_noun("bad row")}."
+    :no_purchases => "It has no purchases."
+    :too_many_on_a_card(holder, count) => "It has {count.with_commas()} purchases on the card “{holder}”, and a card may have {most_on_a_card.with_commas()}."
+    :too_many_days(count) => "It has {count.with_commas()} days, from its earliest date to its latest, and a file may have {most_days}."
     :too_many_purchases => "It has more than {most_purchases.with_commas()} purchases, which is the most that a file may have."
   }
 }

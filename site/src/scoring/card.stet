@@ -14,7 +14,12 @@ pub table Story | label: Str         | is_fraud: Bool | blurb: Str {
   splurge       | "Splurge"          | false          | "One large purchase, saved up for."
   shopping_day  | "Shopping day"     | false          | "An afternoon at the mall."
   presents      | "Presents"         | false          | "Gift cards for the family."
+  fraud         | "From your file"   | true           | "Your file labels it fraud."
+  honest        | "From your file"   | false          | "Your file labels it honest."
 }
+
+// A purchase from a file has only its label.
+pub fn Story.is_told(self) -> Bool { self is not :fraud | :honest }
 
 pub data Labeled { purchase: Purchase, story: Story }
 
