@@ -4,6 +4,7 @@ import ./desk/desk
 import ./month/source { MadeUpMonths, Months }
 import ./views/card_replay { CardReplay }
 import ./views/masthead { Masthead }
+import ./views/refusal_notice { RefusalNotice }
 import ./views/results { Results }
 import ./views/rule_list { RuleList }
 import ./views/unreadable { UnreadableNotices }
@@ -14,6 +15,7 @@ with Months = MadeUpMonths {}
 view Page() {
   <div class="page">
     <Masthead/>
+    <RefusalNotice/>
     <Welcome/>
     <UnreadableNotices/>
     <main class="desk">

@@ -1,10 +1,11 @@
-// What's on the analyst's desk: her rules, the month that they're tried on, and the results.
+// What's on the analyst's desk: her rules, the purchases that they're tried on, and the results.
 import calls { Edit }
 import form_state
 import storage
 import unicode
 import widgets/toasts
 import ../engine/rule { Rule }
+import ../files/batch { Batch }
 import ../month/calendar { june }
 import ../month/source { Months }
 import ../scoring/balance { Score }
@@ -29,8 +30,13 @@ pub live draft_position =
   @draft.map(draft => @book.value.position(draft.id) else @book.value.rules.size)
 
 pub var month = 1
-pub live cards = Months.cards(@month)
-pub live calendar = june
+
+// Her own file takes the month's place while it's here, and it's kept nowhere else.
+var file: (Text, Batch)? = none
+
+pub live file_name = @file.map(((name, _)) => name)
+pub live cards = if @file is some((_, batch)) { batch.cards } else { Months.cards(@month) }
+pub live calendar = if @file is some((_, batch)) { batch.calendar } else { june }
 pub live cases = backtest(@rules, @cards)
 pub live score = Score.of(@cases)
 pub live totals = @score.totals
@@ -46,6 +52,14 @@ pub live saved_score: Score? = if @is_editing {
 }
 
 pub fn show_month(number: Int) { @month = number }
+
+pub fn show_file(name: Str, take batch: Batch) {
+  // She may have opened a card while the file was being read.
+  @opened = none
+  @file = (name, batch)
+}
+
+pub fn close_file() { @file = none }
 
 pub fn rules_with(rule: Rule) -> List<Rule> { @book.value.rules_with(rule) }
 

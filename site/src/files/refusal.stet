@@ -12,6 +12,7 @@ pub type Fault = not_csv(csv.ErrorKind) | too_many_cells | bad_cells(List<Column
 pub data BadRow { line: Int, fault: Fault }
 
 pub type Refusal =
+  | not_text
   | bad_header(BadRow)
   | missing_columns(List<Column>)
   | repeated_columns(List<Column>)
@@ -35,6 +36,7 @@ fn names_of(columns: [Column]) -> Text { columns.map(column => "“{column.name}
 
 pub fn Refusal.text(self) -> Text {
   match self {
+    :not_text => "It can't be read as UTF-8 text. In a spreadsheet, save it as CSV UTF-8."
     :bad_header(row) => "Its first row can't be read. {row.text()}"
     :missing_columns(columns) => "Its first row has no column for {names_of(columns)}."
     :repeated_columns(columns) => "Its first row has more than one column for {names_of(columns)}."

@@ -28,6 +28,14 @@ pub fn Calendar.day_name(self, number: Int) -> Text {
   "{time.month_names[date.month - 1].first_bytes(3)} {date.day}"
 }
 
+pub fn Calendar.dates(self) -> Text {
+  last = @days - 1
+  ending = "{@day_name(last)}, {@date(last).year}"
+  if last == 0 { return ending }
+  if @first.year == @date(last).year { return "{@day_name(0)} to {ending}" }
+  "{@day_name(0)}, {@first.year} to {ending}"
+}
+
 pub fn clock_time(at: Time) -> Text {
   "{(at % day / hour).zero_pad(2)}:{(at % hour / minute).zero_pad(2)}"
 }
@@ -54,4 +62,7 @@ expect june.moment_name(30 * 86_400 - 1) == "Jun 30, 23:59"
 test "days have their real names, over a leap day" {
   calendar = Calendar { first: Date { year: 2023, month: 12, day: 3 }, days: 92 }
   expect [0, 29, 88, 91].map(it => calendar.day_name(it)) == ["Dec 3", "Jan 1", "Feb 29", "Mar 3"]
+  expect calendar.dates() == "Dec 3, 2023 to Mar 3, 2024"
+  expect Calendar { ..calendar, days: 2 }.dates() == "Dec 3 to Dec 4, 2023"
+  expect Calendar { ..calendar, days: 1 }.dates() == "Dec 3, 2023"
 }

@@ -15,7 +15,10 @@ h1 { font-family: var(--font-display); font-size: clamp(1.25rem, 4vw, 1.5rem); l
 hgroup p, small { color: #b5cbc7 }
 
 .month { display: flex; align-items: center; gap: 0.8rem }
-.month p { display: grid; line-height: 1.3; text-align: center }
-button { background: rgb(255 255 255 / 0.12); color: inherit; outline-color: #f0c060 }
-button:enabled:hover { background: rgb(255 255 255 / 0.22) }
+.month p, .file { display: grid; line-height: 1.3; text-align: center }
+.file { max-width: 22rem; overflow-wrap: anywhere }
+.file-buttons { display: flex; flex-wrap: wrap; justify-content: center; gap: 0.4rem }
+
+.masthead :global(button) { background: rgb(255 255 255 / 0.12); color: inherit; outline-color: #f0c060 }
+.masthead :global(button:enabled:hover) { background: rgb(255 255 255 / 0.22) }
 button:disabled { opacity: 0.35 }

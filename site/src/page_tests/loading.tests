@@ -1,0 +1,168 @@
+// The analyst's own files, under the starting rules unless a test says otherwise.
+import test_tabs { BrowserTab, css, open_tab, wait }
+import ../app
+import ../engine/clause { Clause }
+import ../engine/rule { Rule }
+import ../engine/window { Window }
+import ../files/samples {
+  file_of, small_file, small_file_from_a_spreadsheet, small_file_with, small_lines,
+}
+import ../month/source { Months }
+import ./file_page { load, net, refusal, summary }
+import ./sample_page { SampleMonths, figures, open_sample, set_capacity, set_field, table_rows }
+
+with test_tabs, Months = SampleMonths {}
+
+fn open_small_file() -> BrowserTab {
+  tab = open_tab("/")
+  load(tab, small_file)
+  tab
+}
+
+test "the small file nets $385, however it's saved" {
+  tab = open_tab("/")
+  load(tab, each(small_file, small_file_from_a_spreadsheet()))
+  expect summary(tab) == ["mine.csv", "9 purchases on 3 cards", "Feb 28 to Mar 3, 2024 (5 days)"]
+  expect figures(tab) == ["$400", "0", "0.2", "$385"] and net(tab) == "$385.00"
+  expect tab.is_visible("1 of 2 thefts caught") and tab.count(css(".day")) == 5
+  for day in ["Feb 28", "Feb 29", "Mar 1", "Mar 2"] {
+    expect tab.is_visible("{day}: 0 fraud, 0 honest")
+  }
+
+  expect tab.is_visible("Mar 3: 0 fraud, 1 honest")
+}
+
+test "the same shop's name in another country is another shop, and a file replaces its namesake" {
+  tab = open_small_file()
+  load(tab, small_file_with([(7, ",us,", ",MX,")]))
+  expect figures(tab) == ["$400", "1", "0.0", "$150"] and net(tab) == "$150.00"
+}
+
+test "place and category go by the row" {
+  set_time_limit(120s)
+  (clause, reviewed, benefit) = each(
+    (
+      Clause { measure: :amount, window: Window { scope: :abroad }, threshold: 1 },
+      "K3 $700.00 Gold Row, K2 $180.00 Maple Sports",
+      "$145.00",
+    ),
+    (
+      Clause { measure: :amount, window: Window { scope: :gift_cards }, threshold: 1 },
+      "K2 $5.00 Bean, Inc.",
+      "−$15.00",
+    ),
+    (Clause { measure: :countries, threshold: 2 }, "K2 $180.00 Maple Sports", "−$15.00"),
+  )
+
+  tab = open_sample([Rule { name: "Look", clauses: [clause], action: :review }])
+  load(tab, small_file)
+  expect net(tab) == benefit
+
+  tab.click("Purchases")
+  rows = tab.texts(css("tbody td")).chunks(5).filter(cells => cells[4] != "Approved")
+  expect rows.map(cells => "{cells[0]} {cells[2]}").join(", ") == reviewed
+}
+
+test "a refused file says why, and changes no result" {
+  set_time_limit(120s)
+  tab = open_small_file()
+  before = tab.texts(css(".masthead, .desk"))
+  bad_rows =
+    small_file_with([(3, "1.00", "-1.00"), (6, "03-03", "02-30"), (10, "fraud", "chargeback")])
+  load(tab, bad_rows, "copy.csv")
+  expect refusal(tab)[0] == "copy.csv wasn't loaded. It has 3 bad rows."
+  expect refusal(tab)[1..].map(it => it.words().list()[..3].join(" "))
+    == ["Line 3: amount", "Line 6: time", "Line 10: label"]
+  expect tab.texts(css(".masthead, .desk")) == before
+
+  refused: List<(List<u8>, Text)> = [
+    (
+      small_lines.map(line => line.cut_last(',').0).join("\n").bytes,
+      "Its first row has no column for “label”.",
+    ),
+    (small_lines[0].bytes, "It has no purchases."),
+    (
+      small_file_with([(10, "2024-02-28", "2023-12-02")]).bytes,
+      "It has 93 days, from its earliest date to its latest, and a file may have 92.",
+    ),
+    (
+      file_of(List.filled(1_001, small_lines[1])).bytes,
+      "It has 1,001 purchases on the card “K1”, and a card may have 1,000.",
+    ),
+    (
+      concat([small_lines[0], "\nCaf", [0xe9], small_lines[1]]),
+      "It can't be read as UTF-8 text. In a spreadsheet, save it as CSV UTF-8.",
+    ),
+  ]
+  for (contents, why) in refused {
+    load(tab, contents, "copy.csv")
+    expect refusal(tab) == ["copy.csv wasn't loaded. {why}"]
+    expect tab.texts(css(".masthead, .desk")) == before and net(tab) == "$385.00"
+  }
+}
+
+test "a refusal stays until it's dismissed or she moves on" {
+  tab = open_small_file()
+  load(tab, "")
+  expect refusal(tab).size == 1
+  match each("Dismiss the notice about the file", "Back to the samples", "another file") {
+    "another file" => load(tab, small_file)
+    button => tab.click(button)
+  }
+
+  expect refusal(tab) == []
+}
+
+test "each of 92 days has its bar and the team's capacity" {
+  tab = open_sample([
+    Rule { name: "All", clauses: [Clause { measure: :amount, threshold: 1 }], action: :review },
+  ])
+  longest = small_file_with([(10, "2024-02-28", "2023-12-03")])
+  load(tab, longest)
+  set_capacity(tab, 1)
+
+  // The team checks $700, $1 and $3 of fraud, and K2's first purchase.
+  expect net(tab) == "$116.00" and figures(tab)[2] == "0.1"
+  expect tab.is_visible("Dec 3: 1 fraud, 0 honest") and tab.is_visible("Mar 3: 0 fraud, 4 honest")
+
+  starting = open_tab("/", browser: "another")
+  load(starting, longest)
+  expect starting.count(css(".day")) == 92 and net(starting) == "$385.00"
+}
+
+test "going back returns to the month that she left, and a reload to month 1" {
+  tab = open_sample()
+  first = tab.texts(css(".masthead, .desk"))
+  tab.click("Next month")
+  second = tab.texts(css(".masthead, .desk"))
+  load(tab, small_file)
+  tab.click("Back to the samples")
+  expect tab.texts(css(".masthead, .desk")) == second and tab.is_focused("Load my purchases")
+
+  load(tab, small_file)
+  expect summary(tab)[0] == "mine.csv"
+  tab.reload()
+  expect tab.texts(css(".masthead, .desk")) == first and first != second
+}
+
+test "her estimates and unsaved edit stay, and each what-if follows the file" {
+  set_time_limit(120s)
+  tab = open_tab("/")
+  set_capacity(tab, 0)
+  tab.click("Edit Three small, then big")
+  set_field(tab, 2, "threshold", "401")
+  tab.click(css("[aria-label='Clause 2'] .tune"))
+  load(tab, small_file)
+  tab.click("Rule by rule")
+  wait(1s)
+  expect figures(tab) == ["$0", "0", "0.4", "$0"]
+  expect tab.texts(css(".effect .change")) == ["Down $400"]
+  expect tab.texts(css(".tuner .net")) == ["$400", "$400", "$400", "$0", "$0", "$0", "$0"]
+
+  tab.click("Back to the samples")
+  load(tab, small_file)
+  expect tab.value(css("[aria-label='Clause 2'] [name=threshold]")) == "401"
+  tab.click("Cancel")
+  wait(1s)
+  expect tab.texts(css("td strong")) == ["$400", "$0", "$0"]
+}
