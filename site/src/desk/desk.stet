@@ -35,6 +35,8 @@ pub var month = 1
 var file: (Text, Batch)? = none
 
 pub live file_name = @file.map(((name, _)) => name)
+pub live is_file = @file is not none
+pub live source_noun = if @is_file { "file" } else { "month" }
 pub live cards = if @file is some((_, batch)) { batch.cards } else { Months.cards(@month) }
 pub live calendar = if @file is some((_, batch)) { batch.calendar } else { june }
 pub live cases = backtest(@rules, @cards)

@@ -9,7 +9,9 @@ import ../files/samples {
 }
 import ../month/source { Months }
 import ./file_page { load, net, refusal, summary }
-import ./sample_page { SampleMonths, figures, open_sample, set_capacity, set_field, table_rows }
+import ./sample_page {
+  SampleMonths, figures, limit_rule, open_sample, set_capacity, set_field, table_rows,
+}
 
 with test_tabs, Months = SampleMonths {}
 
@@ -165,4 +167,68 @@ test "her estimates and unsaved edit stay, and each what-if follows the file" {
   tab.click("Cancel")
   wait(1s)
   expect tab.texts(css("td strong")) == ["$400", "$0", "$0"]
+}
+
+test "a file's thefts form one group, and so do its declined customers" {
+  tab = open_sample([limit_rule(5, :decline)])
+  load(tab, small_file + "K5,2024-03-01 10:00:00,20,Tunes,online,other,honest")
+  expect tab.texts(css(".thefts .group > :is(h3, small)"))
+    == ["From your file", "2 of 2 caught, $7 missed"]
+  expect tab.texts(css(".turned-away :is(h2, h3, small, p)"))
+    == ["2 good customers declined", "From your file", "2 people"]
+
+  tab.click("Rule by rule")
+  expect tab.texts(css(".catch")) == ["K1 $407", "K3 $700"]
+}
+
+test "the purchases and a card's replay have the file's own dates and places" {
+  set_time_limit(120s)
+  tab = open_small_file()
+  set_capacity(tab, 0)
+  tab.click("Purchases")
+  expect table_rows(tab)[..3] == [
+    "K3 | Feb 28, 12:00 | $700.00 Gold Row | Fraud | Approved",
+    "K1 | Feb 29, 00:20 | $400.00 GadgetHut | Fraud | Declined A C",
+    "K2 | Mar 3, 09:30 | $180.00 Maple Sports | Honest | Sent to review C",
+  ]
+
+  tab.click(css("tbody tr:nth-child(3) .row-link"))
+  expect tab.texts(css(".verdict p > *, .replay .unchecked")) == [
+    "Sent to review: $180.00 at Maple Sports",
+    "Mar 3, 09:30 · CA",
+    "Really honest",
+    "Your file labels it honest.",
+    "This review went unchecked. It was number 1 on Mar 3, and your team can check 0 a day.",
+  ]
+}
+
+// Counts the words on the screen, in labels and in tooltips that only suit a sample month.
+fn sample_words(tab: BrowserTab) -> Int {
+  ["month", "made-up", "Jun "].sum(
+    word => Int(tab.screen().contains(word))
+      + tab.count(css("[aria-label*='{word}'], [data-tip*='{word}']"))
+  )
+}
+
+test "nothing calls a file made-up or a month" {
+  set_time_limit(120s)
+  tab = open_tab("/")
+  set_capacity(tab, each(0, 5))
+  expect sample_words(tab) > 3
+  load(tab, small_file)
+  expect sample_words(tab) == 0
+
+  tab.click("Edit Out of character")
+  set_field(tab, 1, "threshold", "100000")
+  expect tab.texts(css(".score .change"))[2] == "Down 1 in the file"
+  for control in [
+    "Try other thresholds",
+    "Rule by rule",
+    "Purchases",
+    css("tbody tr:first-child .row-link"),
+  ] {
+    tab.click(control)
+    wait(1s)
+    expect sample_words(tab) == 0
+  }
 }

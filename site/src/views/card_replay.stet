@@ -74,8 +74,7 @@ view Timeline(lines: [Line], edit step: Size) {
   <div class="timeline">
     for i, line in lines key i {
       purchase = line.attempt.purchase
-      summary =
-        "{desk.calendar.moment_name(purchase.at)}: {exact_dollars(purchase.cents)} at {purchase.shop.name}"
+      summary = "{desk.calendar.moment_name(purchase.at)}: {exact_dollars(purchase.cents)} at {purchase.shop.name}"
       <button
         class="plain {tone(line.story.is_fraud, line.attempt.outcome)}"
         class.future={i > @step}

@@ -27,7 +27,7 @@ pub view Ledger() {
         "% of {exact_dollars(checked.fraud_cents)}"
       </Entry>
       <Entry label="Good customers declined" cents={-balance.customer_cost}>
-        "{totals.customers_declined} × $"
+        "{totals.customers_declined.with_commas()} × $"
         <input
           class="inline"
           aria-label="Cost of a declined customer"

@@ -57,7 +57,7 @@ view FileButtons() {
   }
 
   <div class="file-buttons">
-    if desk.file_name is not none {
+    if desk.is_file {
       <button on.click={go_back()}><Icon name={icons.undo_2}/>"Back to the samples"</button>
     }
     <uploads.FileButton

@@ -23,7 +23,7 @@ view Thefts() {
 
   <section class="panel thefts">
     <hgroup>
-      <h2>"{totals.caught} of {totals.thefts} thefts caught"</h2>
+      <h2>"{totals.caught.with_commas()} of {totals.thefts.with_noun("theft")} caught"</h2>
       <p>"Caught means that a rule fired on the thief. Open a card to replay it."</p>
     </hgroup>
     <div class="money whole"><MoneySplit totals={totals}/></div>
@@ -42,8 +42,12 @@ view TheftGroup(group: Group) {
   live totals = Totals.of(group.cards.map(card => desk.cases[card]))
 
   <div class="group">
-    <h3 data-tip={group.story.blurb}>{group.story.label}</h3>
-    <small>"{@totals.caught} of {@totals.thefts} caught, {dollars(@totals.missed)} missed"</small>
+    <h3 data-tip={if group.story.is_told() { some(group.story.blurb) } else { none }}>
+      {group.story.label}
+    </h3>
+    <small>
+      "{@totals.caught.with_commas()} of {@totals.thefts.with_commas()} caught, {dollars(@totals.missed)} missed"
+    </small>
     <div class="tiles">
       for card in group.cards {
         theft = Totals.of(desk.cases[card..card + 1])
@@ -75,7 +79,9 @@ view TurnedAway() {
       <h2>
         "{desk.totals.customers_declined.with_noun("good customer", "good customers")} declined"
       </h2>
-      if not @groups.is_empty() { <p>"Here's what they were really doing."</p> }
+      if @groups.any(group => group.story.is_told()) {
+        <p>"Here's what they were really doing."</p>
+      }
     </hgroup>
     if @groups.is_empty() { <p class="empty">"Every honest purchase went through."</p> }
     <div class="crowd">
@@ -88,7 +94,7 @@ view CustomerGroup(group: Group) {
   <div class="group">
     <h3>{group.story.label}</h3>
     <small>{group.cards.size.with_noun("person", "people")}</small>
-    <p>{group.story.blurb}</p>
+    if group.story.is_told() { <p>{group.story.blurb}</p> }
     <div class="tiles">
       for card in group.cards {
         summary = "{desk.cases[card].holder} was declined"

@@ -52,7 +52,7 @@ fn notable_rows(cases: [Case], calendar: Calendar) -> List<Row> {
         amount: Usd.units(purchase.cents),
         amount_text: exact_dollars(purchase.cents),
         truth: if line.story.is_fraud { "Fraud" } else { "Honest" },
-        story: line.story.label,
+        story: if line.story.is_told() { line.story.label } else { "" },
         outcome: line.attempt.outcome.label,
       })
     }

@@ -14,7 +14,11 @@ pub view RefusalNotice() {
         </ul>
       }
     </div>
-    <button class="ghost icon small" aria-label="Dismiss the notice about the file" on.click={loading.dismiss_refusal()}>
+    <button
+      class="ghost icon small"
+      aria-label="Dismiss the notice about the file"
+      on.click={loading.dismiss_refusal()}
+    >
       <Icon name={icons.x}/>
     </button>
   </div>

@@ -51,9 +51,10 @@ pub view ReviewLoad() {
 }
 
 fn unchecked_text(pile: Pile) -> Text {
-  if pile.reviews == 0 { return "No review went unchecked this month." }
+  when = if desk.is_file { "in this file" } else { "this month" }
+  if pile.reviews == 0 { return "No review went unchecked {when}." }
   reviews = pile.reviews.with_noun("review", "reviews")
-  "{reviews} went unchecked this month, holding {exact_dollars(pile.fraud_cents)} of fraud."
+  "{reviews} went unchecked {when}, holding {exact_dollars(pile.fraud_cents)} of fraud."
 }
 
 view DayBar(number: Int, load: DayLoad, top: Int, shows_count: Bool) {

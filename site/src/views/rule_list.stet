@@ -81,7 +81,7 @@ view RuleCard(position: Size, rule: Rule) {
 view TrackRecord(credit: Credit, action: Action) {
   <p class="record">
     <span class="prevented">
-      "{credit.caught.with_noun("theft", "thefts")} caught, {credit.caught_alone.size} by it alone"
+      "{credit.caught.with_noun("theft", "thefts")} caught, {credit.caught_alone.size.with_commas()} by it alone"
     </span>
     match action {
       :decline => <span class="honest">

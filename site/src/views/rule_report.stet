@@ -77,8 +77,8 @@ view Comparison(positions: List<Size>) {
     <hgroup>
       <h2>"What each rule adds"</h2>
       <p>
-        "{desk.totals.caught.with_noun("theft", "thefts")} caught: {alone} by one rule alone, and "
-        "{desk.totals.caught - alone} by several. Rules overlap, but the total counts each theft once."
+        "{desk.totals.caught.with_noun("theft", "thefts")} caught: {alone.with_commas()} by one rule alone, and "
+        "{(desk.totals.caught - alone).with_commas()} by several. Rules overlap, but the total counts each theft once."
       </p>
     </hgroup>
     <data_table.Table table={@table} label="Rules compared">
@@ -95,7 +95,7 @@ view Comparison(positions: List<Size>) {
     </data_table.Table>
     if @table.page_count > 1 { <data_table.Footer table={@table}/> }
     <small class="muted">
-      "A rule's worth is how far the net benefit falls when the month is replayed without it."
+      "A rule's worth is how far the net benefit falls when the {desk.source_noun} is replayed without it."
     </small>
   </section>
 }
@@ -114,9 +114,12 @@ view SoleCatches(position: Size) {
       for card in credit.caught_alone {
         case = desk.cases[card]
         story = theft_story(case) else continue
+        fraud = dollars(Totals.of([case]).fraud())
         <button class="catch" on.click={desk.open_card(card)}>
           {case.holder}
-          <small>"{story.label}, {dollars(Totals.of([case]).fraud())}"</small>
+          <small>
+            if story.is_told() { "{story.label}, {fraud}" } else { {fraud} }
+          </small>
         </button>
       }
     </div>

@@ -24,7 +24,7 @@ fn amount(figure: Figure, score: Score) -> Int {
 fn Figure.write(self, value: Int) -> Text {
   match self {
     :prevented | :net => dollars(value)
-    :customers => "{value}"
+    :customers => value.with_commas()
     :reviews => average(value, desk.calendar.days)
   }
 }
@@ -33,8 +33,8 @@ fn context(figure: Figure, totals: Totals) -> Text {
   match figure {
     :prevented =>
       "{percent(totals.prevented, totals.fraud())} of {dollars(totals.fraud())} in fraud"
-    :customers => "of {desk.cards.size} cardholders"
-    :reviews => "{totals.reviews.with_commas()} in the month"
+    :customers => "of {desk.cards.size.with_noun("cardholder")}"
+    :reviews => "{totals.reviews.with_commas()} in the {desk.source_noun}"
     :net => "by your cost estimates"
   }
 }
@@ -58,7 +58,7 @@ pub view Change(figure: Figure) {
 
   // One more review would round to nothing as a daily average.
   size = if figure == :reviews {
-    "{difference.abs().with_commas()} a month"
+    "{difference.abs().with_commas()} {if desk.is_file { "in the file" } else { "a month" }}"
   } else {
     figure.write(difference.abs())
   }
