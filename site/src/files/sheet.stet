@@ -1,13 +1,15 @@
 // Reads a CSV file's text as rows: all of them, or none.
 import csv
 import unicode
+import ./download { download_header }
+import ./formulas { unmarked }
 import ./refusal { BadRow, Fault, Refusal, most_purchases }
 import ./row { BadCells, Column, Row }
 
 const most_listed = 10
 
 // `positions` has each column's place in a row, and `width` counts the ignored columns too.
-data Header { positions: List<Size>, width: Size }
+data Header { positions: List<Size>, width: Size, is_download: Bool }
 
 fn Header.read(cells: [Text]) -> Header {
   names = cells.map(cell => unicode.trim(cell).lower_ascii())
@@ -17,15 +19,25 @@ fn Header.read(cells: [Text]) -> Header {
   repeated = Column.all.filter(column => names.count(name => name == column.name) > 1)
   if not repeated.is_empty() { fail Refusal.repeated_columns(repeated) }
 
-  Header { positions: Column.all.filter_map(column => names.find(column.name)), width: names.size }
+  Header {
+    positions: Column.all.filter_map(column => names.find(column.name)),
+    width: names.size,
+    is_download: names == download_header,
+  }
 }
 
 fn Header.read_row(self, cells: [Text]) -> Row {
   // A comma that should have been in quotes would turn 1,000.00 into 1.
   if cells.size > @width { fail Fault.too_many_cells }
 
-  chosen: List<Text> = @positions.map(position => unicode.trim(cells.get(position) else ""))
+  chosen = @positions.map(position => @clean(cells.get(position) else ""))
   Row.read(chosen) catch BadCells(bad) { fail Fault.bad_cells(bad.columns) }
+}
+
+// A download has a ' before whatever would run as a formula. In another file, that's just a letter.
+fn Header.clean(self, cell: Str) -> Text {
+  text = unicode.trim(cell)
+  if @is_download { unmarked(text) } else { text }
 }
 
 // What has been read so far. Only the first few bad rows are kept.

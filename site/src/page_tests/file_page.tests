@@ -12,3 +12,9 @@ pub fn net(tab: BrowserTab) -> Text { tab.texts(css(".ledger .net .amount")).joi
 pub fn summary(tab: BrowserTab) -> List<Text> { tab.texts(css(".masthead [role=status] > *")) }
 
 pub fn refusal(tab: BrowserTab) -> List<Text> { tab.texts(css(".refusal :is(p, li)")) }
+
+pub fn download(tab: BrowserTab) -> Text {
+  tab.click("Download decisions")
+  wait(200ms)
+  (tab.downloads().last() else panic("nothing was downloaded")).text()
+}

@@ -1,6 +1,7 @@
 import icons { Icon }
 import uploads
 import ../desk/desk
+import ../desk/downloading { download_decisions }
 import ../desk/loading
 
 live purchases = desk.cards.sum(card => card.history.size)
@@ -70,5 +71,6 @@ view FileButtons() {
     >
       <Icon name={icons.folder_open}/>"Load my purchases"
     </uploads.FileButton>
+    <button on.click={download_decisions()}><Icon name={icons.download}/>"Download decisions"</button>
   </div>
 }
