@@ -1,6 +1,7 @@
 // Replays one card's purchases in order. This is the only place where a past is put together.
 import ./purchase { Attempt, Purchase }
-import ./rule { Rule, decide, is_obeyed }
+import ./rule { Rule, conclude, decide, is_obeyed }
+import ./track { fires, tracks_for }
 
 pub fn replay(rules: [Rule], purchases: [Purchase]) -> List<Attempt> {
   claim result.size == purchases.size
@@ -8,8 +9,12 @@ pub fn replay(rules: [Rule], purchases: [Purchase]) -> List<Attempt> {
   claim every i, attempt in result { attempt.purchase == purchases[i] }
   claim every attempt in result { is_obeyed(rules, attempt) }
 
-  var past = List<Attempt>()
-  for purchase in purchases { past.push(decide(rules, past, purchase)) }
+  var past = List<Attempt>(), tracks = tracks_for(rules)
+  for purchase in purchases {
+    for edit it in tracks { it.was_met.push(it.clause.is_met(past, purchase)) }
+
+    past.push(conclude(rules, rules.map(rule => fires(rule, tracks, past, purchase)), purchase))
+  }
 
   past
 }

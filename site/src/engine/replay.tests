@@ -43,3 +43,10 @@ test "of two purchases in the same second, the first doesn't see the second" {
   rule = Rule { clauses: [Clause { measure: :attempts, threshold: 2 }], action: :decline }
   expect outcomes([rule], [buy(0, 5), buy(0, 5)]) == [:approved, :declined]
 }
+
+test "a busy card's attempts aren't all measured again for each purchase" {
+  never_met = Clause { measure: :shops, threshold: 2, memory: :days_30 }
+  purchases = List.filled(1_000, buy(0, 5))
+  expect outcomes([Rule { clauses: [never_met], action: :decline }], purchases)
+    .all(it => it == :approved)
+}

@@ -46,9 +46,14 @@ pub fn decide(rules: [Rule], past: [Attempt], current: Purchase) -> Attempt {
     result.outcome != :declined
   }
 
+  conclude(rules, rules.map(rule => rule.fires(past, current)), current)
+}
+
+// `is_firing` has an answer for each rule.
+pub fn conclude(rules: [Rule], is_firing: [Bool], current: Purchase) -> Attempt {
   var attempt = Attempt { purchase: current, outcome: :approved }
   for i, rule in rules {
-    if not rule.fires(past, current) { continue }
+    if not is_firing[i] { continue }
     attempt.fired.push(i)
     if rule.action == :decline {
       attempt.outcome = :declined
