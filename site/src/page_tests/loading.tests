@@ -232,3 +232,22 @@ test "nothing calls a file made-up or a month" {
     expect sample_words(tab) == 0
   }
 }
+
+test "a crowd of cards is drawn a part at a time, and each can be reached" {
+  set_time_limit(120s)
+  tab = open_sample([limit_rule(5, :decline)])
+  (report, label, selector) = each(
+    ("Overview", "fraud", ".tile"),
+    ("Overview", "honest", ".person"),
+    ("Rule by rule", "fraud", ".catch"),
+  )
+  load(
+    tab,
+    file_of(List.filled_by(1_201, i => "K{i},2024-03-01 10:00:00,20,Tunes,US,other,{label}")),
+  )
+  tab.click(report)
+  expect tab.count(css(selector)) == 600
+  tab.click("Show 600 more of 1,201")
+  tab.click("Show 1 more of 1,201")
+  expect tab.count(css(selector)) == 1_201 and tab.count(css(".more")) == 0
+}

@@ -15,6 +15,7 @@
 
 .crowd { max-height: 26rem; margin: 0 -4px; padding: 0 4px; overflow-y: auto }
 .tiles { display: flex; flex-wrap: wrap; gap: 4px; margin-top: 0.35rem }
+.thefts .tiles { max-height: 26rem; margin: calc(0.35rem - 4px) -4px -4px; padding: 4px 5px; overflow-y: auto }
 .tiles button { min-height: 0; padding: 0; cursor: pointer; transition: scale 0.1s }
 .tiles button:hover { scale: 1.2 }
 

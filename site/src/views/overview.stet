@@ -3,6 +3,7 @@ import icons { Icon }
 import ../desk/desk
 import ../scoring/breakdown { Group, declined_story, group_by_story, theft_story }
 import ../scoring/totals { Totals }
+import ./card_list { CardList }
 import ./ledger { Ledger }
 import ./numbers { dollars, share }
 import ./review_load { ReviewLoad }
@@ -49,18 +50,20 @@ view TheftGroup(group: Group) {
       "{@totals.caught.with_commas()} of {@totals.thefts.with_commas()} caught, {dollars(@totals.missed)} missed"
     </small>
     <div class="tiles">
-      for card in group.cards {
-        theft = Totals.of(desk.cases[card..card + 1])
-        summary = "{desk.cases[card].holder}: {dollars(theft.prevented)} of {dollars(theft.fraud())} prevented"
-        <button
-          class="plain tile money"
-          on.click={desk.open_card(card)}
-          aria-label={summary}
-          data-tip={summary}
-        >
-          <MoneySplit totals={theft}/>
-        </button>
-      }
+      <CardList cards={group.cards}>
+        view item(card) {
+          theft = Totals.of(desk.cases[card..card + 1])
+          summary = "{desk.cases[card].holder}: {dollars(theft.prevented)} of {dollars(theft.fraud())} prevented"
+          <button
+            class="plain tile money"
+            on.click={desk.open_card(card)}
+            aria-label={summary}
+            data-tip={summary}
+          >
+            <MoneySplit totals={theft}/>
+          </button>
+        }
+      </CardList>
     </div>
   </div>
 }
@@ -96,17 +99,19 @@ view CustomerGroup(group: Group) {
     <small>{group.cards.size.with_noun("person", "people")}</small>
     if group.story.is_told() { <p>{group.story.blurb}</p> }
     <div class="tiles">
-      for card in group.cards {
-        summary = "{desk.cases[card].holder} was declined"
-        <button
-          class="plain person honest"
-          on.click={desk.open_card(card, at_fraud: false)}
-          aria-label={summary}
-          data-tip={summary}
-        >
-          <Icon name={icons.user_round}/>
-        </button>
-      }
+      <CardList cards={group.cards}>
+        view item(card) {
+          summary = "{desk.cases[card].holder} was declined"
+          <button
+            class="plain person honest"
+            on.click={desk.open_card(card, at_fraud: false)}
+            aria-label={summary}
+            data-tip={summary}
+          >
+            <Icon name={icons.user_round}/>
+          </button>
+        }
+      </CardList>
     </div>
   </div>
 }

@@ -7,6 +7,7 @@ import ../desk/trials { trials }
 import ../scoring/balance { Score }
 import ../scoring/breakdown { theft_story }
 import ../scoring/totals { Totals }
+import ./card_list { CardList }
 import ./numbers { dollars }
 import ./rule_parts { RuleTag }
 
@@ -111,17 +112,19 @@ view SoleCatches(position: Size) {
       } else if credit.caught_alone.is_empty() {
         <p class="muted">"Another rule also caught each of its thefts."</p>
       }
-      for card in credit.caught_alone {
-        case = desk.cases[card]
-        story = theft_story(case) else continue
-        fraud = dollars(Totals.of([case]).fraud())
-        <button class="catch" on.click={desk.open_card(card)}>
-          {case.holder}
-          <small>
-            if story.is_told() { "{story.label}, {fraud}" } else { {fraud} }
-          </small>
-        </button>
-      }
+      <CardList cards={credit.caught_alone}>
+        view item(card) {
+          case = desk.cases[card]
+          story = theft_story(case) else return
+          fraud = dollars(Totals.of([case]).fraud())
+          <button class="catch" on.click={desk.open_card(card)}>
+            {case.holder}
+            <small>
+              if story.is_told() { "{story.label}, {fraud}" } else { {fraud} }
+            </small>
+          </button>
+        }
+      </CardList>
     </div>
   </div>
 }
