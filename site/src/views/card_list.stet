@@ -1,4 +1,5 @@
-// Draws something for each of some cards. A file may have 100,000, so they come a month's worth at a time.
+// Draws something for each of some cards. A file may have 100,000, so they come a month's worth at
+// a time.
 
 const step = 600
 

@@ -55,7 +55,9 @@ view Stepper(step: Size, count: Size, on.move: Int) {
     >
       <Icon name={icons.chevron_left}/>
     </button>
-    <span class="step" role="status">"Purchase {step + 1} of {count}"</span>
+    <span class="step" role="status">
+      "Purchase {(step + 1).with_commas()} of {count.with_commas()}"
+    </span>
     <button
       class="icon"
       aria-label="Next purchase"
@@ -68,7 +70,17 @@ view Stepper(step: Size, count: Size, on.move: Int) {
   </div>
 }
 
+const bars_on_a_phone = 70
+
 view Timeline(lines: [Line], edit step: Size) {
+  // A busy card's bars scroll sideways, and the one that's chosen stays in view.
+  task follow_step {
+    run while lines.size > bars_on_a_phone
+    restart on @step
+
+    Window.scroll_into_view("chosen-purchase")
+  }
+
   largest = lines.map(line => line.attempt.purchase.cents).max() else return
 
   <div class="timeline">
@@ -78,6 +90,7 @@ view Timeline(lines: [Line], edit step: Size) {
       <button
         class="plain {tone(line.story.is_fraud, line.attempt.outcome)}"
         class.future={i > @step}
+        id={if i == @step { "chosen-purchase" } else { none }}
         tabindex="-1"
         aria-pressed={i == @step}
         aria-label={summary}

@@ -44,13 +44,17 @@ pub view EarlierAttempts(past: [Attempt], now: Time) {
       view cell(row, field) {
         match field {
           "ago" => "{span_name(row.ago)}"
-          "shop" => <span>"{row.shop} "<small class="muted">{row.place}</small></span>
+          "shop" => <span class="shop">"{row.shop} "<small class="muted">{row.place}</small></span>
           _ if row.is_declined => <span>
-            <small>"Declined "</small><del>{exact_dollars(row.cents)}</del>
+            <small>"Declined "</small><del><Amount cents={row.cents}/></del>
           </span>
-          else => "{exact_dollars(row.cents)}"
+          else => <Amount cents={row.cents}/>
         }
       }
     </data_table.Table>
   </section>
+}
+
+view Amount(cents: Int) {
+  <span class.long={cents >= 10_000 * 100}>{exact_dollars(cents)}</span>
 }

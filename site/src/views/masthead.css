@@ -22,3 +22,7 @@ hgroup p, small { color: #b5cbc7 }
 .masthead :global(button) { background: rgb(255 255 255 / 0.12); color: inherit; outline-color: #f0c060 }
 .masthead :global(button:enabled:hover) { background: rgb(255 255 255 / 0.22) }
 button:disabled { opacity: 0.35 }
+
+@media (width < 30rem) {
+  .file-buttons :global(button) { padding-inline: 0.5rem; font-size: 0.82rem }
+}

@@ -71,6 +71,8 @@ view FileButtons() {
     >
       <Icon name={icons.folder_open}/>"Load my purchases"
     </uploads.FileButton>
-    <button on.click={download_decisions()}><Icon name={icons.download}/>"Download decisions"</button>
+    <button on.click={download_decisions()}>
+      <Icon name={icons.download}/>"Download decisions"
+    </button>
   </div>
 }

@@ -11,10 +11,13 @@ pub fn dollars(cents: Int) -> Text {
   if cents < 0 and whole > 0 { "−${whole.with_commas()}" } else { "${whole.with_commas()}" }
 }
 
+const billion = 1_000_000_000 * 100
+
 // For a label with little room.
 pub fn short_dollars(cents: Int) -> Text {
   if cents.abs() < 100_000 { return dollars(cents) }
-  "{if cents < 0 { "−" } else { "" }}${average(cents.abs(), 100_000)}k"
+  (unit, letter) = if cents.abs() < billion { (100_000, "k") } else { (billion, "B") }
+  "{if cents < 0 { "−" } else { "" }}${average(cents.abs(), unit)}{letter}"
 }
 
 pub fn exact_dollars(cents: Int) -> Text {
@@ -37,5 +40,6 @@ expect dollars(123_449) == "$1,234" and dollars(123_450) == "$1,235"
 expect dollars(-150) == "−$2" and dollars(-49) == "$0"
 expect exact_dollars(123_405) == "$1,234.05" and exact_dollars(-5) == "−$0.05"
 expect short_dollars(-1_106_085) == "−$11.1k" and short_dollars(41_750) == "$418"
+expect short_dollars(-1_771_119_301_500) == "−$17.7B"
 expect percent(2, 3) == "67%" and percent(0, 0) == "0%"
 expect average(50, 30) == "1.7"

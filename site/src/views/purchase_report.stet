@@ -85,7 +85,7 @@ view Cell(row: Row, field: Str) {
     </button>
     "at" => "{row.at_text}"
     "amount" => <span>
-      "{row.amount_text} "<small class="muted">{row.shop}</small>
+      "{row.amount_text} "<small class="muted"><span class="shop">{row.shop}</span></small>
     </span>
     "truth" => <span>"{row.truth} "<small class="muted">{row.story}</small></span>
     else => <span class="decision">

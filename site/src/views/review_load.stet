@@ -11,6 +11,7 @@ pub view ReviewLoad() {
   live busiest = @days.map(load => load.total()).max() else 0
   live top = max(@busiest, @capacity)
   live days_over = @days.count(load => load.total() > @capacity)
+  live is_crowded = @days.size > 31
   live unchecked = desk.score.workload(settings.estimates).unchecked
 
   <section class="panel review-load">
@@ -36,10 +37,15 @@ pub view ReviewLoad() {
       </p>
       <p class="unchecked">{unchecked_text(@unchecked)}</p>
     </hgroup>
-    <div class="chart">
+    <div class="chart" class.crowded={@is_crowded}>
       for number, load in @days key number {
         // Longer numbers would run into each other.
-        <DayBar number={number} load={load} top={@top} shows_count={@busiest < 100}/>
+        <DayBar
+          number={number}
+          load={load}
+          top={@top}
+          shows_count={@busiest < 100 and not @is_crowded}
+        />
       }
       <div class="capacity" style.bottom="{share(@capacity, @top)}%"></div>
     </div>
@@ -57,6 +63,12 @@ fn unchecked_text(pile: Pile) -> Text {
   "{reviews} went unchecked {when}, holding {exact_dollars(pile.fraud_cents)} of fraud."
 }
 
+// Each date needs a sixth of the chart's width, up to the next one or the chart's end.
+fn has_date(number: Int, day_count: Int) -> Bool {
+  step = day_count.ceil_div(6)
+  number % step == 0 and number + step <= day_count
+}
+
 view DayBar(number: Int, load: DayLoad, top: Int, shows_count: Bool) {
   name = desk.calendar.day_name(number)
   summary = "{name}: {load.fraud} fraud, {load.honest} honest"
@@ -65,6 +77,6 @@ view DayBar(number: Int, load: DayLoad, top: Int, shows_count: Bool) {
     <div class="flagged" style.height="{share(load.fraud, top)}%"></div>
     <div class="honest" style.height="{share(load.honest, top)}%"></div>
     if load.total() > 0 and shows_count { <span class="count">"{load.total()}"</span> }
-    if number % 5 == 0 { <span class="date">{name}</span> }
+    if has_date(number, desk.calendar.days) { <span class="date">{name}</span> }
   </div>
 }

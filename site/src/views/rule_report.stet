@@ -72,6 +72,10 @@ view Comparison(positions: List<Size>) {
   live rows = List.filled_by(positions.size, i => row_of(positions[i], @without_each.scores.get(i)))
   live table = data_table.table(@rows, row => "{row.position}", columns)
 
+  // Millions need a wider table, so its rows become cards whenever the panel is narrow.
+  live has_millions =
+    @rows.any(row => max(row.prevented, (row.worth else 0).abs()) >= 1_000_000 * 100)
+
   alone = @rows.sum(row => row.alone)
 
   <section class="card panel comparison">
@@ -82,7 +86,11 @@ view Comparison(positions: List<Size>) {
         "{(desk.totals.caught - alone).with_commas()} by several. Rules overlap, but the total counts each theft once."
       </p>
     </hgroup>
-    <data_table.Table table={@table} label="Rules compared">
+    <data_table.Table
+      table={@table}
+      label="Rules compared"
+      class={if @has_millions { "in-pane" } else { "" }}
+    >
       view cell(row, field) {
         match field {
           "name" => <span class="named"><RuleTag position={row.position}/>{row.name}</span>

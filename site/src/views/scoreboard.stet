@@ -42,9 +42,10 @@ fn context(figure: Figure, totals: Totals) -> Text {
 pub view Scoreboard() {
   <dl class="scoreboard">
     for figure in Figure.all {
+      text = figure.write(amount(figure, desk.score))
       <div class="score {figure.tone}">
         <dt>{figure.label}</dt>
-        <dd class="figure">{figure.write(amount(figure, desk.score))}</dd>
+        <dd class="figure" style.--letters={text.char_count()}>{text}</dd>
         <dd class="context">{context(figure, desk.totals)}</dd>
         if desk.saved_score is not none { <dd><Change figure={figure}/></dd> }
       </div>
