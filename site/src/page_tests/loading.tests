@@ -1,5 +1,5 @@
 // The analyst's own files, under the starting rules unless a test says otherwise.
-import test_tabs { BrowserTab, css, open_tab, wait }
+import test_tabs { BrowserTab, TabStorageArea, css, open_tab, wait }
 import ../app
 import ../engine/clause { Clause }
 import ../engine/rule { Rule }
@@ -250,4 +250,40 @@ test "a crowd of cards is drawn a part at a time, and each can be reached" {
   tab.click("Show 600 more of 1,201")
   tab.click("Show 1 more of 1,201")
   expect tab.count(css(selector)) == 1_201 and tab.count(css(".more")) == 0
+}
+
+fn all_stored(tab: BrowserTab) -> List<Text> {
+  TabStorageArea.all.flat_map(
+    area => tab.stored_keys(area).map(key => "{key}: {tab.stored(area, key) else ""}")
+  )
+}
+
+test "a file leaves nothing in the browser's storage or the address" {
+  set_time_limit(120s)
+  tab = open_tab("/")
+  set_capacity(tab, 4)
+  before = all_stored(tab)
+  expect before.any(it => it.starts_with("estimates: "))
+
+  load(tab, small_file)
+  tab.click("Purchases")
+  tab.type(css("input[type=search]"), "Gold Row")
+  wait(1s)
+  tab.click(css(".row-link"))
+  tab.press("escape")
+  tab.click("Download decisions")
+  wait(1m)
+  expect all_stored(tab) == before and tab.address() == "/"
+  tab.reload()
+  expect all_stored(tab) == before
+}
+
+test "a file with fewer cards can come in under any report" {
+  set_time_limit(120s)
+  tab = open_sample()
+  tab.click(each("Overview", "Rule by rule", "Purchases"))
+  load(tab, file_of(small_lines[9..]))
+  wait(1s)
+  expect figures(tab) == ["$700", "0", "0.0", "$700"] and tab.count(css("[role=alert]")) == 0
+  expect tab.texts(css(".catch, .row-link")).all(it => it == "K3") and tab.browser_messages() == []
 }
