@@ -111,6 +111,7 @@ pub proof fn three_small_then_big_fires(
   (burst, before) = (starting_rules[0].clauses[0], past[..third])
   if activity.attempts(burst.window, before, c) returns tried {
     prove tried.has(a) and tried.has(b) and tried.has(c)
+    pigeonhole([a.shop, b.shop, c.shop], it => it, activity.different(tried.map(it => it.shop)))
   }
 
   prove if activity.shops(burst.window, before, c) returns shops { shops >= 3 }

@@ -26,26 +26,45 @@ pub fn attempts(window: Window, past: [Attempt], current: Purchase) -> List<Purc
   tried
 }
 
-// Each value counts where it first appears.
-spec fn different<T: Key + Copy>(values: [T]) -> Int {
-  range_list(0, values.size).count(i => not values[..i].has(values[i]))
+// Each value once, where it first appears.
+pub spec fn different<T: Key + Copy>(values: [T]) -> [T] {
+  claim result.all_distinct(it => it) and result.size <= values.size
+  claim every it: T { result.has(it) == values.has(it) }
+
+  last = values.last() else return []
+  earlier = different(values[..values.size - 1])
+  if earlier.has(last) { earlier } else { earlier + [last] }
+}
+
+fn count_different<T: Key + Copy>(values: [T]) -> Int {
+  claim result == different(values).size
+
+  var seen = Set<T>()
+  for done, value in values {
+    invariant every it: T { seen.has(it) == values[..done].has(it) }
+    invariant seen.size == different(values[..done]).size
+
+    seen.add(value)
+  }
+
+  seen.size
 }
 
 pub fn shops(window: Window, past: [Attempt], current: Purchase) -> Int {
   spec tried = attempts(window, past, current)
-  claim result == different(tried.map(it => it.shop))
+  claim result == different(tried.map(it => it.shop)).size
   claim result <= tried.size
 
-  Set.of(attempts(window, past, current).map(it => it.shop)).size
+  count_different(attempts(window, past, current).map(it => it.shop))
 }
 
 // An online purchase says nothing about where the card is, so it has no country.
 pub fn countries(window: Window, past: [Attempt], current: Purchase) -> Int {
   spec tried = attempts(window, past, current)
-  claim result == different(tried.map(it => it.shop.place).filter(place => place != :online))
+  claim result == different(tried.map(it => it.shop.place).filter(place => place != :online)).size
 
   places = attempts(window, past, current).map(it => it.shop.place)
-  Set.of(places.filter(place => place != :online)).size
+  count_different(places.filter(place => place != :online))
 }
 
 pub fn declines(window: Window, past: [Attempt], current: Purchase) -> Int {

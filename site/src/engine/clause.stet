@@ -180,9 +180,12 @@ pub fn Clause.remembered(self, past: [Attempt], current: Purchase) -> Size? {
   none
 }
 
+pub spec fn is_true(clause: Clause, past: [Attempt], current: Purchase) -> Bool {
+  clause.is_met(past, current) or any i in 0..past.size { is_remembered(clause, past, i, current) }
+}
+
 pub fn Clause.holds(self, past: [Attempt], current: Purchase) -> Bool {
-  claim result
-    == (@is_met(past, current) or any i in 0..past.size { is_remembered(self, past, i, current) })
+  claim result == is_true(self, past, current)
 
   // No card stays under suspicion. After 30 quiet days, only this purchase can meet a clause.
   claim if past.all(it => current.at - it.purchase.at > 30 * 24 * 60 * 60) {

@@ -1,6 +1,7 @@
 // A rule is some clauses, and what to do with a purchase when they all hold.
-import ./clause { Clause }
+import ./clause { Clause, is_true }
 import ./purchase { Attempt, Purchase }
+import ./track { Track, holds, is_right }
 
 pub table Action | label: Str {
   review         | "Review"
@@ -15,11 +16,23 @@ pub data Rule {
   is_on: Bool = true,
 }
 
-pub fn Rule.fires(self, past: [Attempt], current: Purchase) -> Bool {
-  claim result
-    == (@is_on and @clauses.size > 0 and every clause in @clauses { clause.holds(past, current) })
+spec fn should_fire(rule: Rule, past: [Attempt], current: Purchase) -> Bool {
+  rule.is_on
+    and rule.clauses.size > 0
+    and every clause in rule.clauses { is_true(clause, past, current) }
+}
 
-  @is_on and not @clauses.is_empty() and @clauses.all(clause => clause.holds(past, current))
+// Tracks only save time.
+pub fn Rule.fires(self, past: [Attempt], current: Purchase, tracks: [Track] = []) -> Bool {
+  proved require every track in tracks { is_right(track, past, current) }
+  claim result == should_fire(self, past, current)
+  claim if result and tracks.is_empty() {
+    every clause in @clauses { clause.holds(past, current) returns _ }
+  }
+
+  @is_on
+    and not @clauses.is_empty()
+    and @clauses.all(clause => holds(clause, tracks, past, current))
 }
 
 // A rule that fired got at least what it asked for.
@@ -32,13 +45,19 @@ pub spec fn is_obeyed(rules: [Rule], attempt: Attempt) -> Bool {
 }
 
 // Every rule is tried, so that each gets the credit or the blame. A decline outranks a review.
-pub fn decide(rules: [Rule], past: [Attempt], current: Purchase) -> Attempt {
+pub spec fn is_decided(rules: [Rule], past: [Attempt], attempt: Attempt) -> Bool {
+  current = attempt.purchase
+  attempt.fired == range_list(0, rules.size).filter(i => should_fire(rules[i], past, current))
+    and (attempt.outcome == :approved)
+      == (every rule in rules { not should_fire(rule, past, current) })
+    and (attempt.outcome == :declined)
+      == (any rule in rules { rule.action == :decline and should_fire(rule, past, current) })
+}
+
+pub fn decide(rules: [Rule], past: [Attempt], current: Purchase, tracks: [Track]) -> Attempt {
+  proved require every track in tracks { is_right(track, past, current) }
   claim result.purchase == current
-  claim every i in result.fired { i < rules.size }
-  claim every i, rule in rules { result.fired.has(i) == rule.fires(past, current) }
-  claim (result.outcome == :approved) == every rule in rules { not rule.fires(past, current) }
-  claim (result.outcome == :declined)
-    == any rule in rules { rule.action == :decline and rule.fires(past, current) }
+  claim is_decided(rules, past, result)
   claim is_obeyed(rules, result)
 
   // Nobody is turned away by rules that only ask for a review, or are switched off.
@@ -46,14 +65,15 @@ pub fn decide(rules: [Rule], past: [Attempt], current: Purchase) -> Attempt {
     result.outcome != :declined
   }
 
-  conclude(rules, rules.map(rule => rule.fires(past, current)), current)
-}
-
-// `is_firing` has an answer for each rule.
-pub fn conclude(rules: [Rule], is_firing: [Bool], current: Purchase) -> Attempt {
   var attempt = Attempt { purchase: current, outcome: :approved }
   for i, rule in rules {
-    if not is_firing[i] { continue }
+    invariant attempt.fired == range_list(0, i).filter(j => should_fire(rules[j], past, current))
+    invariant (attempt.outcome == :approved)
+      == (every it in rules[..i] { not should_fire(it, past, current) })
+    invariant (attempt.outcome == :declined)
+      == (any it in rules[..i] { it.action == :decline and should_fire(it, past, current) })
+
+    if not rule.fires(past, current, tracks) { continue }
     attempt.fired.push(i)
     if rule.action == :decline {
       attempt.outcome = :declined

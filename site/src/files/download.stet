@@ -4,7 +4,6 @@ import ../engine/purchase { Outcome }
 import ../engine/rule { Rule }
 import ../engine/shop { Place }
 import ../month/calendar { Calendar, clock_time, day_of }
-import ../scoring/alphabet { sort_name }
 import ../scoring/case { Case, Line }
 import ../scoring/queue { Turn }
 import ./formulas { marked }
@@ -35,7 +34,6 @@ pub fn decisions_csv(rules: [Rule], cases: [Case], checked: [Turn], calendar: Ca
 
 // Each purchase's card and step: by time, then card, then the card's own order.
 fn in_order(cases: [Case]) -> List<(Size, Size)> {
-  names = cases.map(case => sort_name(case.holder))
   var all = List<(Size, Size)>()
   for card, case in cases {
     for step in 0..case.lines.size { all.push((card, step)) }
@@ -44,7 +42,7 @@ fn in_order(cases: [Case]) -> List<(Size, Size)> {
   all.sorted_by(
     ((card, step)) => (
       cases[card].lines[step].attempt.purchase.at,
-      names[card][..],
+      cases[card].sort_name[..],
       cases[card].holder[..],
       step,
     )

@@ -16,3 +16,9 @@ pub fn marked(name: Str) -> Text {
 pub fn unmarked(cell: Str) -> Str {
   if cell.strip_prefix("'") is some(name) and is_formula(name) { name } else { cell }
 }
+
+// Two names never become one, and nothing that's written starts as a formula does.
+pub proof fn a_name_comes_back(name: Str) {
+  claim unmarked(marked(name)) == name
+  claim marked(name).bytes.first() is not some('=' | '@' | '+' | '-')
+}

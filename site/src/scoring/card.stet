@@ -28,7 +28,10 @@ pub data Card { holder: Text, history: List<Labeled> }
   where every i in 1..history.size { history[i - 1].purchase.at <= history[i].purchase.at }
 
 pub fn Card.new(holder: Str, history: [Labeled]) -> Card {
-  claim is_permutation(result.history, history)
+  claim result.holder == holder and is_permutation(result.history, history)
+
+  // Purchases in the same second stay in the order that they came in.
+  claim keeps_ties(result.history, history, (one, other) => one.purchase.at < other.purchase.at)
 
   Card { holder, history: history.sorted_by(it => it.purchase.at) }
 }

@@ -2,6 +2,7 @@
 import ../engine/purchase { Attempt, Outcome }
 import ../engine/replay { later_purchases_change_nothing, replay }
 import ../engine/rule { Rule, is_obeyed }
+import ./alphabet { sort_name }
 import ./card { Card, Story }
 
 pub data Line { attempt: Attempt, story: Story }
@@ -10,12 +11,13 @@ pub fn Line.is_wrongly_declined(self) -> Bool {
   not @story.is_fraud and @attempt.outcome == :declined
 }
 
-pub data Case { holder: Text, lines: List<Line> }
+pub data Case { holder: Text, sort_name: Text, lines: List<Line> }
 
 // The labels are taken off for the replay, and put back once everything has been decided.
 pub fn Case.new(rules: [Rule], card: Card) -> Case {
   spec decided = replay(rules, card.purchases())
   claim replay(rules, card.purchases()) returns _
+  claim sort_name(card.holder) returns _ and result.sort_name == sort_name(card.holder)
   claim result.holder == card.holder and result.lines.size == card.history.size
   claim every i, line in result.lines {
     line.attempt == decided[i]
@@ -29,7 +31,7 @@ pub fn Case.new(rules: [Rule], card: Card) -> Case {
   var lines = List<Line>()
   for i, attempt in take attempts { lines.push(Line { attempt, story: card.history[i].story }) }
 
-  Case { holder: card.holder, lines }
+  Case { holder: card.holder, sort_name: sort_name(card.holder), lines }
 }
 
 // Take two cards that begin with the same purchases. However those are labeled, and whatever

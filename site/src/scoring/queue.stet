@@ -2,7 +2,6 @@
 import ../engine/purchase { Price, Time }
 import ../engine/rule { Rule }
 import ../month/calendar { day_of, most_days }
-import ./alphabet { sort_name }
 import ./card { Card }
 import ./case { Case, backtest, decisions_are_blind }
 import ./totals { fraud_that_was }
@@ -20,7 +19,7 @@ spec fn is_review_in(cases: [Case], review: Review) -> Bool {
   review.card < cases.size
     and review.step < cases[review.card].lines.size
     and review.holder == cases[review.card].holder
-    and review.sort_name == sort_name(cases[review.card].holder)
+    and review.sort_name == cases[review.card].sort_name
     and cases[review.card].lines[review.step].attempt.outcome == :reviewed
     and cases[review.card].lines[review.step].attempt.purchase.at == review.at
     and cases[review.card].lines[review.step].attempt.purchase.cents == review.cents
@@ -78,7 +77,7 @@ fn reviews_in(cases: [Case]) -> List<Review> {
         at: purchase.at,
         cents: purchase.cents,
         holder: case.holder,
-        sort_name: sort_name(case.holder),
+        sort_name: case.sort_name,
         card,
         step,
       })
