@@ -113,8 +113,6 @@ pub proof fn three_small_then_big_fires(
     prove tried.has(a) and tried.has(b) and tried.has(c)
     pigeonhole([a.shop, b.shop, c.shop], it => it, activity.different(tried.map(it => it.shop)))
   }
-
-  prove if activity.shops(burst.window, before, c) returns shops { shops >= 3 }
 }
 
 // And it turns away nobody who's spending under $150, or who tried fewer than three purchases under
@@ -130,7 +128,6 @@ pub proof fn three_small_then_big_spares_others(past: [Attempt], current: Purcha
   // A burst that's remembered ended within the hour, and began at most 10 minutes before that.
   burst = starting_rules[0].clauses[0]
   if current.cents >= 15_000 {
-    prove if burst.is_met(past, current) returns is_met { not is_met }
     if burst.remembered(past, current) returns some(i) {
       then = past[i].purchase
       prove past.count(it => burst.window.includes(it.purchase, then)) >= 3

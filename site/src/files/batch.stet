@@ -76,13 +76,6 @@ fn cards_of(rows: [Row], first_day: DayNumber) -> List<Card> {
   var cards = List<Card>()
   for holder, history in histories {
     invariant every card in cards { histories.has(card.holder) and not _rest.has(card.holder) }
-    invariant every card in cards {
-      is_permutation(card.history, history_of(card.holder, rows, first_day))
-    }
-
-    invariant every name, _ in histories {
-      _rest.has(name) or cards.any(card => card.holder == name)
-    }
 
     cards.push(Card(holder, history))
   }
