@@ -43,7 +43,7 @@ The ledger names the missed fraud as what was reviewed
 
 Thefts caught alone are given as caught by several
   file: views/rule_report.stet
-  right: {desk.totals.caught - alone} by several
+  right: {(desk.totals.caught - alone).with_commas()} by several
   wrong: {alone} by several
   tests: page_tests/drawn_rules.tests
 
@@ -346,3 +346,89 @@ A remembered total that was only reviewed is called declined
   right: past[i].outcome == :declined
   wrong: past[i].outcome != :approved
   tests: views/reasons.tests
+
+# These are about loading a file and downloading the decisions.
+
+A shop is known by its name alone
+  file: engine/window.stet
+  right: :same_shop => other.shop == current.shop
+  wrong: :same_shop => other.shop.name == current.shop.name
+  tests: scoring/case.tests
+
+A track forgets how long ago it was met
+  file: engine/track.stet
+  right: memory.covers(past[i].purchase.at, current.at)
+  wrong: memory.covers(current.at, current.at)
+  tests: scoring/case.tests
+
+A busy card is measured afresh for each purchase
+  file: engine/replay.stet
+  right: clause.memory is not none
+  wrong: clause.memory is none
+  tests: engine/replay.tests
+
+Capitals go first in a day's reviews
+  file: scoring/queue.stet
+  right: it.sort_name[..], it.holder[..]
+  wrong: it.holder[..]
+  tests: scoring/case.tests
+
+A file's reviews are averaged over 30 days
+  file: views/scoreboard.stet
+  right: desk.calendar.days
+  wrong: 30
+  tests: page_tests/loading.tests
+
+A file's last day isn't counted
+  file: files/batch.stet
+  right: last - first + 1
+  wrong: max(last - first, 1)
+  tests: files/batch.tests
+
+$2.5 is $2.05
+  file: files/row.stet
+  right: pad_end(2, '0')
+  wrong: pad_start(2, '0')
+  tests: files/row.tests
+
+A file's one bad row is skipped
+  file: files/sheet.stet
+  right: sheet.bad_count > 0
+  wrong: sheet.bad_count > 1
+  tests: files/sheet.tests
+
+A file's stray comma splits an amount
+  file: files/sheet.stet
+  right: cells.size > @width
+  wrong: cells.size > @width + 1
+  tests: files/sheet.tests
+
+Any file loses the mark before a formula
+  file: files/sheet.stet
+  right: names == download_header
+  wrong: names.size > 0
+  tests: files/download.tests
+
+A download puts a card's smaller purchase first
+  file: files/download.stet
+  right: cases[card].holder[..],
+  wrong: cases[card].holder[..], cases[card].lines[step].attempt.purchase.cents,
+  tests: files/download.tests
+
+A download ignores the team's capacity
+  file: desk/downloading.stet
+  right: settings.estimates.reviews_a_day
+  wrong: max(settings.estimates.reviews_a_day, 5)
+  tests: page_tests/downloading.tests
+
+A refused file takes the loaded one away
+  file: desk/loading.stet
+  right: @refused = (name, refusal)
+  wrong: @refused = (name, refusal); desk.close_file()
+  tests: page_tests/loading.tests
+
+A file's 92 days have a date on every fifth
+  file: views/review_load.stet
+  right: day_count.ceil_div(6)
+  wrong: min(day_count.ceil_div(6), 5)
+  tests: page_tests/file_layout.tests

@@ -287,3 +287,13 @@ test "a file with fewer cards can come in under any report" {
   expect figures(tab) == ["$700", "0", "0.0", "$700"] and tab.count(css("[role=alert]")) == 0
   expect tab.texts(css(".catch, .row-link")).all(it => it == "K3") and tab.browser_messages() == []
 }
+
+test "of two files that are chosen in quick succession, the later one stays" {
+  tab = open_tab("/")
+  tab.add_file("first.csv", "text/csv", each(small_file, ""))
+  tab.type(css("input[type=file]"), "first.csv")
+  load(tab, file_of(small_lines[9..]), "second.csv")
+  wait(1s)
+  expect summary(tab) == ["second.csv", "1 purchase on 1 card", "Feb 28, 2024 (1 day)"]
+  expect refusal(tab) == []
+}
