@@ -3,10 +3,10 @@
 Write rules over a card's recent activity, replay a month of made-up purchases or a file of your own through them, and weigh the fraud that they stop against the honest customers that they turn away. It's a web page with no server, written in Stet. Stet's pages are experimental, and this one has been tried only in Chromium.
 
     stet run --watch    # serves it at http://127.0.0.1:8080, and needs Node 22.15 or later
-    stet test           # some of the tests need Chromium
+    stet test           # some of the tests need Chromium, and --scripts adds the largest files
     stet prove
 
-`slow/plant_mistakes.py` plants each mistake in slow/mistakes.txt in a copy of the project, and sees that a test catches it. It takes about twelve minutes.
+`slow/plant_mistakes.py` plants each mistake in slow/mistakes.txt in a copy of the project, and sees that a test catches it. It takes about fifteen minutes.
 
 ## Using it
 
@@ -50,13 +50,17 @@ If the saved rules or estimates can't be read, the page shows the starting ones,
 
 The file takes the sample month's place everywhere, so what this page says of "the month" goes for it too. It has no stories, so its thefts form one group, and so do its declined customers. Your rules, estimates and unsaved edit stay as they are. Another file replaces it, "Back to the samples" returns to the month that you left, and a reload to month 1. **Your purchases are never sent anywhere, or kept in the browser's storage.**
 
+Thefts and declined customers are drawn 600 at a time, with a button for more. Beyond 31 days, a daily bar gives its count only in its tooltip. A busy card's bars scroll sideways in its replay.
+
+A file of 100,000 purchases usually shows in about a second. The slowest that was found, with each card's 1,000 purchases in ten minutes at different shops, took 8 seconds, and so does each replay of it.
+
 ### Downloading
 
 "Download decisions" saves every purchase that's being replayed, as the page now decides it, with any unsaved edit. Rows go by time, then card alphabetically, then the card's own order. After the seven columns come `decision`, which is `approved`, `declined`, `review_checked` or `review_unchecked`, and `rules`, the names of those that fired, in your list's order, joined by "; ". A sample month is June 2026, and its countries are US, MX, PT and JP.
 
 **Loading a download gives the same decisions and the same net benefit,** under the same rules and estimates.
 
-A name that a spreadsheet would run as a formula, such as a shop called `=1+1`, is written with a `'` before it. That mark comes off again when a file with just a download's nine columns is loaded. In any other file, a `'` is part of the name.
+A name that a spreadsheet would run as a formula, such as a shop called `=1+1`, is written with a `'` before it. That's any that starts with `=`, `@`, `+` or `-`. The mark comes off again when a file with just a download's nine columns is loaded. In any other file, a `'` is part of the name.
 
 ## What "Made" and "Each under" apply to
 
@@ -84,7 +88,7 @@ Once it's met, a clause that *stays true* does so for later purchases of any kin
 - A decline outranks a review, so the order of rules doesn't matter.
 - A period includes both its ends. The purchase that's being decided counts as an attempt if it fits the clause, but isn't money spent yet. Only the measure "Money spent, plus this one" adds it in. A comparison with a card's average or largest purchase needs three that went through.
 - Nobody reacts to a decline: thieves and owners go on to make the same purchases.
-- Each month has 600 cards and 50 thefts. That's far more fraud than a real bank sees, so the figures say nothing about real cards.
+- Each sample month has 600 cards and 50 thefts. That's far more fraud than a real bank sees, so the figures say nothing about real cards.
 
 ## The rules that it keeps
 
@@ -104,9 +108,13 @@ These are **proved** for any rules and purchases.
 | "Money spent, plus this one" has a total exactly when this purchase is in the window, and only then can this purchase meet it. The total is its amount plus what was spent in the window. | `Clause.reading` and `Clause.is_met` in engine/clause.stet |
 | When a clause has a reason in place of a figure, that reason is true of the purchase. | `Clause.reading` in engine/clause.stet |
 | A purchase is declined exactly when a decline rule fires, and approved exactly when no rule does. | `decide` in engine/rule.stet |
+| A replay gives each purchase that decision, though it looks up whether earlier ones met a clause, and doesn't measure them again. | `replay` in engine/replay.stet, engine/track.stet |
+| **Each row that's read from a file becomes exactly one purchase,** on the one card that has its name. The rows are refused exactly when there are none, they span more than 92 days, or a card has more than 1,000. The days run from the earliest date to the latest. Reading the rows from the text is only tested. | files/batch.stet |
+| A card's purchases in one second stay in the order that they came in. | `Card.new` in scoring/card.stet |
+| A name that's marked for a download never starts with `=`, `@`, `+` or `-`, and taking the mark off gives the name back. | files/formulas.stet |
 | The thefts listed for one rule alone are exactly those that it caught and no other did. | scoring/credit.stet |
 | Prevented, reviewed and missed are the fraud that was declined, sent to review and approved. Each card with any fraud is one theft, and each reviewed purchase is one review. | `Totals.of` in scoring/totals.stet |
-| Each day has just its own reviews, fraud and honest, and the 30 days add up to the month's. Each theft and each declined customer is in just one story's group. | scoring/breakdown.stet |
+| Each day has just its own reviews, fraud and honest, and the days add up to the month's. Each theft and each declined customer is in just one story's group. | scoring/breakdown.stet |
 | A decline rule answers for the fraud and the good customers that it fired on, and a review rule for those of its purchases that weren't declined. No rule has more thefts caught, losses prevented, customers declined or reviews than the month has. | `Credit.of` and `no_rule_outdoes_the_total` in scoring/credit.stet |
 | **No day has more reviews checked than the team's capacity,** or leaves one unchecked while there's room. Those that are checked are that day's first, in the order given above, and each purchase that was sent to review has one place in it. The checked and the unchecked add up to the month's reviews, and so does their fraud. | `queue_of` and `Workload.of` in scoring/queue.stet |
 | **Whether a review is checked never depends on a true label, or on a later second.** Two months with the same cardholders and the same purchases up to some second give the reviews until then the same places in their days. | `checks_are_blind` in scoring/queue.stet |
@@ -116,14 +124,19 @@ These are **proved** for any rules and purchases.
 **Where the proofs stop:**
 
 - They're about calls that return. It isn't proved that the code never panics.
-- They take the tables as given: each period's length, each shop's place and trade, and which stories are fraud.
-- They compare names letter by letter, with capitals first. That's alphabetical for the made-up names.
+- They take the tables as given: each period's length, each sample shop's place and trade, and which stories are fraud.
+- They compare names letter by letter, as `sort_name` gives them. That it takes off capitals and accents is only tested. A letter such as Ø, which isn't a plain one with an accent, goes after Z.
 - They end at the figures. None says which rules and cards the page passes in, or what it draws and stores.
 
-These are **checked as it runs**: that a card's purchases are in order of time, that a review falls within the 30 days, and that thresholds and estimates are in range, whether they're typed or read from storage.
+These are **checked as it runs**: that a card's purchases are in order of time, that a review falls within the days that are replayed, and that thresholds and estimates are in range, whether they're typed or read from storage.
+
+This is **checked by the compiler**, from package.stet: the page has no request, link or address to send anything by, and only the three files that keep the rules, the estimates and the dismissed tip may use the browser's storage. That those don't store a purchase is only tested.
 
 These are **only tested**:
 
+- **That a file is replayed whole or not at all,** and that a refused one changes no result. So are the form of each cell, the limit of 100,000, a row's time in its day, and the words and line numbers of a refusal.
+- **That loading a download gives the same decisions and net benefit,** for drawn rules, cards and names and for two sample months. files/download.tests also compares a download's order and decisions with a plain version.
+- That the page fits from 360 px up with a file's long names, billions of dollars, 92 days and 1,000 purchases on a card. test/largest_files.py times the largest files in the built page, and sees that nothing is sent.
 - That no decision in a whole month depends on the order of the rules. That's in scoring/case.tests, which also compares whole backtests of drawn and ready-made rules with a plain version.
 - **That the capacity never changes a decision.** The proved replay is given only rules and cards, and a test sees that the page's decisions stay put as the capacity changes, while each net benefit follows it.
 - The words for a clause and for its reason. views/reasons.tests compares what the replay says with a plain version of each measure, under each filter, with and without "Stays true for".
@@ -140,17 +153,20 @@ These are **only tested**:
 |-|-|
 | engine/ | Decides purchases. It has no type for a true label. |
 | scoring/ | Puts the labels back, queues the reviews, and adds up the results. |
-| month/ | Makes up the purchases. |
-| desk/ | Keeps the rules, the draft and the estimates. |
+| month/ | Makes up the purchases, and names the days. |
+| files/ | Reads a file of purchases, and writes the decisions. |
+| desk/ | Keeps the rules, the draft, the estimates and the loaded file. |
 | views/ | Draws them. |
 
-It uses Stet's look, form drafts, data table, dialog, tabs, menus, toasts, tooltips and icons. These parts might have fitted, and were left:
+It uses Stet's look, form drafts, data table, dialog, tabs, menus, toasts, tooltips, file button and icons. These parts might have fitted, and were left:
 
 - extra/sortable, since the order of rules changes nothing.
 - extra/panes, since the page scrolls as one and becomes a single column on a phone.
 - combobox, since each choice is from a short list.
 - shortcuts, since the only keys are two arrows in one dialog.
 - filters, since a clause is about a period of a card's history, and not one row.
+- uploads' queue and drop zone, since a file is never sent, and one button opens it.
+- toasts, for a refused file, since its list of lines has to stay while you mend them.
 - toasts, for the notices about what couldn't be read, since the page can't take a toast away once you've saved.
 
 Stet has no part for charts here, so those are plain elements.
