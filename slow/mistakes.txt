@@ -215,7 +215,7 @@ A remembered purchase is its own past
   file: engine/clause.stet
   right: @is_met(past[..i], earlier)
   wrong: @is_met(past[..i + 1], earlier)
-  tests: scoring/case.tests
+  tests: views/reasons.tests
 
 A figure on the threshold is under it
   file: engine/clause.stet
@@ -301,7 +301,7 @@ The smaller of two reviews in a second goes first
 
 Reviews that tie go by their cards, and not by name
   file: scoring/queue.stet
-  right: it.holder[..], it.card,
+  right: it.sort_name[..], it.holder[..], it.card,
   wrong: it.card,
   tests: scoring/case.tests
 
@@ -371,7 +371,7 @@ Capitals go first in a day's reviews
   file: scoring/queue.stet
   right: it.sort_name[..], it.holder[..]
   wrong: it.holder[..]
-  tests: scoring/case.tests
+  tests: scoring/queue.tests
 
 A file's reviews are averaged over 30 days
   file: views/scoreboard.stet

@@ -46,7 +46,9 @@ test "of two purchases in the same second, the first doesn't see the second" {
 
 test "a busy card's attempts aren't all measured again for each purchase" {
   never_met = Clause { measure: :shops, threshold: 2, memory: :days_30 }
-  purchases = List.filled(1_000, buy(0, 5))
+
+  // This many would then take minutes, and run out of time.
+  purchases = List.filled(4_000, buy(0, 5))
   expect outcomes([Rule { clauses: [never_met], action: :decline }], purchases)
     .all(it => it == :approved)
 }
