@@ -28,7 +28,7 @@ If the saved rules or estimates can't be read, the page shows the starting ones,
 
 | Column | What it holds |
 |-|-|
-| card | Any text but empty. It serves as the cardholder's name. |
+| card | Any text but empty. It serves as the cardholder's name, unless it's a card number. |
 | time | A real date and time, as `2026-03-07 14:05:09`. Every day has 24 hours. |
 | amount | Dollars, from 0.01 to 1000000, with at most two decimals, and no sign or commas. |
 | shop | Any text but empty. |
@@ -53,6 +53,17 @@ The file takes the sample month's place everywhere, so what this page says of "t
 Thefts and declined customers are drawn 600 at a time, with a button for more. Beyond 31 days, a daily bar gives its count only in its tooltip. A busy card's bars scroll sideways in its replay.
 
 A file of 100,000 purchases usually shows in about a second. The slowest that was found, with each card's 1,000 purchases in ten minutes at different shops, took 8 seconds, and so does each replay of it.
+
+### Card numbers
+
+A card is a *card number* when it has 13 to 19 digits, from 0 to 9, and nothing else but spaces or hyphens. No check digit is tested. **Neither the page nor a download names a card by more of its number than the last four digits.** `4111 1111 1111 1234` is `****1234` everywhere, even in the notice about a refused file. The search and alphabetical order go by that name too. Any other card keeps its name.
+
+**Only the `card` column is looked at, so a number in a shop's name or the file's name stays.** So does one that has anything else in its cell, such as `K4111111111114321` or `'4111111111114321`.
+
+- **Two cards never share a name,** so they stay two cards when a download is loaded. Those that end alike are `****1234`, `****1234 (B)`, `****1234 (C)` and so on, with `(AA)` after `(Z)`. They go in the order of their first purchases, and in the file's order within one second, so a letter doesn't come from the hidden digits. The same card may get another letter in another file.
+- A name that another card in the file already has is passed over. Beside a card that's written `****1234`, the number above is `****1234 (B)`.
+- Cards are told apart as they're written, so one number with and without its spaces is two cards.
+- A space or a hyphen may be of any typeset kind, such as a no-break one. A tab or a long dash is neither.
 
 ### Downloading
 
