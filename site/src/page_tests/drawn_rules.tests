@@ -5,12 +5,12 @@ import ../app
 import ../engine/clause { Threshold }
 import ../engine/rule { Rule }
 import ../month/source { Months }
+import ../scoring/alphabet { letter }
 import ../scoring/balance { Estimates }
 import ../scoring/card { Card }
 import ../scoring/drawn { draw_cards, draw_rules }
 import ../scoring/plain_report { rows_of }
 import ../views/numbers { dollars, short_dollars }
-import ../views/rule_parts { letter }
 import ./sample_page { figures, limit_rule, open_sample, set_field, table_rows }
 
 with test_tabs, Months = DrawnMonth {}

@@ -2,15 +2,8 @@
 import ../engine/clause { Clause }
 import ../engine/purchase { Outcome }
 import ../engine/rule { Action }
+import ../scoring/alphabet { letter }
 import ./wording { describe }
-
-// Rules are lettered as a spreadsheet's columns are.
-pub fn letter(position: Size) -> Text {
-  last = "{Char(u8(65 + position % 26))}"
-  if position < 26 { last } else { letter(position / 26 - 1) + last }
-}
-
-expect letter(0) == "A" and letter(25) == "Z" and letter(26) == "AA"
 
 // The class that gives a decision its color.
 pub table tone(is_fraud: Bool, outcome: Outcome) -> Literal {
