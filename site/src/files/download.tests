@@ -8,7 +8,7 @@ import ../scoring/case { backtest }
 import ../scoring/drawn { draw_cards, draw_rules }
 import ../scoring/plain_report
 import ./batch { Batch }
-import ./samples { file_of, small_file }
+import ./samples { file_of, numbered_file, small_file }
 import ./sheet { read_rows }
 
 fn download(rules: [Rule], batch: Batch, capacity: Int = 5) -> Text {
@@ -49,6 +49,14 @@ test "the small file's download" {
     "K2,2024-03-03 09:30:00,180.00,Maple Sports,CA,other,honest,review_checked,Out of character",
     "",
   ]
+}
+
+test "the numbered file's download is the small file's, under the cards' last four digits" {
+  expect download(starting_rules, batch_of(numbered_file))
+    == download(starting_rules, batch_of(small_file))
+      .replace("K1", "****1234")
+      .replace("K2", "****0004")
+      .replace("K3", "****0005")
 }
 
 test "rows in one second go by card, and then by the card's own order" {
@@ -154,4 +162,46 @@ type Piece = Int where 0 <= it < pieces.size
 test "any names come back as they were" (spellings: List<List<Piece>>) {
   names = spellings.map(it => it.map(piece => pieces[piece]).join(""))
   expect_same_names(names.filter(name => not unicode.trim(name).is_empty()) + ["K1"])
+}
+
+// Few choices, so that cards often end alike and their reviews often tie.
+type Choice = Int where 0 <= it < 3
+
+data Sale { card: Choice, is_numbered: Bool, ending: Bool, second: Choice, is_fraud: Bool }
+
+// A card that isn't numbered has a name that a numbered one might have been given.
+fn file_of_sales(sales: [Sale], hidden_digits: [Str]) -> Text {
+  rows = sales.map(sale => {
+    ending = if sale.ending { "1234" } else { "0005" }
+    card = if sale.is_numbered {
+      "{hidden_digits[sale.card]}{ending}"
+    } else {
+      "****{ending}{["", " (B)", " (b)"][sale.card]}"
+    }
+
+    label = if sale.is_fraud { "fraud" } else { "honest" }
+    "{card},2026-03-07 14:05:0{sale.second},100,Volt,US,other,{label}"
+  })
+
+  file_of(rows)
+}
+
+test "hidden digits change nothing in a download, and it loads to the same decisions" (
+  sales: List<Sale>,
+) {
+  if sales.is_empty() { return }
+  rules = [
+    Rule { name: "All", clauses: [Clause { measure: :amount, threshold: 1 }], action: :review },
+    Rule {
+      name: "Third",
+      clauses: [Clause { measure: :attempts, threshold: 3 }],
+      action: :decline,
+    },
+  ]
+  batch = batch_of(file_of_sales(sales, ["411111111", "5500 0000 0000 ", "6011-0000-0000-000"]))
+  other = batch_of(file_of_sales(sales, ["999999999999", "222222222222", "777777777777"]))
+
+  expect batch.cards.size == Set.of(sales.map(it => (it.card, it.is_numbered, it.ending))).size
+  expect download(rules, batch, 1) == download(rules, other, 1)
+  expect_round_trip(rules, batch, Estimates { reviews_a_day: 1 })
 }

@@ -14,6 +14,12 @@ pub const small_lines: List<Text> = [
 
 pub const small_file = small_lines.join("\n") + "\n"
 
+// The same purchases, with a number for each card.
+pub const numbered_file = small_file
+  .replace("K1", "4111111111111234")
+  .replace("K2", "5500 0000 0000 0004")
+  .replace("K3", "3782-822463-10005")
+
 // Each change is a line's number, some text on it, and what takes that text's place.
 pub fn small_file_with(changes: [(Int, Str, Str)]) -> Text {
   var lines = copy small_lines

@@ -1,0 +1,80 @@
+import ./batch { Batch }
+import ./download { download_header }
+import ./samples { file_of }
+import ./sheet { read_rows }
+
+fn names_in(text: Str) -> List<Text> { read_rows(text).map(row => row.holder) }
+
+// What each card is called, in a file where they all buy in one second.
+fn shown(cards: [Text]) -> List<Text> {
+  names_in(file_of(cards.map(card => "{card},2026-03-07 14:05:09,100,Volt,US,other,honest")))
+}
+
+test "a card number is called by its last four digits" {
+  (number, name) = each(
+    ("4222222222222", "****2222"),
+    ("6011000000000000019", "****0019"),
+    ("4111-1111-1111-56 78", "****5678"),
+    (" -4111111111115 - 6  7-8- ", "****5678"),
+    ("4111\u{a0}1111\u{202f}1111\u{2010}56\u{2011}78", "****5678"),
+    ("0000000000000", "****0000"),
+  )
+  expect shown([number]) == [name]
+}
+
+test "any other card keeps its name" {
+  names: List<Text> = [
+    "123456789012", "1234 5678 9012", "12345678901234567890", "K4111111111114321",
+    "4111111111114321K", "'4111111111114321", "+4111111111114321", "4111.1111.1111.4321",
+    "4111\t1111\t1111\t4321", "4111–1111–1111–4321", "411111111111432١", "-------------",
+    "****4321",
+  ]
+  expect shown(names) == names
+}
+
+test "a shop keeps its name" {
+  rows =
+    read_rows(file_of(["4000000000008888,2026-03-07 14:05:09,1,4000000000008888,US,other,fraud"]))
+  expect rows.map(row => (row.holder, row.shop.name)) == [("****8888", "4000000000008888")]
+}
+
+test "a number is hidden once a download's mark is off it" {
+  row = "'-4111111111111234,2026-03-07 14:05:09,100.00,Volt,US,other,honest,approved,"
+  expect names_in("{download_header.join(",")}\n{row}") == ["****1234"]
+}
+
+test "cards that end alike stay apart, and so does a number that's written two ways" {
+  expect shown([
+    "5500000000001234",
+    "4111111111111234",
+    "4000000000009999",
+    "5500000000001234",
+    "4111 1111 1111 1234",
+  ]) == ["****1234", "****1234 (B)", "****9999", "****1234", "****1234 (C)"]
+}
+
+test "letters go by each card's first purchase, wherever that is in the file" {
+  rows = [
+    ("4000000000001234", "08 09:00:00"), ("5000000000001234", "09 09:00:00"),
+    ("6000000000001234", "07 14:05:10"), ("5000000000001234", "07 14:05:09"),
+  ].map(((card, time)) => "{card},2026-03-{time},100,Volt,US,other,honest")
+  expect names_in(file_of(rows)) == ["****1234 (C)", "****1234", "****1234 (B)", "****1234"]
+}
+
+test "a name that another card has is passed over" {
+  expect shown(["4111111111111234", "5500000000001234", "****1234 (C)", "****1234"])
+    == ["****1234 (B)", "****1234 (D)", "****1234 (C)", "****1234"]
+}
+
+test "each of two cards that end alike may have 1,000 purchases" {
+  rows =
+    List.filled_by(2_000, i => "{4 + i % 2}000000000001234,2026-03-07 14:05:09,1,V,US,other,fraud")
+  expect Batch.of(read_rows(file_of(rows))).cards.map(card => card.history.size) == [1_000, 1_000]
+}
+
+test "100,000 cards can end alike" {
+  set_time_limit(120s)
+  names = shown(List.filled_by(100_000, i => "4{i.zero_pad(11)}1234"))
+  expect Set.of(names).size == 100_000
+  expect names[25..27] == ["****1234 (Z)", "****1234 (AA)"] and names[99_999] == "****1234 (EQXD)"
+}
