@@ -1,0 +1,122 @@
+// Files whose cards are card numbers, under the starting rules unless a test says otherwise.
+import test_tabs { BrowserTab, css, open_tab, wait }
+import ../app
+import ../files/samples { file_of, numbered_file }
+import ../month/source { Months }
+import ./file_page { download, load, net, refusal, summary }
+import ./sample_page { SampleMonths, open_limit, set_capacity, table_rows }
+
+with test_tabs, Months = SampleMonths {}
+
+const hidden_digits = ["4111", "5500", "0000 0", "3782", "822463", "10005"]
+
+fn open_numbered_file() -> BrowserTab {
+  tab = open_tab("/")
+  load(tab, numbered_file)
+  tab
+}
+
+// Counts the runs of hidden digits on the screen, in labels and in tooltips.
+fn leaks(tab: BrowserTab) -> Int {
+  hidden_digits.sum(
+    run => Int(tab.screen().contains(run))
+      + tab.count(css("[aria-label*='{run}'], [data-tip*='{run}'], [title*='{run}']"))
+  )
+}
+
+test "the numbered file's cards go by their last four digits" {
+  set_time_limit(120s)
+  tab = open_numbered_file()
+  expect summary(tab)[1] == "9 purchases on 3 cards" and net(tab) == "$385.00"
+  expect tab.is_visible("****0005: $0 of $700 prevented") and leaks(tab) == 0
+
+  tab.click("****1234: $400 of $407 prevented")
+  expect tab.texts(css(".replay h2")) == ["****1234's card"] and leaks(tab) == 0
+  tab.press("escape")
+
+  tab.click("Purchases")
+  expect table_rows(tab)[2]
+    == "****0004 | Mar 3, 09:30 | $180.00 Maple Sports | Honest | Sent to review C"
+  expect leaks(tab) == 0
+}
+
+test "a declined customer and a rule's own catches go by them too" {
+  set_time_limit(120s)
+  tab = open_limit(5, :decline)
+  load(tab, numbered_file)
+  expect tab.is_visible("****0004 was declined") and leaks(tab) == 0
+  tab.click("Rule by rule")
+  expect tab.texts(css(".catch")) == ["****1234 $407", "****0005 $700"] and leaks(tab) == 0
+}
+
+test "the numbered file's download has no more of a number" {
+  text = download(open_numbered_file())
+  rows = text.lines()[1..]
+  expect rows.size == 9 and not hidden_digits.any(run => text.contains(run))
+  expect rows[0] == "****0005,2024-02-28 12:00:00,700.00,Gold Row,FR,luxury,fraud,approved,"
+  expect rows[8]
+    == "****0004,2024-03-03 09:30:00,180.00,Maple Sports,CA,other,honest,review_checked,Out of character"
+}
+
+test "a search finds a card by its last four digits, and by no others" {
+  set_time_limit(120s)
+  tab = open_numbered_file()
+  tab.click("Purchases")
+  for (digits, found) in [("1234", 4), ("4111", 0), ("****0005", 1), ("822463", 0)] {
+    tab.type(css("input[type=search]"), digits)
+    wait(1s)
+    expect tab.count(css(".row-link")) == found
+  }
+}
+
+test "a refusal calls a card by its last four digits" {
+  tab = open_tab("/")
+  row = "4111111111111234,2026-03-07 14:05:09,100,Volt,US,other,honest"
+  load(tab, file_of(List.filled(1_001, row)))
+  expect refusal(tab) == [
+    "mine.csv wasn't loaded. It has 1,001 purchases on the card “****1234”, and a card may have 1,000.",
+  ]
+}
+
+test "no other refusal quotes a number" {
+  tab = open_tab("/")
+  load(
+    tab,
+    each(
+      numbered_file.lines()[1..].join("\n"),
+      numbered_file.replace("card,time", "time,card"),
+      numbered_file.replace("4111111111111234", "\"4111111111111234"),
+    ),
+  )
+  expect refusal(tab).size > 0 and leaks(tab) == 0
+}
+
+// The one rule reviews every purchase, and the team can check one a day.
+fn open_tied_reviews(honest_card: Str, robbed_card: Str) -> BrowserTab {
+  tab = open_limit(1, :review)
+  set_capacity(tab, 1)
+  load(tab, file_of([
+    "{honest_card},2026-03-07 14:05:09,100,Volt,US,other,honest",
+    "{robbed_card},2026-03-07 14:05:09,100,Volt,US,other,fraud",
+  ]))
+  tab
+}
+
+test "tied reviews and a download go by the name that's shown" {
+  tab = open_tied_reviews("4000000000009999", "5000000000000001")
+  expect net(tab) == "$10.00"
+  expect download(tab).lines()[1..] == [
+    "****0001,2026-03-07 14:05:09,100.00,Volt,US,other,fraud,review_checked,Limit",
+    "****9999,2026-03-07 14:05:09,100.00,Volt,US,other,honest,review_unchecked,Limit",
+  ]
+}
+
+test "two cards that end alike are still two when their download is loaded" {
+  tab = open_tied_reviews("5000000000001234", "4000000000001234")
+  text = download(tab)
+  expect net(tab) == "−$15.00" and tab.is_visible("****1234 (B): $0 of $100 prevented")
+
+  load(tab, text, "again.csv")
+  expect summary(tab)[..2] == ["again.csv", "2 purchases on 2 cards"]
+  expect net(tab) == "−$15.00" and download(tab) == text
+}
