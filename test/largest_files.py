@@ -1,6 +1,7 @@
 #!/usr/bin/env python3
 """Loads the largest files into the built page, times them, and sees that nothing is sent."""
 import os
+import re
 import sys
 import tempfile
 import time
@@ -13,11 +14,11 @@ from support.browser import find_chromium, open_site
 HEADER = "card,time,amount,shop,place,category,label"
 
 
-def rows_of(card_count, seconds, amount, label):
+def rows_of(card_count, seconds, amount, label, card="K{}"):
     """Makes 100,000 purchases, spread evenly over the cards and the time."""
     for i in range(100_000):
         at = datetime(2023, 12, 3) + timedelta(seconds=i * seconds // 100_000)
-        yield f"K{i % card_count},{at},{amount},Shop,US,other,{label}"
+        yield f"{card.format(i % card_count)},{at},{amount},Shop,US,other,{label}"
 
 
 def load(tab, folder, name, rows, most_seconds):
@@ -54,6 +55,14 @@ def check(tab, folder):
     assert load(tab, folder, "thefts.csv", [HEADER, *thefts], 30)[-1] == "$0.00"
     assert tab.texts(".thefts .legend .missed") == ["$100,000,000,000 missed"]
     assert tab.value("document.querySelector('.whole .missed').style.width") == "100%"
+
+    # Each card is a number, and they all end alike.
+    numbered = rows_of(100_000, 92 * 86_400, 5, "fraud", card="4111 {:011} 1234")
+    load(tab, folder, "numbered.csv", [HEADER, *numbered], 30)
+    names = {row.split(",")[0] for row in download(tab, folder)[1:]}
+    assert len(names) == 100_000
+    assert all(re.fullmatch(r"\*{4}1234( \([A-Z]+\))?", name) for name in names)
+    assert "4111" not in tab.value("document.documentElement.outerHTML")
 
     # All 1,000 of a card's purchases are in every window. The first 119 come to $595, and
     # "Spending spree" declines the other 881.
