@@ -1,5 +1,4 @@
 // Renames the cards that are card numbers, so that no later part of the page has a number to show.
-import unicode
 import ../scoring/alphabet { letter }
 import ./row { Row }
 
@@ -40,7 +39,8 @@ pub fn is_card_number(name: Str) -> Bool {
 
 // A typeset space or hyphen looks just like a plain one.
 fn is_separator(char: Char) -> Bool {
-  char is '-' | '\u{2010}' | '\u{2011}' or unicode.category(char) == :space_separator
+  char is ' ' | '\u{a0}' | '\u{2000}'..='\u{200a}' | '\u{202f}' | '\u{205f}' | '\u{3000}'
+    or char is '-' | '\u{2010}' | '\u{2011}'
 }
 
 fn digits_of(name: Str) -> List<u8> { name.bytes.filter(it => it.is_digit()) }
