@@ -3,12 +3,48 @@ import ../scoring/alphabet { letter }
 import ./row { Row }
 
 pub fn with_numbers_hidden(rows: [Row]) -> List<Row> {
+  // Nothing changes but the names of the cards that are card numbers.
+  claim result.size == rows.size
+  claim every i, row in rows {
+    result[i] == Row { ..row, holder: result[i].holder }
+      and if is_card_number(row.holder) {
+        hides(result[i].holder, row.holder)
+      } else {
+        result[i].holder == row.holder
+      }
+  }
+
+  // No two cards become one, and no card becomes two.
+  claim every i, one in rows {
+    every j, other in rows {
+      (result[i].holder == result[j].holder) == (one.holder == other.holder)
+    }
+  }
+
+  claim every row in result { not is_card_number(row.holder) }
+
   masks = masks_of(rows)
   rows.map(row => Row { ..row, holder: masks.get(row.holder) else row.holder })
 }
 
+// The name begins with **** and the number's last four digits, and has no other digit in it.
+spec fn hides(name: Text, number: Text) -> Bool {
+  digits = number.bytes.filter(it => '0' <= it <= '9')
+  digits.size >= 4
+    and name.size >= 8
+    and name.bytes[..4] == "****".bytes
+    and name.bytes[4..8] == digits[digits.size - 4..]
+    and name.bytes.count(it => '0' <= it <= '9') == 4
+}
+
 // Gives each number a name that no other card has, or a download would load two cards as one.
 fn masks_of(rows: [Row]) -> Map<Text, Text> {
+  claim every row in rows { result.has(row.holder) == is_card_number(row.holder) }
+  claim every number, name in result { hides(name, number) and rows.all(row => row.holder != name) }
+  claim every one, name in result {
+    every other, other_name in result { one == other or name != other_name }
+  }
+
   // Names break ties between reviews, so they're given out by time. The numbers' own order would
   // give away hidden digits, and the file's would let a later purchase rename an earlier one.
   numbered = rows.filter(row => is_card_number(row.holder)).sorted_by(row => (row.day, row.second))
@@ -16,13 +52,23 @@ fn masks_of(rows: [Row]) -> Map<Text, Text> {
   var masks = Map<Text, Text>(), taken = Set.of(rows.map(row => row.holder))
   var ranks = Map<Text, Size>()
   for row in numbered {
+    invariant rows.all(it => taken.has(it.holder))
+    invariant every number, name in masks {
+      hides(name, number) and taken.has(name) and rows.all(it => it.holder != name)
+    }
+
+    invariant every one, name in masks {
+      every other, other_name in masks { one == other or name != other_name }
+    }
+
     if masks.has(row.holder) { continue }
     ending = last_four(row.holder)
     edit rank = ranks.get_or_insert(ending, 0)
     while taken.has(mask(ending, rank)) { rank += 1 }
 
-    taken.add(mask(ending, rank))
-    masks[row.holder] = mask(ending, rank)
+    name = mask(ending, rank)
+    taken.add(name)
+    masks[row.holder] = name
   }
 
   masks
@@ -30,10 +76,20 @@ fn masks_of(rows: [Row]) -> Map<Text, Text> {
 
 // Cards that end alike get letters, since more digits could be taken for part of the number.
 fn mask(ending: Str, rank: Size) -> Text {
+  claim result.bytes.starts_with("****") and appears_at(result.bytes, ending.bytes, 4)
+  claim result.bytes.count(it => '0' <= it <= '9') == ending.bytes.count(it => '0' <= it <= '9')
+
   if rank == 0 { "****{ending}" } else { "****{ending} ({letter(rank)})" }
 }
 
 pub fn is_card_number(name: Str) -> Bool {
+  // This leaves out the typeset spaces and hyphens, which are tested.
+  claim if name.bytes.all(it => it < 128) {
+    result
+      == (13 <= name.bytes.count(it => '0' <= it <= '9') <= 19
+        and name.bytes.all(it => it is '0'..='9' | ' ' | '-'))
+  }
+
   13 <= digits_of(name).size <= 19 and name.chars.all(it => it.is_digit() or is_separator(it))
 }
 
@@ -46,6 +102,10 @@ fn is_separator(char: Char) -> Bool {
 fn digits_of(name: Str) -> List<u8> { name.bytes.filter(it => it.is_digit()) }
 
 fn last_four(number: Str) -> Text {
+  spec all = number.bytes.filter(it => '0' <= it <= '9')
+  claim all.size >= 4 and result.bytes == all[all.size - 4..]
+  claim result.bytes.count(it => '0' <= it <= '9') == 4
+
   digits = digits_of(number)
   digits[digits.size - 4..].utf8() else panic("digits are text")
 }

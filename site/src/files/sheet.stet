@@ -1,7 +1,7 @@
 // Reads a CSV file's text as rows: all of them, or none.
 import csv
 import unicode
-import ./card_numbers { with_numbers_hidden }
+import ./card_numbers { is_card_number, with_numbers_hidden }
 import ./download { download_header }
 import ./formulas { unmarked }
 import ./refusal { BadRow, Fault, Refusal, most_purchases }
@@ -74,6 +74,8 @@ fn Sheet.add_fault(edit self, line: Int, fault: Fault) {
 }
 
 pub fn read_rows(text: Str) -> List<Row> {
+  claim if succeeds { result.all(row => not is_card_number(row.holder)) }
+
   strict = csv.repair(text, ',', csv.Leniency { trim_around_quotes: true })
   var lines = strict.split('\n'), reader = csv.line_reader(','), sheet = Sheet {}
 

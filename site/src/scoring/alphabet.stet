@@ -14,6 +14,8 @@ expect sort_name("Émile ÅBERG 2") == "emile aberg 2"
 
 // Letters a position as a spreadsheet does its columns.
 pub fn letter(position: Size) -> Text {
+  claim result.bytes.all(it => 'A' <= it <= 'Z')
+
   last = "{Char(u8(65 + position % 26))}"
   if position < 26 { last } else { letter(position / 26 - 1) + last }
 }
