@@ -432,3 +432,47 @@ A file's 92 days have a date on every fifth
   right: day_count.ceil_div(6)
   wrong: min(day_count.ceil_div(6), 5)
   tests: page_tests/file_layout.tests
+
+# These are about hiding card numbers.
+
+A card number is shown in full
+  file: files/card_numbers.stet
+  right: masks = masks_of(rows)
+  wrong: masks = masks_of(rows[..0])
+  tests: page_tests/hidden_numbers.tests
+
+A card number can't have 19 digits
+  file: files/card_numbers.stet
+  right: digits_of(name).size <= 19
+  wrong: digits_of(name).size < 19
+  tests: files/card_numbers.tests
+
+A card number can't have a no-break space
+  file: files/card_numbers.stet
+  right: ' ' | '\u{a0}'
+  wrong: ' '
+  tests: files/card_numbers.tests
+
+Two card numbers that end alike share a name
+  file: files/card_numbers.stet
+  right: taken.add(name)
+  wrong: taken.add(ending)
+  tests: files/download.tests
+
+A card number takes another card's name
+  file: files/card_numbers.stet
+  right: Set.of(rows.map(
+  wrong: Set.of(numbered.map(
+  tests: files/download.tests
+
+A card number's letter gives away the order of its hidden digits
+  file: files/card_numbers.stet
+  right: (row.day, row.second)
+  wrong: (row.day, row.second, row.holder[..])
+  tests: files/download.tests
+
+A card number's letter goes by a later purchase that's higher in the file
+  file: files/card_numbers.stet
+  right: (row.day, row.second)
+  wrong: row.day
+  tests: files/card_numbers.tests
