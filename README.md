@@ -63,7 +63,7 @@ A card is a *card number* when it has 13 to 19 digits, from 0 to 9, and nothing 
 - **Two cards never share a name,** so they stay two cards when a download is loaded. Those that end alike are `****1234`, `****1234 (B)`, `****1234 (C)` and so on, with `(AA)` after `(Z)`. They go in the order of their first purchases, and in the file's order within one second, so a letter doesn't come from the hidden digits. The same card may get another letter in another file.
 - A name that another card in the file already has is passed over. Beside a card that's written `****1234`, the number above is `****1234 (B)`.
 - Cards are told apart as they're written, so one number with and without its spaces is two cards.
-- A space or a hyphen may be of any typeset kind, such as a no-break one. A tab or a long dash is neither.
+- A space or a hyphen may be a typeset one, such as a no-break or a thin space. A tab or a long dash is neither.
 
 ### Downloading
 
@@ -121,6 +121,7 @@ These are **proved** for any rules and purchases.
 | A purchase is declined exactly when a decline rule fires, and approved exactly when no rule does. | `decide` in engine/rule.stet |
 | A replay gives each purchase that decision, though it looks up whether earlier ones met a clause, and doesn't measure them again. | `replay` in engine/replay.stet, engine/track.stet |
 | **Each row that's read from a file becomes exactly one purchase,** on the one card that has its name. The rows are refused exactly when there are none, they span more than 92 days, or a card has more than 1,000. The days run from the earliest date to the latest. Reading the rows from the text is only tested. | files/batch.stet |
+| **No row that's read from a file still has a card number for its card.** A number's name begins with `****` and its last four digits, and has no other digit. No two cards become one, no card becomes two, and nothing else in a row changes, so a file with no card numbers keeps its rows. What counts as a card number is proved for names in ASCII, and only tested for the others. | files/card_numbers.stet, `read_rows` in files/sheet.stet |
 | A card's purchases in one second stay in the order that they came in. | `Card.new` in scoring/card.stet |
 | A name that's marked for a download never starts with `=`, `@`, `+` or `-`, and taking the mark off gives the name back. | files/formulas.stet |
 | The thefts listed for one rule alone are exactly those that it caught and no other did. | scoring/credit.stet |
@@ -137,6 +138,7 @@ These are **proved** for any rules and purchases.
 - They're about calls that return. It isn't proved that the code never panics.
 - They take the tables as given: each period's length, each sample shop's place and trade, and which stories are fraud.
 - They compare names letter by letter, as `sort_name` gives them. That it takes off capitals and accents is only tested. A letter such as Ø, which isn't a plain one with an accent, goes after Z.
+- They take the cards' names as given. A later card number never changes an earlier one's letter, which is only tested. A later card that's written as `****1234` can, since it keeps that name, and so may reorder tied reviews among cards that end alike.
 - They end at the figures. None says which rules and cards the page passes in, or what it draws and stores.
 
 These are **checked as it runs**: that a card's purchases are in order of time, that a review falls within the days that are replayed, and that thresholds and estimates are in range, whether they're typed or read from storage.
@@ -147,6 +149,7 @@ These are **only tested**:
 
 - **That a file is replayed whole or not at all,** and that a refused one changes no result. So are the form of each cell, the limit of 100,000, a row's time in its day, and the words and line numbers of a refusal.
 - **That loading a download gives the same decisions and net benefit,** for drawn rules, cards and names and for two sample months. files/download.tests also compares a download's order and decisions with a plain version.
+- **That the page, its search, its refusals and a download show no hidden digit,** in page_tests/hidden_numbers.tests. So is which card gets which letter, and that other hidden digits give the same download.
 - That the page fits from 360 px up with a file's long names, billions of dollars, 92 days and 1,000 purchases on a card. test/largest_files.py times the largest files in the built page, and sees that nothing is sent.
 - That no decision in a whole month depends on the order of the rules. That's in scoring/case.tests, which also compares whole backtests of drawn and ready-made rules with a plain version.
 - **That the capacity never changes a decision.** The proved replay is given only rules and cards, and a test sees that the page's decisions stay put as the capacity changes, while each net benefit follows it.
@@ -165,7 +168,7 @@ These are **only tested**:
 | engine/ | Decides purchases. It has no type for a true label. |
 | scoring/ | Puts the labels back, queues the reviews, and adds up the results. |
 | month/ | Makes up the purchases, and names the days. |
-| files/ | Reads a file of purchases, and writes the decisions. |
+| files/ | Reads a file of purchases, hides its card numbers, and writes the decisions. |
 | desk/ | Keeps the rules, the draft, the estimates and the loaded file. |
 | views/ | Draws them. |
 
