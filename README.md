@@ -108,29 +108,30 @@ These are **proved** for any rules and purchases.
 | Rule | Where, in site/src |
 |-|-|
 | **A decision never sees later purchases or the true label.** Two cards that begin with the same purchases get the same decisions on them, however they're labeled and whatever follows. | `decisions_are_blind` in scoring/case.stet |
-| **A declined purchase is an attempt, and never money spent.** Adding one to a card's past changes no total, average or largest amount, and adds one to the attempts in any window that includes it. A clause that it met can still stay true, as described above. | engine/clause.stet, engine/activity.stet |
+| **A declined purchase is an attempt, and never money spent.** Adding one to a card's past changes no total, average or largest amount, and adds one to any count of attempts that it fits. A clause that it met can still stay true, as described above. | engine/clause.stet, engine/activity.stet |
 | **A theft counts once,** however many rules caught it. So does its money, and so does a declined customer. Prevented, reviewed and missed fraud add up to exactly what the thieves tried. | `Totals.of` in scoring/totals.stet |
 | **The brief's example.** After three purchases under $10, at different shops within 10 minutes, the unedited "Three small, then big" fires on $150 or more for an hour. It never fires on less, or without three attempts under $10 in the last 70 minutes. | desk/ideas.stet |
-| A window takes in exactly the purchases that are in its period, and fit "Made" and "Each under". | engine/window.stet |
+| A clause's *window*, which is what it looks at, has exactly the purchases that are in its period, and fit "Made" and "Each under". | engine/window.stet |
 | Each of the nine measures gives the figure that's described above, and has none only in the cases that are given there. A percentage is rounded down. | `Clause.reading` in engine/clause.stet, engine/activity.stet |
 | A clause is met exactly when it has a figure on the chosen side of its threshold. One that's right on it is "at least". | `Clause.is_met` in engine/clause.stet |
 | A clause holds exactly when this purchase meets it, or an earlier one did within "Stays true for". It remembers the latest of those earlier ones. | `Clause.holds` and `Clause.remembered` in engine/clause.stet |
-| An earlier purchase that a clause's window leaves out changes none of its figures. If it leaves out the purchase that's being decided, any other left-out purchase in its place gets the same count or total. | the two `…_left_out_adds_nothing` proofs in engine/clause.stet |
+| A purchase that's outside a clause's window adds nothing to its counts or totals, even if it's the one that's being decided. An earlier one changes no average or largest amount either. | the two `…_left_out_adds_nothing` proofs in engine/clause.stet |
 | "Money spent, plus this one" has a total exactly when this purchase is in the window, and only then can this purchase meet it. The total is its amount plus what was spent in the window. | `Clause.reading` and `Clause.is_met` in engine/clause.stet |
 | When a clause has a reason in place of a figure, that reason is true of the purchase. | `Clause.reading` in engine/clause.stet |
 | A purchase is declined exactly when a decline rule fires, and approved exactly when no rule does. | `decide` in engine/rule.stet |
-| A replay gives each purchase that decision, though it looks up whether earlier ones met a clause, and doesn't measure them again. | `replay` in engine/replay.stet, engine/track.stet |
-| **Each row that's read from a file becomes exactly one purchase,** on the one card that has its name. The rows are refused exactly when there are none, they span more than 92 days, or a card has more than 1,000. The days run from the earliest date to the latest. Reading the rows from the text is only tested. | files/batch.stet |
+| A replay gives each purchase that decision, from the card's earlier purchases. The answers that it keeps to save time change no decision. | `replay` in engine/replay.stet, engine/track.stet |
+| **Each row that's read from a file becomes exactly one purchase,** on the one card that has its name. The rows are refused exactly when there are none, they span more than 92 days, or a card has more than 1,000. The days run from the earliest date to the latest. Reading the rows from the text is only tested, and so is that a purchase has its row's time, amount, shop, category and label. | files/batch.stet |
 | **No row that's read from a file still has a card number for its card.** A number's name begins with `****` and its last four digits, and has no other digit. No two cards become one, no card becomes two, and nothing else in a row changes, so a file with no card numbers keeps its rows. What counts as a card number is proved for names in ASCII, and only tested for the others. | files/card_numbers.stet, `read_rows` in files/sheet.stet |
-| A card's purchases in one second stay in the order that they came in. | `Card.new` in scoring/card.stet |
-| A name that's marked for a download never starts with `=`, `@`, `+` or `-`, and taking the mark off gives the name back. | files/formulas.stet |
+| A card's purchases in one second keep the file's order. It's proved that sorting them by time keeps their order, and only tested that they're in the file's order before that. | `Card.new` in scoring/card.stet |
+| No name in a download starts with `=`, `@`, `+` or `-`. It's proved that the `'` mark sees to that, and comes off to give the name back. That a download marks every name is only tested. | files/formulas.stet |
 | The thefts listed for one rule alone are exactly those that it caught and no other did. | scoring/credit.stet |
 | Prevented, reviewed and missed are the fraud that was declined, sent to review and approved. Each card with any fraud is one theft, and each reviewed purchase is one review. | `Totals.of` in scoring/totals.stet |
 | Each day has just its own reviews, fraud and honest, and the days add up to the month's. Each theft and each declined customer is in just one story's group. | scoring/breakdown.stet |
 | A decline rule answers for the fraud and the good customers that it fired on, and a review rule for those of its purchases that weren't declined. No rule has more thefts caught, losses prevented, customers declined or reviews than the month has. | `Credit.of` and `no_rule_outdoes_the_total` in scoring/credit.stet |
 | **No day has more reviews checked than the team's capacity,** or leaves one unchecked while there's room. Those that are checked are that day's first, in the order given above, and each purchase that was sent to review has one place in it. The checked and the unchecked add up to the month's reviews, and so does their fraud. | `queue_of` and `Workload.of` in scoring/queue.stet |
-| **Whether a review is checked never depends on a true label, or on a later second.** Two months with the same cardholders and the same purchases up to some second give the reviews until then the same places in their days. | `checks_are_blind` in scoring/queue.stet |
-| **Only a checked review costs or recovers anything.** The net benefit is the losses prevented, plus your share of the fraud in checked reviews rounded down to a cent, less your price for each declined customer and each checked review. It's never more than the fraud that was declined or reviewed. It's never higher for rules that decline no more fraud, decline or check no more in all, and have at least as many customers declined and reviews checked. | scoring/balance.stet |
+| **Whether a review is checked never depends on a true label, or on a later second.** If two months list the same cards in the same order, and have the same purchases up to some second, the same reviews are checked until then. Adding a card isn't covered, and can break this in the one case that's given below. | `checks_are_blind` in scoring/queue.stet |
+| **Only a checked review costs or recovers anything.** The net benefit is the losses prevented, plus your share of the fraud in checked reviews rounded down to a cent, less your price for each declined customer and each checked review. It's never more than the fraud that was declined or reviewed. | scoring/balance.stet |
+| Doing worse never pays. Other things being equal, the net benefit never rises when less fraud is declined or checked, when fraud is checked in place of being declined, or when more customers are declined or more reviews checked. | `doing_worse_never_pays` in scoring/balance.stet |
 | Saving, switching, deleting or restoring a rule changes no other rule, and no two share an id. | desk/rulebook.stet |
 
 **Where the proofs stop:**
@@ -138,8 +139,8 @@ These are **proved** for any rules and purchases.
 - They're about calls that return. It isn't proved that the code never panics.
 - They take the tables as given: each period's length, each sample shop's place and trade, and which stories are fraud.
 - They compare names letter by letter, as `sort_name` gives them. That it takes off capitals and accents is only tested. A letter such as Ø, which isn't a plain one with an accent, goes after Z.
-- They take the cards' names as given. A later card number never changes an earlier one's letter, which is only tested. A later card that's written as `****1234` can, since it keeps that name, and so may reorder tied reviews among cards that end alike.
-- They end at the figures. None says which rules and cards the page passes in, or what it draws and stores.
+- They take the cards' names as given, and names break ties between reviews. A later card number never changes an earlier one's letter, which is only tested. But a later card that's already written as `****1234` keeps that name. An earlier card may then get another letter, which can change which of two tied reviews is checked.
+- Each is about one step. That the steps are joined up rightly is only tested: that the page replays your rules and cards, and that the net benefit is worked out from that replay's totals and reviews. So is all that the page draws, stores and downloads.
 
 These are **checked as it runs**: that a card's purchases are in order of time, that a review falls within the days that are replayed, and that thresholds and estimates are in range, whether they're typed or read from storage.
 
@@ -147,7 +148,7 @@ This is **checked by the compiler**, from package.stet: the page has no request,
 
 These are **only tested**:
 
-- **That a file is replayed whole or not at all,** and that a refused one changes no result. So are the form of each cell, the limit of 100,000, a row's time in its day, and the words and line numbers of a refusal.
+- **That a file is replayed whole or not at all,** and that a refused one changes no result. So are the form of each cell, the limit of 100,000, and the words and line numbers of a refusal.
 - **That loading a download gives the same decisions and net benefit,** for drawn rules, cards and names and for two sample months. files/download.tests also compares a download's order and decisions with a plain version.
 - **That the page, its search, its refusals and a download show no hidden digit,** in page_tests/hidden_numbers.tests. So is which card gets which letter, and that other hidden digits give the same download.
 - That the page fits from 360 px up with a file's long names, billions of dollars, 92 days and 1,000 purchases on a card. test/largest_files.py times the largest files in the built page, and sees that nothing is sent.
