@@ -20,6 +20,14 @@ pub const numbered_file = small_file
   .replace("K2", "5500 0000 0000 0004")
   .replace("K3", "3782-822463-10005")
 
+// One theft, with its card's number written in another way on each row.
+pub const theft_file = file_of([
+  "'4111111111111234,2026-03-07 14:00:00,1,Tunes,online,other,fraud",
+  `"=""4111111111111234""",2026-03-07 14:02:00,2,Arcade,online,other,fraud`,
+  "4111111111111234.0,2026-03-07 14:04:00,3,Books,online,other,fraud",
+  "4111–1111–1111–1234,2026-03-07 14:10:00,400,GadgetHut,online,luxury,fraud",
+])
+
 // Each change is a line's number, some text on it, and what takes that text's place.
 pub fn small_file_with(changes: [(Int, Str, Str)]) -> Text {
   var lines = copy small_lines

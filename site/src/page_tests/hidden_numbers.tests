@@ -1,7 +1,7 @@
 // Files whose cards are card numbers, under the starting rules unless a test says otherwise.
 import test_tabs { BrowserTab, css, open_tab, wait }
 import ../app
-import ../files/samples { file_of, numbered_file }
+import ../files/samples { file_of, numbered_file, theft_file }
 import ../month/source { Months }
 import ./file_page { download, load, net, refusal, summary }
 import ./sample_page { SampleMonths, open_limit, set_capacity, table_rows }
@@ -56,6 +56,16 @@ test "the numbered file's download has no more of a number" {
   expect rows[0] == "****0005,2024-02-28 12:00:00,700.00,Gold Row,FR,luxury,fraud,approved,"
   expect rows[8]
     == "****0004,2024-03-03 09:30:00,180.00,Maple Sports,CA,other,honest,review_checked,Out of character"
+}
+
+test "a number is hidden however an export writes it" {
+  set_time_limit(120s)
+  tab = open_tab("/")
+  load(tab, theft_file)
+  expect leaks(tab) == 0
+  tab.click("Purchases")
+  expect tab.count(css(".row-link")) == 4 and leaks(tab) == 0
+  expect not download(tab).contains("4111")
 }
 
 test "a search finds a card by its last four digits, and by no others" {
