@@ -28,6 +28,43 @@ test "a card number is called by its last four digits" {
   expect shown([number]) == [name]
 }
 
+type Digit = Int where 0 <= it <= 9
+type Number = List<Digit> where 13 <= it.size <= 19
+type Tail = bare | one_zero | two_zeros
+
+// One way to write a number: what goes before its digits, between them and after them.
+data Spelling { fillers: List<Text>, tail: Tail }
+
+fn spelled(number: Number) -> Text { number.map(digit => "{digit}").join("") }
+
+// A cell in quotes, with any characters but letters from A to Z around the number's digits.
+fn cell_of(number: Number, spelling: Spelling) -> Text {
+  var cell = ""
+  for i in 0..=number.size {
+    for char in (spelling.fillers.get(i) else "").chars {
+      if char is not '0'..='9' | 'A'..='Z' | 'a'..='z' { cell.push_char(char) }
+    }
+
+    if i < number.size { cell.add("{number[i]}") }
+  }
+
+  cell += match spelling.tail {
+    // The number's own last zeros mustn't look like a tail.
+    :bare => if number.last() == 0 { "'" } else { "" }
+    :one_zero => ".0"
+    :two_zeros => ".00"
+  }
+
+  "\"{cell.replace("\"", "\"\"")}\""
+}
+
+test "whatever else is in its cell, a number shows only its last four digits" (
+  number: Number,
+  spelling: Spelling,
+) {
+  expect shown([cell_of(number, spelling)]) == ["****{spelled(number).last_bytes(4)}"]
+}
+
 test "any other card keeps its name" {
   names: List<Text> = [
     "123456789012", "1234 5678 9012", "12345678901234567890", "K4111111111114321",
