@@ -56,14 +56,13 @@ A file of 100,000 purchases usually shows in about a second. The slowest that wa
 
 ### Card numbers
 
-A card is a *card number* when it has 13 to 19 digits, from 0 to 9, and nothing else but spaces or hyphens. No check digit is tested. **Neither the page nor a download names a card by more of its number than the last four digits.** `4111 1111 1111 1234` is `****1234` everywhere, even in the notice about a refused file. The search and alphabetical order go by that name too. Any other card keeps its name.
+A card is a *card number* when it has 13 to 19 digits, from 0 to 9, and no letter from A to Z, capital or not. Whatever else is in the cell doesn't count, and a `.0` or `.00` at its very end isn't part of the number. No check digit is tested. **Neither the page nor a download names a card by more of its number than the last four digits.** `4111 1111 1111 1234`, `="4111111111111234"` and `4111111111111234.0` are `****1234` everywhere, even in the notice about a refused file. The search and alphabetical order go by that name too. Any other card keeps its name.
 
-**Only the `card` column is looked at, so a number in a shop's name or the file's name stays.** So does one that has anything else in its cell, such as `K4111111111114321` or `'4111111111114321`.
+**Only the `card` column is looked at, so a number in a shop's name or the file's name stays.** **So does one that has a letter from A to Z in its cell,** such as `K4111111111114321`, which shows in full.
 
 - **Two cards never share a name,** so they stay two cards when a download is loaded. Those that end alike are `****1234`, `****1234 (B)`, `****1234 (C)` and so on, with `(AA)` after `(Z)`. They go in the order of their first purchases, and in the file's order within one second, so a letter doesn't come from the hidden digits. The same card may get another letter in another file.
 - A name that another card in the file already has is passed over. Beside a card that's written `****1234`, the number above is `****1234 (B)`.
 - Cards are told apart as they're written, so one number with and without its spaces is two cards.
-- A space or a hyphen may be a typeset one, such as a no-break or a thin space. A tab or a long dash is neither.
 
 ### Downloading
 
@@ -121,7 +120,7 @@ These are **proved** for any rules and purchases.
 | A purchase is declined exactly when a decline rule fires, and approved exactly when no rule does. | `decide` in engine/rule.stet |
 | A replay gives each purchase that decision, from the card's earlier purchases. The answers that it keeps to save time change no decision. | `replay` in engine/replay.stet, engine/track.stet |
 | **Each row that's read from a file becomes exactly one purchase,** on the one card that has its name. The rows are refused exactly when there are none, they span more than 92 days, or a card has more than 1,000. The days run from the earliest date to the latest. Reading the rows from the text is only tested, and so is that a purchase has its row's time, amount, shop, category and label. | files/batch.stet |
-| **No row that's read from a file still has a card number for its card.** A number's name begins with `****` and its last four digits, and has no other digit. No two cards become one, no card becomes two, and nothing else in a row changes, so a file with no card numbers keeps its rows. What counts as a card number is proved for names in ASCII, and only tested for the others. | files/card_numbers.stet, `read_rows` in files/sheet.stet |
+| **No row that's read from a file still has a card number for its card.** A number's name begins with `****` and its last four digits, and has no other digit. No two cards become one, no card becomes two, and nothing else in a row changes, so a file with no card numbers keeps its rows. | files/card_numbers.stet, `read_rows` in files/sheet.stet |
 | A card's purchases in one second keep the file's order. It's proved that sorting them by time keeps their order, and only tested that they're in the file's order before that. | `Card.new` in scoring/card.stet |
 | No name in a download starts with `=`, `@`, `+` or `-`. It's proved that the `'` mark sees to that, and comes off to give the name back. That a download marks every name is only tested. | files/formulas.stet |
 | The thefts listed for one rule alone are exactly those that it caught and no other did. | scoring/credit.stet |

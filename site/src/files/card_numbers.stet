@@ -27,9 +27,15 @@ pub fn with_numbers_hidden(rows: [Row]) -> List<Row> {
   rows.map(row => Row { ..row, holder: masks.get(row.holder) else row.holder })
 }
 
+// A cell's digits, less those of a .0 or a .00 that ends it.
+spec fn number_in(cell: Str) -> [u8] {
+  tail = if cell.bytes.ends_with(".0") { 2 } else if cell.bytes.ends_with(".00") { 3 } else { 0 }
+  cell.bytes[..cell.size - tail].filter(it => '0' <= it <= '9')
+}
+
 // The name begins with **** and the number's last four digits, and has no other digit in it.
 spec fn hides(name: Text, number: Text) -> Bool {
-  digits = number.bytes.filter(it => '0' <= it <= '9')
+  digits = number_in(number)
   digits.size >= 4
     and name.size >= 8
     and name.bytes[..4] == "****".bytes
@@ -82,30 +88,25 @@ fn mask(ending: Str, rank: Size) -> Text {
   if rank == 0 { "****{ending}" } else { "****{ending} ({letter(rank)})" }
 }
 
-pub fn is_card_number(name: Str) -> Bool {
-  // This leaves out the typeset spaces and hyphens, which are tested.
-  claim if name.bytes.all(it => it < 128) {
-    result
-      == (13 <= name.bytes.count(it => '0' <= it <= '9') <= 19
-        and name.bytes.all(it => it is '0'..='9' | ' ' | '-'))
-  }
+pub fn is_card_number(cell: Str) -> Bool {
+  claim result
+    == (13 <= number_in(cell).size <= 19
+      and not cell.bytes.any(it => 'A' <= it <= 'Z' or 'a' <= it <= 'z'))
 
-  13 <= digits_of(name).size <= 19 and name.chars.all(it => it.is_digit() or is_separator(it))
+  not cell.bytes.any(it => it is 'A'..='Z' | 'a'..='z') and 13 <= digits_of(cell).size <= 19
 }
 
-// A typeset space or hyphen looks just like a plain one.
-fn is_separator(char: Char) -> Bool {
-  char is ' ' | '\u{a0}' | '\u{2000}'..='\u{200a}' | '\u{202f}' | '\u{205f}' | '\u{3000}'
-    or char is '-' | '\u{2010}' | '\u{2011}'
+// A spreadsheet may add .0 or .00 to a whole number.
+fn digits_of(cell: Str) -> Text {
+  whole = cell.strip_suffix(".0") else cell.trim_suffix(".00")
+  whole.bytes.filter(it => it.is_digit()).utf8() else panic("digits are text")
 }
-
-fn digits_of(name: Str) -> List<u8> { name.bytes.filter(it => it.is_digit()) }
 
 fn last_four(number: Str) -> Text {
-  spec all = number.bytes.filter(it => '0' <= it <= '9')
+  spec all = number_in(number)
   claim all.size >= 4 and result.bytes == all[all.size - 4..]
   claim result.bytes.count(it => '0' <= it <= '9') == 4
 
   digits = digits_of(number)
-  digits[digits.size - 4..].utf8() else panic("digits are text")
+  digits.bytes[digits.size - 4..].utf8() else panic("digits are text")
 }

@@ -21,6 +21,12 @@ test "a card number is called by its last four digits" {
     ("\u{200b}4111111111111234", "****1234"),
     ("6011000000000000019.00", "****0019"),
     ("4111.1111.1111.0000", "****0000"),
+    ("'4111111111114321", "****4321"),
+    ("+4111111111114321", "****4321"),
+    ("4111\t1111\t1111\t4321", "****4321"),
+    ("4111–1111–1111–4321", "****4321"),
+    ("411111111111432١", "****1432"),
+    ("№ 4111111111114321 é", "****4321"),
     ("4111111111111230.0", "****1230"),
     ("4111111111111234.000", "****4000"),
     ("4111111111111234.0.00", "****2340"),
@@ -68,9 +74,8 @@ test "whatever else is in its cell, a number shows only its last four digits" (
 test "any other card keeps its name" {
   names: List<Text> = [
     "123456789012", "1234 5678 9012", "12345678901234567890", "K4111111111114321",
-    "4111111111114321K", "'4111111111114321", "+4111111111114321", "4111.1111.1111.4321",
-    "4111\t1111\t1111\t4321", "4111–1111–1111–4321", "411111111111432١", "-------------",
-    "****4321", "123456789012.0", "123456789012.00", "411111******5678",
+    "4111111111114321K", "4111111111114321z", "411111111111١", "-------------", "****4321",
+    "123456789012.0", "123456789012.00", "411111******5678",
   ]
   expect shown(names) == names
 }
