@@ -54,6 +54,45 @@ test "each bad row is given by its line and its column" {
   ]
 }
 
+const rounded = "card is a number that a spreadsheet has rounded, so export that column as text"
+
+test "a rounded card number makes a bad row, and hides no other fault" {
+  text = small_file_with([
+    (2, "K1", "4E+15"),
+    (3, "K1", `"4,11111e+15"`),
+    (10, "K3", " 3.8E+14 "),
+    (10, "FR", "France"),
+  ])
+  expect complaints(text) == [
+    "It has 3 bad rows.",
+    "Line 2: {rounded}.",
+    "Line 3: {rounded}.",
+    "Line 10: {rounded}; place isn't online or a country's two letters.",
+  ]
+}
+
+test "a card that's only like a rounded number keeps its name, and so does any shop" {
+  card = each(
+    "4E15",
+    "4E-15",
+    "41E+15",
+    "4.E+15",
+    ".4E+15",
+    "E+15",
+    "4E+",
+    "4E++15",
+    "4E+1.5",
+    "4E+15K",
+    "K4E+15",
+    "-4E+15",
+    "4.1.1E+15",
+    "4 1E+15",
+    "4F+15",
+  )
+  rows = read_rows(file_of(["{card},2026-03-07 14:00:00,250,4.11111E+15,US,other,honest"]))
+  expect rows.map(row => (row.holder, row.shop.name)) == [(card, "4.11111E+15")]
+}
+
 test "lines are counted through blank ones and line breaks in a cell, and a row is bad once" {
   text = small_file_with([
     (1, "card", "\ncard"), (2, "GadgetHut", "\"Gadget\nHut\""), (3, "K1", "\n"), (3, "Tunes", " "),

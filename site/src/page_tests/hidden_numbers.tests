@@ -2,7 +2,7 @@
 import test_tabs { BrowserTab, css, open_tab, wait }
 import ../app
 import ../files/samples { file_of, numbered_file, theft_file }
-import ../month/source { Months }
+import ../month/source { MadeUpMonths, Months }
 import ./file_page { download, load, net, refusal, summary }
 import ./sample_page { SampleMonths, open_limit, set_capacity, table_rows }
 
@@ -99,6 +99,20 @@ test "no other refusal quotes a number" {
     ),
   )
   expect refusal(tab).size > 0 and leaks(tab) == 0
+}
+
+test "a file whose numbers a spreadsheet has rounded is refused" with Months = MadeUpMonths {} {
+  set_time_limit(120s)
+  tab = open_tab("/")
+  load(
+    tab,
+    file_of(List.filled_by(3, i => "4.11111E+15,2026-03-07 14:0{i}:00,250,Volt,US,other,honest")),
+  )
+  expect refusal(tab)
+    == ["mine.csv wasn't loaded. It has 3 bad rows."] + [2, 3, 4].map(
+      line => "Line {line}: card is a number that a spreadsheet has rounded, so export that column as text."
+    )
+  expect not tab.screen().contains("11111") and net(tab) == "$10,939.73"
 }
 
 // The one rule reviews every purchase, and the team can check one a day.
