@@ -1,5 +1,6 @@
 import ./batch { Batch }
 import ./download { download_header }
+import ./refusal { Refusal }
 import ./samples { file_of }
 import ./sheet { read_rows }
 
@@ -69,6 +70,26 @@ test "whatever else is in its cell, a number shows only its last four digits" (
   spelling: Spelling,
 ) {
   expect shown([cell_of(number, spelling)]) == ["****{spelled(number).last_bytes(4)}"]
+}
+
+// A number as a spreadsheet writes it, with only its first few digits.
+fn rounded(number: Number, kept: Int, has_comma: Bool, has_capital: Bool) -> Text {
+  digits = spelled(number).first_bytes(kept)
+  point = if kept == 1 { "" } else if has_comma { "," } else { "." }
+  "\"{digits[..1]}{point}{digits[1..]}{if has_capital { "E" } else { "e" }}+{number.size - 1}\""
+}
+
+// The only digit in the fault is its line's number.
+test "no rounded number becomes a card, however many digits it has kept" (
+  number: Number,
+  has_comma: Bool,
+  has_capital: Bool,
+) {
+  for kept in 1..=number.size {
+    cell = rounded(number, kept, has_comma, has_capital)
+    expect shown(["K1", cell]) fails Refusal.bad_rows(1, [bad])
+      and bad.text().bytes.filter(it => it.is_digit()) == "3".bytes
+  }
 }
 
 test "any other card keeps its name" {
