@@ -28,7 +28,7 @@ If the saved rules or estimates can't be read, the page shows the starting ones,
 
 | Column | What it holds |
 |-|-|
-| card | Any text but empty. It serves as the cardholder's name, unless it's a card number. |
+| card | Any text but empty or a rounded number. It serves as the cardholder's name, unless it's a card number. |
 | time | A real date and time, as `2026-03-07 14:05:09`. Every day has 24 hours. |
 | amount | Dollars, from 0.01 to 1000000, with at most two decimals, and no sign or commas. |
 | shop | Any text but empty. |
@@ -62,6 +62,7 @@ A card is a *card number* when it has 13 to 19 digits, from 0 to 9, and no lette
 
 - **Two cards never share a name,** so they stay two cards when a download is loaded. Those that end alike are `****1234`, `****1234 (B)`, `****1234 (C)` and so on, with `(AA)` after `(Z)`. They go in the order of their first purchases, and in the file's order within one second, so a letter doesn't come from the hidden digits. The same card may get another letter in another file.
 - A name that another card in the file already has is passed over. Beside a card that's written `****1234`, the number above is `****1234 (B)`.
+- **A number that a spreadsheet has rounded makes a bad row,** since `4.11111E+15` could be many cards. That's one digit, then perhaps a point or comma and more digits, then `E+` or `e+`, then digits. The notice says to export that column as text, and doesn't repeat the cell.
 - Cards are told apart as they're written, so one number with and without its spaces is two cards.
 
 ### Downloading

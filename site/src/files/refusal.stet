@@ -1,12 +1,12 @@
 // Why a file isn't loaded, and how that's put.
 import csv
 import ../month/calendar { most_days }
-import ./row { Column }
+import ./row { BadCells, Column }
 
 pub const most_purchases = 100_000
 pub const most_on_a_card = 1_000
 
-pub type Fault = not_csv(csv.ErrorKind) | too_many_cells | bad_cells(List<Column>)
+pub type Fault = not_csv(csv.ErrorKind) | too_many_cells | bad_cells(BadCells)
 
 // `line` is the line of the text on which the row starts, counted from 1.
 pub data BadRow { line: Int, fault: Fault }
@@ -26,7 +26,7 @@ pub fn BadRow.text(self) -> Text {
   fault: Text = match @fault {
     :not_csv(kind) => "{kind.message()}"
     :too_many_cells => "it has more cells than the header, so a comma may need quotes around it"
-    :bad_cells(columns) => columns.map(column => "{column.name} {column.fault}").join("; ")
+    :bad_cells(cells) => cells.text()
   }
 
   "Line {@line}: {fault}."

@@ -26,7 +26,18 @@ pub data Row {
   is_fraud: Bool,
 }
 
-pub data BadCells { columns: List<Column> }
+// A card's cell is bad if it's empty, or else because it's rounded.
+pub data BadCells { columns: List<Column>, is_card_rounded: Bool }
+
+pub fn BadCells.text(self) -> Text {
+  @columns
+    .map(column => if column == :card and @is_card_rounded {
+      "card is a number that a spreadsheet has rounded, so export that column as text"
+    } else {
+      "{column.name} {column.fault}"
+    })
+    .join("; ")
+}
 
 // `cells` has one for each column, in their order, with no spaces around it.
 pub fn Row.read(cells: [Text]) -> Row {
@@ -34,8 +45,10 @@ pub fn Row.read(cells: [Text]) -> Row {
     cells else panic("a row has a cell for each column")
   (moment, price, location) = (read_time(time_cell), read_amount(amount), read_place(place_cell))
   (kind, truth) = (Category.from_name(category_cell.lower_ascii()), read_label(label))
+  is_card_rounded = is_rounded(holder)
 
   if not holder.is_empty()
+      and not is_card_rounded
       and moment is some((day, second))
       and price is some(cents)
       and not shop.is_empty()
@@ -47,7 +60,7 @@ pub fn Row.read(cells: [Text]) -> Row {
 
   fail BadCells {
     columns: Column.all.filter(column => match column {
-      :card => holder.is_empty()
+      :card => holder.is_empty() or is_card_rounded
       :time => moment is none
       :amount => price is none
       :shop => shop.is_empty()
@@ -55,8 +68,21 @@ pub fn Row.read(cells: [Text]) -> Row {
       :category => kind is none
       :label => truth is none
     }),
+    is_card_rounded,
   }
 }
+
+// A spreadsheet writes a long number as 4.11111E+15, which many cards would share.
+fn is_rounded(cell: Str) -> Bool {
+  (before, some(exponent)) = cell.bytes.cut('+') else return false
+  are_digits(exponent) and match before {
+    ['0'..='9', 'E' | 'e'] => true
+    ['0'..='9', '.' | ',', .., 'E' | 'e'] => are_digits(before[2..before.size - 1])
+    else => false
+  }
+}
+
+fn are_digits(text: [u8]) -> Bool { not text.is_empty() and text.all(it => it.is_digit()) }
 
 fn read_time(cell: Str) -> (DayNumber, SecondOfDay)? {
   text = cell.bytes

@@ -40,7 +40,10 @@ test read_time {
 
 fn expect_refused(column: Column, cells: [Str]) {
   for cell in cells {
-    expect Row.read(with_cell(column, cell)) fails BadCells { columns: [only] } and only == column
+    expect Row.read(with_cell(column, cell)) fails BadCells {
+      columns: [only],
+      is_card_rounded: false,
+    } and only == column
   }
 }
 
@@ -63,5 +66,5 @@ test "a cell that breaks the form is named by its column" {
 }
 
 test "each bad cell in a row is named" {
-  expect Row.read(List.filled(7, "")) fails BadCells { columns } and columns == Column.all
+  expect Row.read(List.filled(7, "")) fails BadCells { columns, .. } and columns == Column.all
 }

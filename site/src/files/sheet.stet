@@ -32,7 +32,7 @@ fn Header.read_row(self, cells: [Text]) -> Row {
   if cells.size > @width { fail Fault.too_many_cells }
 
   chosen = @positions.map(position => @clean(cells.get(position) else ""))
-  Row.read(chosen) catch BadCells(bad) { fail Fault.bad_cells(bad.columns) }
+  Row.read(chosen) catch BadCells(bad) { fail Fault.bad_cells(bad) }
 }
 
 // A download has a ' before whatever would run as a formula. In another file, that's just a letter.
