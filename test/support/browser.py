@@ -68,6 +68,13 @@ class Tab:
             .find(it => (it.ariaLabel ?? it.textContent.trim()) == {label!r}).click()""")
         self.draw()
 
+    def reload(self):
+        self.call("Page.enable")
+        self.call("Page.reload")
+        while self.receive().get("method") != "Page.loadEventFired":
+            pass
+        self.wait_until(lambda: self.texts(".scoreboard"))
+
     def choose_file(self, path):
         field = self.run("document.querySelector('input[type=file]')")
         self.call("DOM.setFileInputFiles", files=[str(path)], objectId=field["objectId"])
