@@ -6,11 +6,12 @@ Write rules over a card's recent activity, replay a month of made-up purchases o
     stet test           # some of the tests need Chromium, and --scripts adds the largest files
     stet prove
 
-`slow/plant_mistakes.py` plants each mistake in slow/mistakes.txt in a copy of the project, and sees that a test catches it. It takes about fifteen minutes.
+`slow/plant_mistakes.py` plants each mistake in slow/mistakes.txt in a copy of the project, and sees that a test catches it. It takes about fifteen minutes. `slow/undo_in_a_slow_replay.py` deletes rules and brings them back while each replay freezes the page, and takes about two.
 
 ## Using it
 
 - **Edit or add a rule.** Its clauses count, total or compare activity over a sliding period, and it ends in review or decline. The results follow as you type, and wait while a number isn't a whole one. A clause can *stay true* for a while, which is how to say "three small purchases, and later a large one".
+- **Delete a rule,** and Undo is offered for at least 10 seconds in which you can press it. Time in which the page is frozen or its tab is hidden doesn't count, and the 10 seconds start over while the pointer or the focus is on an Undo.
 - **Try other thresholds** charts the net benefit at seven values for one clause. Gains rise from a zero line and losses hang below it, on one scale.
 - **Overview** has each theft, each good customer who was declined, the daily review load with what went unchecked, and your cost estimates.
 - **Rule by rule** has what each rule is worth, and the thefts that only one rule caught.
@@ -152,6 +153,7 @@ These are **only tested**:
 - **That loading a download gives the same decisions and net benefit,** for drawn rules, cards and names and for two sample months. files/download.tests also compares a download's order and decisions with a plain version.
 - **That the page, its search, its refusals and a download show no hidden digit,** in page_tests/hidden_numbers.tests. So is which card gets which letter, and that other hidden digits give the same download.
 - That the page fits from 360 px up with a file's long names, billions of dollars, 92 days and 1,000 purchases on a card. test/largest_files.py times the largest files in the built page, and sees that nothing is sent.
+- **That Undo is offered for 10 seconds in which it can be pressed.** test/undo_time.py measures that in the built page, among freezes of drawn lengths.
 - That no decision in a whole month depends on the order of the rules. That's in scoring/case.tests, which also compares whole backtests of drawn and ready-made rules with a plain version.
 - **That the capacity never changes a decision.** The proved replay is given only rules and cards, and a test sees that the page's decisions stay put as the capacity changes, while each net benefit follows it.
 - The words for a clause and for its reason. views/reasons.tests compares what the replay says with a plain version of each measure, under each filter, with and without "Stays true for".
@@ -181,6 +183,7 @@ It uses Stet's look, form drafts, data table, dialog, tabs, menus, toasts, toolt
 - shortcuts, since the only keys are two arrows in one dialog.
 - filters, since a clause is about a period of a card's history, and not one row.
 - uploads' queue and drop zone, since a file is never sent, and one button opens it.
+- a toast's own timer, for Undo, since it runs on while the page is frozen.
 - toasts, for a refused file, since its list of lines has to stay while you mend them.
 - toasts, for the notices about what couldn't be read, since the page can't take a toast away once you've saved.
 

@@ -3,7 +3,6 @@ import calls { Edit }
 import form_state
 import storage
 import unicode
-import widgets/toasts
 import ../engine/rule { Rule }
 import ../files/batch { Batch }
 import ../month/calendar { june }
@@ -13,6 +12,7 @@ import ../scoring/case { backtest }
 import ../scoring/credit { Credit }
 import ./ideas { starting_rules }
 import ./rulebook { Rulebook }
+import ./undo { offer_undo }
 
 live book = storage.slot("rulebook", Rulebook(starting_rules))
 pub live is_unreadable = @book.is_unreadable
@@ -97,7 +97,7 @@ pub action delete_rule(id: Int) {
   position = @book.value.position(id) else return
   rule = copy @book.value.rules[position]
   @book.change(it => it.remove(id))
-  if await toasts.show_with_button("Deleted “{rule.name}”", "Undo") {
+  if await offer_undo("Deleted “{rule.name}”") {
     @book.change(it => it.insert(position, rule))
   }
 }
