@@ -68,6 +68,36 @@ test "a number is hidden however an export writes it" {
   expect not download(tab).contains("4111")
 }
 
+test "the theft file is one card, whose theft is stopped" {
+  tab = open_tab("/")
+  load(tab, theft_file)
+  expect summary(tab)[1] == "4 purchases on 1 card" and net(tab) == "$400.00"
+  expect tab.is_visible("****1234: $400 of $406 prevented")
+}
+
+// The theft file, with three small purchases on 4111111111111234 and then $400 on this card.
+fn open_theft_that_ends_on(last_card: Str) -> BrowserTab {
+  rows = theft_file.lines()[1..].map(row => row.cut(',').1 else panic("a row has commas"))
+  tab = open_tab("/")
+  load(tab, file_of(rows[..3].map(rest => "4111111111111234,{rest}") + ["{last_card},{rows[3]}"]))
+  tab
+}
+
+test "a number is one card with and without its spaces" {
+  tab = open_theft_that_ends_on("4111 1111 1111 1234")
+  expect summary(tab)[1] == "4 purchases on 1 card" and net(tab) == "$400.00"
+}
+
+test "another number that ends alike is another card, in a download too" {
+  tab = open_theft_that_ends_on("5500000000001234")
+  for name in ["mine.csv", "again.csv"] {
+    expect summary(tab)[..2] == [name, "4 purchases on 2 cards"] and net(tab) == "$0.00"
+    expect tab.is_visible("****1234: $0 of $6 prevented")
+    expect tab.is_visible("****1234 (B): $0 of $400 prevented")
+    load(tab, download(tab), "again.csv")
+  }
+}
+
 test "a search finds a card by its last four digits, and by no others" {
   set_time_limit(120s)
   tab = open_numbered_file()
@@ -79,10 +109,11 @@ test "a search finds a card by its last four digits, and by no others" {
   }
 }
 
-test "a refusal calls a card by its last four digits" {
+test "a number has one limit however it's written, and a refusal calls it by its last four digits" {
   tab = open_tab("/")
-  row = "4111111111111234,2026-03-07 14:05:09,100,Volt,US,other,honest"
-  load(tab, file_of(List.filled(1_001, row)))
+  cards = List.filled(600, "4111111111111234")
+    + List.filled(401, each("4111111111111234", "4111 1111 1111 1234"))
+  load(tab, file_of(cards.map(card => "{card},2026-03-07 14:05:09,100,Volt,US,other,honest")))
   expect refusal(tab) == [
     "mine.csv wasn't loaded. It has 1,001 purchases on the card “****1234”, and a card may have 1,000.",
   ]
