@@ -17,7 +17,7 @@ pub fn with_numbers_hidden(rows: [Row]) -> List<Row> {
   // No two cards become one, and no card becomes two.
   claim every i, one in rows {
     every j, other in rows {
-      (result[i].holder == result[j].holder) == (one.holder == other.holder)
+      (result[i].holder == result[j].holder) == is_same_card(one.holder, other.holder)
     }
   }
 
@@ -31,6 +31,11 @@ pub fn with_numbers_hidden(rows: [Row]) -> List<Row> {
 spec fn number_in(cell: Str) -> [u8] {
   tail = if cell.bytes.ends_with(".0") { 2 } else if cell.bytes.ends_with(".00") { 3 } else { 0 }
   cell.bytes[..cell.size - tail].filter(it => '0' <= it <= '9')
+}
+
+spec fn is_same_card(one: Text, other: Text) -> Bool {
+  one == other
+    or (is_card_number(one) and is_card_number(other) and number_in(one) == number_in(other))
 }
 
 // The name begins with **** and the number's last four digits, and has no other digit in it.

@@ -72,6 +72,20 @@ test "whatever else is in its cell, a number shows only its last four digits" (
   expect shown([cell_of(number, spelling)]) == ["****{spelled(number).last_bytes(4)}"]
 }
 
+test "how each row writes its number changes no card's name" (
+  number: Number,
+  rows: List<(Digit, Spelling)>,
+) {
+  // These numbers all end alike, and differ at most in their first digit.
+  numbered = rows.map(((first, spelling)) => {
+    var digits = copy number
+    digits[0] = first
+    (spelled(digits), cell_of(digits, spelling))
+  })
+
+  expect shown(numbered.map(it => it.1)) == shown(numbered.map(it => it.0))
+}
+
 // A number as a spreadsheet writes it, with only its first few digits.
 fn rounded(number: Number, kept: Int, has_comma: Bool, has_capital: Bool) -> Text {
   digits = spelled(number).first_bytes(kept)
