@@ -8,7 +8,7 @@ pub fn with_numbers_hidden(rows: [Row]) -> List<Row> {
   claim every i, row in rows {
     result[i] == Row { ..row, holder: result[i].holder }
       and if is_card_number(row.holder) {
-        hides(result[i].holder, row.holder)
+        hides(result[i].holder, number_in(row.holder))
       } else {
         result[i].holder == row.holder
       }
@@ -24,7 +24,11 @@ pub fn with_numbers_hidden(rows: [Row]) -> List<Row> {
   claim every row in result { not is_card_number(row.holder) }
 
   masks = masks_of(rows)
-  rows.map(row => Row { ..row, holder: masks.get(row.holder) else row.holder })
+  rows.map(row => if is_card_number(row.holder) {
+    Row { ..row, holder: masks.get(digits_of(row.holder)) else panic("each number has a name") }
+  } else {
+    row
+  })
 }
 
 // A cell's digits, less those of a .0 or a .00 that ends it.
@@ -39,8 +43,7 @@ spec fn is_same_card(one: Text, other: Text) -> Bool {
 }
 
 // The name begins with **** and the number's last four digits, and has no other digit in it.
-spec fn hides(name: Text, number: Text) -> Bool {
-  digits = number_in(number)
+spec fn hides(name: Text, digits: [u8]) -> Bool {
   digits.size >= 4
     and name.size >= 8
     and name.bytes[..4] == "****".bytes
@@ -48,10 +51,17 @@ spec fn hides(name: Text, number: Text) -> Bool {
     and name.bytes.count(it => '0' <= it <= '9') == 4
 }
 
-// Gives each number a name that no other card has, or a download would load two cards as one.
+// Gives each number, by its digits, a name that no other card has, or a download would load two
+// cards as one.
 fn masks_of(rows: [Row]) -> Map<Text, Text> {
-  claim every row in rows { result.has(row.holder) == is_card_number(row.holder) }
-  claim every number, name in result { hides(name, number) and rows.all(row => row.holder != name) }
+  claim every row in rows {
+    not is_card_number(row.holder) or result.has(digits_of(row.holder))
+  }
+
+  claim every number, name in result {
+    hides(name, number.bytes) and rows.all(row => row.holder != name)
+  }
+
   claim every one, name in result {
     every other, other_name in result { one == other or name != other_name }
   }
@@ -65,21 +75,22 @@ fn masks_of(rows: [Row]) -> Map<Text, Text> {
   for row in numbered {
     invariant rows.all(it => taken.has(it.holder))
     invariant every number, name in masks {
-      hides(name, number) and taken.has(name) and rows.all(it => it.holder != name)
+      hides(name, number.bytes) and taken.has(name) and rows.all(it => it.holder != name)
     }
 
     invariant every one, name in masks {
       every other, other_name in masks { one == other or name != other_name }
     }
 
-    if masks.has(row.holder) { continue }
-    ending = last_four(row.holder)
+    digits = digits_of(row.holder)
+    if masks.has(digits) { continue }
+    ending = digits[digits.size - 4..]
     edit rank = ranks.get_or_insert(ending, 0)
     while taken.has(mask(ending, rank)) { rank += 1 }
 
     name = mask(ending, rank)
     taken.add(name)
-    masks[row.holder] = name
+    masks[digits] = name
   }
 
   masks
@@ -103,15 +114,8 @@ pub fn is_card_number(cell: Str) -> Bool {
 
 // A spreadsheet may add .0 or .00 to a whole number.
 fn digits_of(cell: Str) -> Text {
+  claim result.bytes == number_in(cell)
+
   whole = cell.strip_suffix(".0") else cell.trim_suffix(".00")
   whole.bytes.filter(it => it.is_digit()).utf8() else panic("digits are text")
-}
-
-fn last_four(number: Str) -> Text {
-  spec all = number_in(number)
-  claim all.size >= 4 and result.bytes == all[all.size - 4..]
-  claim result.bytes.count(it => '0' <= it <= '9') == 4
-
-  digits = digits_of(number)
-  digits.bytes[digits.size - 4..].utf8() else panic("digits are text")
 }

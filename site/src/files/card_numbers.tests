@@ -126,20 +126,25 @@ test "a number is hidden once a download's mark is off it" {
   expect names_in("{download_header.join(",")}\n{row}") == ["****1234"]
 }
 
-test "cards that end alike stay apart, and so does a number that's written two ways" {
+test "cards that end alike stay apart, and a number that's written two ways is one card" {
   expect shown([
     "5500000000001234",
     "4111111111111234",
     "4000000000009999",
     "5500000000001234",
     "4111 1111 1111 1234",
-  ]) == ["****1234", "****1234 (B)", "****9999", "****1234", "****1234 (C)"]
+  ]) == ["****1234", "****1234 (B)", "****9999", "****1234", "****1234 (B)"]
+}
+
+test "any other card is told apart as it's written" {
+  names: List<Text> = ["123456789012", "1234 5678 9012", "123456789012.0", "K 1", "K1", "k1"]
+  expect shown(names) == names
 }
 
 test "letters go by each card's first purchase, wherever that is in the file" {
   rows = [
     ("4000000000001234", "08 09:00:00"), ("5000000000001234", "09 09:00:00"),
-    ("6000000000001234", "07 14:05:10"), ("5000000000001234", "07 14:05:09"),
+    ("6000000000001234", "07 14:05:10"), ("5000 0000 0000 1234", "07 14:05:09"),
   ].map(((card, time)) => "{card},2026-03-{time},100,Volt,US,other,honest")
   expect names_in(file_of(rows)) == ["****1234 (C)", "****1234", "****1234 (B)", "****1234"]
 }
