@@ -175,3 +175,37 @@ test "two cards that end alike are still two when their download is loaded" {
   expect summary(tab)[..2] == ["again.csv", "2 purchases on 2 cards"]
   expect net(tab) == "−$15.00" and download(tab) == text
 }
+
+// Reviews tie between 4111111111111234, which is robbed, and another card.
+fn open_beside(card: Str, later_card: Str?) -> BrowserTab {
+  tab = open_limit(1, :review)
+  set_capacity(tab, 1)
+  var rows: List<Text> = [
+    "4111111111111234,2026-03-07 14:05:09,100,Volt,US,other,fraud",
+    "{card},2026-03-07 14:05:09,100,Volt,US,other,honest",
+  ]
+  if later_card is some(later) {
+    rows.push("{later},2026-03-20 09:00:00,0.50,Volt,US,other,honest")
+  }
+
+  load(tab, file_of(rows))
+  tab
+}
+
+test "a file that has a number and a hidden name with its ending is refused" {
+  tab = open_beside("****1234 (B)", each(none, some("****1234")))
+  expect refusal(tab) == [
+    "mine.csv wasn't loaded. It has a full card number that would be called “****1234”, and a card whose name already begins that way. Nobody can tell whether they're the same card.",
+  ]
+  expect leaks(tab) == 0 and summary(tab)[0] == "Sample month 1"
+}
+
+test "a hidden name with another ending loads, and a later number changes no check" {
+  later_card: Str? = each(none, some("5500000000001234"))
+  tab = open_beside("****9999", later_card)
+  rows = download(tab).lines()[1..]
+  expect net(tab) == "$10.00"
+  expect rows[0] == "****1234,2026-03-07 14:05:09,100.00,Volt,US,other,fraud,review_checked,Limit"
+  expect rows[1..].map(row => row.cut(',').0)
+    == if later_card is none { ["****9999"] } else { ["****9999", "****1234 (B)"] }
+}
