@@ -205,3 +205,23 @@ test "hidden digits change nothing in a download, and it loads to the same decis
   expect download(rules, batch, 1) == download(rules, other, 1)
   expect_round_trip(rules, batch, Estimates { reviews_a_day: 1 })
 }
+
+// Each kind of card that could affect another's name.
+const rival_cards: List<Text> = [
+  "4111111111111234", "4111 1111 1111 1234", "5500000000001234", "4000000000009999", "****1234",
+  "****1234 (B)", "****1234 (C)", "****9999", "K1234",
+]
+
+test "in any file that loads, a later row changes no earlier name or check" {
+  rules = [
+    Rule { name: "All", clauses: [Clause { measure: :amount, threshold: 1 }], action: :review },
+  ]
+  tied = [
+    "{each(rival_cards)},2026-03-07 14:05:09,100,Volt,US,other,fraud",
+    "{each(rival_cards)},2026-03-07 14:05:09,100,Volt,US,other,honest",
+  ]
+  later = "{each(rival_cards)},2026-03-07 14:05:10,200,Volt,US,other,honest"
+  whole = batch_of(file_of(each([later] + tied, tied + [later]))) catch _ { return }
+  expect download(rules, whole, 1).lines()[..3]
+    == download(rules, batch_of(file_of(tied)), 1).lines()
+}
