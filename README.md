@@ -63,7 +63,7 @@ A card is a *card number* when it has 13 to 19 digits, from 0 to 9, and no lette
 
 - **Card numbers with the same digits are one card,** however each is written. It has one name, one history and one limit of 1,000 purchases. Other cards are told apart as they're written.
 - **Two cards never share a name,** so they stay two cards when a download is loaded. Those that end alike are `****1234`, `****1234 (B)`, `****1234 (C)` and so on, with `(AA)` after `(Z)`. They go in the order of their first purchases, and in the file's order within one second, so a letter doesn't come from the hidden digits. The same card may get another letter in another file.
-- A name that another card in the file already has is passed over. Beside a card that's written `****1234`, the number above is `****1234 (B)`.
+- **A file is refused if it has both a card number and a card whose name begins with `****` and that number's last four digits,** since nobody can tell whether they're the same card. The notice names one such ending.
 - **A number that a spreadsheet has rounded makes a bad row,** since `4.11111E+15` could be many cards. That's one digit, then perhaps a point or comma and more digits, then `E+` or `e+`, then digits. The notice says to export that column as text, and doesn't repeat the cell.
 
 ### Downloading

@@ -1,27 +1,42 @@
 // Renames the cards that are card numbers, so that no later part of the page has a number to show.
 import ../scoring/alphabet { letter }
+import ./refusal { Refusal }
 import ./row { Row }
 
 pub fn with_numbers_hidden(rows: [Row]) -> List<Row> {
-  // Nothing changes but the names of the cards that are card numbers.
-  claim result.size == rows.size
-  claim every i, row in rows {
-    result[i] == Row { ..row, holder: result[i].holder }
-      and if is_card_number(row.holder) {
-        hides(result[i].holder, number_in(row.holder))
-      } else {
-        result[i].holder == row.holder
-      }
-  }
-
-  // No two cards become one, and no card becomes two.
-  claim every i, one in rows {
-    every j, other in rows {
-      (result[i].holder == result[j].holder) == is_same_card(one.holder, other.holder)
+  // It's refused exactly when a card that keeps its name could be one of the numbers.
+  claim fails == any one in rows {
+    is_card_number(one.holder) and any other in rows {
+      not is_card_number(other.holder) and begins_as(other.holder, number_in(one.holder))
     }
   }
 
-  claim every row in result { not is_card_number(row.holder) }
+  // Nothing changes but the names of the cards that are card numbers.
+  claim if succeeds {
+    result.size == rows.size and every i, row in rows {
+      result[i] == Row { ..row, holder: result[i].holder }
+        and if is_card_number(row.holder) {
+          hides(result[i].holder, number_in(row.holder))
+        } else {
+          result[i].holder == row.holder
+        }
+    }
+  }
+
+  // No two cards become one, and no card becomes two.
+  claim if succeeds {
+    every i, one in rows {
+      every j, other in rows {
+        (result[i].holder == result[j].holder) == is_same_card(one.holder, other.holder)
+      }
+    }
+  }
+
+  claim if succeeds {
+    every row in result { not is_card_number(row.holder) }
+  }
+
+  if ambiguous_name(rows) is some(name) { fail Refusal.hidden_and_full(name) }
 
   masks = masks_of(rows)
   rows.map(row => if is_card_number(row.holder) {
@@ -42,26 +57,37 @@ spec fn is_same_card(one: Text, other: Text) -> Bool {
     or (is_card_number(one) and is_card_number(other) and number_in(one) == number_in(other))
 }
 
-// The name begins with **** and the number's last four digits, and has no other digit in it.
-spec fn hides(name: Text, digits: [u8]) -> Bool {
+// The name begins with **** and the number's last four digits.
+spec fn begins_as(name: Text, digits: [u8]) -> Bool {
   digits.size >= 4
     and name.size >= 8
     and name.bytes[..4] == "****".bytes
     and name.bytes[4..8] == digits[digits.size - 4..]
-    and name.bytes.count(it => '0' <= it <= '9') == 4
 }
 
-// Gives each number, by its digits, a name that no other card has, or a download would load two
-// cards as one.
+// It also has no other digit in it.
+spec fn hides(name: Text, digits: [u8]) -> Bool {
+  begins_as(name, digits) and name.bytes.count(it => '0' <= it <= '9') == 4
+}
+
+// Finds a name such as ****1234 that's a number's, and also begins one that's already in the file.
+fn ambiguous_name(rows: [Row]) -> Text? {
+  hidden = Set.of(
+    rows.filter(row => not is_card_number(row.holder)).map(row => Text(row.holder.first_bytes(8)))
+  )
+  rows
+    .filter(row => is_card_number(row.holder))
+    .map(row => mask(digits_of(row.holder).last_bytes(4), 0))
+    .first_where(name => hidden.has(name))
+}
+
+// Gives each number, by its digits, a name of its own, or a download would load two cards as one.
 fn masks_of(rows: [Row]) -> Map<Text, Text> {
   claim every row in rows {
     not is_card_number(row.holder) or result.has(digits_of(row.holder))
   }
 
-  claim every number, name in result {
-    hides(name, number.bytes) and rows.all(row => row.holder != name)
-  }
-
+  claim every number, name in result { hides(name, number.bytes) }
   claim every one, name in result {
     every other, other_name in result { one == other or name != other_name }
   }
@@ -70,27 +96,14 @@ fn masks_of(rows: [Row]) -> Map<Text, Text> {
   // give away hidden digits, and the file's would let a later purchase rename an earlier one.
   numbered = rows.filter(row => is_card_number(row.holder)).sorted_by(row => (row.day, row.second))
 
-  var masks = Map<Text, Text>(), taken = Set.of(rows.map(row => row.holder))
-  var ranks = Map<Text, Size>()
+  var masks = Map<Text, Text>(), ranks = Map<Text, Size>()
   for row in numbered {
-    invariant rows.all(it => taken.has(it.holder))
-    invariant every number, name in masks {
-      hides(name, number.bytes) and taken.has(name) and rows.all(it => it.holder != name)
-    }
-
-    invariant every one, name in masks {
-      every other, other_name in masks { one == other or name != other_name }
-    }
-
     digits = digits_of(row.holder)
     if masks.has(digits) { continue }
-    ending = digits[digits.size - 4..]
+    ending = digits.last_bytes(4)
     edit rank = ranks.get_or_insert(ending, 0)
-    while taken.has(mask(ending, rank)) { rank += 1 }
-
-    name = mask(ending, rank)
-    taken.add(name)
-    masks[digits] = name
+    masks[digits] = mask(ending, rank)
+    rank += 1
   }
 
   masks

@@ -149,9 +149,20 @@ test "letters go by each card's first purchase, wherever that is in the file" {
   expect names_in(file_of(rows)) == ["****1234 (C)", "****1234", "****1234 (B)", "****1234"]
 }
 
-test "a name that another card has is passed over" {
-  expect shown(["4111111111111234", "5500000000001234", "****1234 (C)", "****1234"])
-    == ["****1234 (B)", "****1234 (D)", "****1234 (C)", "****1234"]
+test "a number is refused beside a name that begins as its own would, and no more is quoted" {
+  name = each("****1234", "****1234 (C)", "****12345", "****1234é", "****1234 K4111111111111234")
+  cards: List<Text> = ["4000000000009999", "4111111111111234.0", "****0005", name]
+  expect shown(each(cards, cards.reversed())) fails Refusal.hidden_and_full("****1234")
+}
+
+test "a name that's only like a number's is no bar to it" {
+  name = each("****9999", "***1234", "*****1234", "****123", "****123é", "K****1234", "1234")
+  expect shown([name, "4111111111111234"]) == [name, "****1234"]
+}
+
+test "a number that's written with stars is just a number" {
+  expect shown(["****1234 0000 0000 5678", "4111111111111234", "****5678 1111 1111 5678"])
+    == ["****5678", "****1234", "****5678 (B)"]
 }
 
 test "each of two cards that end alike may have 1,000 purchases" {

@@ -8,6 +8,7 @@ import ../scoring/case { backtest }
 import ../scoring/drawn { draw_cards, draw_rules }
 import ../scoring/plain_report
 import ./batch { Batch }
+import ./refusal { Refusal }
 import ./samples { file_of, numbered_file, small_file }
 import ./sheet { read_rows }
 
@@ -169,6 +170,8 @@ type Choice = Int where 0 <= it < 3
 
 data Sale { card: Choice, is_numbered: Bool, ending: Bool, second: Choice, is_fraud: Bool }
 
+const spaced_digits = ["411111111", "5500 0000 0000 ", "6011-0000-0000-000"]
+
 // A card that isn't numbered has a name that a numbered one might have been given.
 fn file_of_sales(sales: [Sale], hidden_digits: [Str]) -> Text {
   rows = sales.map(sale => {
@@ -187,8 +190,16 @@ fn file_of_sales(sales: [Sale], hidden_digits: [Str]) -> Text {
 }
 
 test "hidden digits change nothing in a download, and it loads to the same decisions" (
-  sales: List<Sale>,
+  drawn: List<Sale>,
 ) {
+  // The first sale with each ending settles whether its cards are numbered, since a mix is refused.
+  sales = drawn.filter(
+    sale => drawn.first_where(it => it.ending == sale.ending)?.is_numbered == sale.is_numbered
+  )
+  if sales != drawn {
+    expect batch_of(file_of_sales(drawn, spaced_digits)) fails Refusal.hidden_and_full(_)
+  }
+
   if sales.is_empty() { return }
   rules = [
     Rule { name: "All", clauses: [Clause { measure: :amount, threshold: 1 }], action: :review },
@@ -198,7 +209,7 @@ test "hidden digits change nothing in a download, and it loads to the same decis
       action: :decline,
     },
   ]
-  batch = batch_of(file_of_sales(sales, ["411111111", "5500 0000 0000 ", "6011-0000-0000-000"]))
+  batch = batch_of(file_of_sales(sales, spaced_digits))
   other = batch_of(file_of_sales(sales, ["999999999999", "222222222222", "777777777777"]))
 
   expect batch.cards.size == Set.of(sales.map(it => (it.card, it.is_numbered, it.ending))).size
@@ -221,7 +232,10 @@ test "in any file that loads, a later row changes no earlier name or check" {
     "{each(rival_cards)},2026-03-07 14:05:09,100,Volt,US,other,honest",
   ]
   later = "{each(rival_cards)},2026-03-07 14:05:10,200,Volt,US,other,honest"
-  whole = batch_of(file_of(each([later] + tied, tied + [later]))) catch _ { return }
+  whole = batch_of(file_of(each([later] + tied, tied + [later]))) catch :hidden_and_full(_) {
+    return
+  }
+
   expect download(rules, whole, 1).lines()[..3]
     == download(rules, batch_of(file_of(tied)), 1).lines()
 }
