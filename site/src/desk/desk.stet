@@ -97,9 +97,7 @@ pub action delete_rule(id: Int) {
   position = @book.value.position(id) else return
   rule = copy @book.value.rules[position]
   @book.change(it => it.remove(id))
-  if await offer_undo("Deleted “{rule.name}”") {
-    @book.change(it => it.insert(position, rule))
-  }
+  if await offer_undo("Deleted “{rule.name}”") { @book.change(it => it.insert(position, rule)) }
 }
 
 // The card whose replay is open, and the purchase that it opened at.

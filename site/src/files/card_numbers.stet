@@ -1,15 +1,10 @@
 // Renames the cards that are card numbers, so that no later part of the page has a number to show.
-import ../scoring/alphabet { letter }
+import ../scoring/alphabet { letter, position_of }
 import ./refusal { Refusal }
 import ./row { Row }
 
 pub fn with_numbers_hidden(rows: [Row]) -> List<Row> {
-  // It's refused exactly when a card that keeps its name could be one of the numbers.
-  claim fails == any one in rows {
-    is_card_number(one.holder) and any other in rows {
-      not is_card_number(other.holder) and begins_as(other.holder, number_in(one.holder))
-    }
-  }
+  claim fails == is_ambiguous(rows)
 
   // Nothing changes but the names of the cards that are card numbers.
   claim if succeeds {
@@ -70,15 +65,35 @@ spec fn hides(name: Text, digits: [u8]) -> Bool {
   begins_as(name, digits) and name.bytes.count(it => '0' <= it <= '9') == 4
 }
 
+// A card that keeps its name could be one of the numbers.
+spec fn is_ambiguous(rows: [Row]) -> Bool {
+  any one in rows {
+    is_card_number(one.holder) and any other in rows {
+      not is_card_number(other.holder) and begins_as(other.holder, number_in(one.holder))
+    }
+  }
+}
+
 // Finds a name such as ****1234 that's a number's, and also begins one that's already in the file.
 fn ambiguous_name(rows: [Row]) -> Text? {
-  hidden = Set.of(
-    rows.filter(row => not is_card_number(row.holder)).map(row => Text(row.holder.first_bytes(8)))
-  )
-  rows
-    .filter(row => is_card_number(row.holder))
-    .map(row => mask(digits_of(row.holder).last_bytes(4), 0))
-    .first_where(name => hidden.has(name))
+  claim (result is not none) == is_ambiguous(rows)
+
+  hidden = Set.of(rows.filter_map(row => hidden_ending(row.holder)))
+  if hidden.is_empty() { return none }
+
+  for row in rows {
+    if not is_card_number(row.holder) { continue }
+    ending = digits_of(row.holder).last_bytes(4)
+    if hidden.has(ending.bytes) { return mask(ending, 0) }
+  }
+
+  none
+}
+
+// What a card that keeps its name has after ****, where a number's name has its last four digits.
+fn hidden_ending(cell: Str) -> List<u8>? {
+  if cell.size < 8 or not cell.starts_with("****") or is_card_number(cell) { return none }
+  cell.bytes[4..8]
 }
 
 // Gives each number, by its digits, a name of its own, or a download would load two cards as one.
@@ -98,6 +113,16 @@ fn masks_of(rows: [Row]) -> Map<Text, Text> {
 
   var masks = Map<Text, Text>(), ranks = Map<Text, Size>()
   for row in numbered {
+    invariant every number, name in masks {
+      hides(name, number.bytes) and every ending: Text {
+        name.bytes[4..8] != ending.bytes or rank_in(name) < (ranks.get(ending) else 0)
+      }
+    }
+
+    invariant every one, name in masks {
+      every other, other_name in masks { one == other or name != other_name }
+    }
+
     digits = digits_of(row.holder)
     if masks.has(digits) { continue }
     ending = digits.last_bytes(4)
@@ -113,8 +138,13 @@ fn masks_of(rows: [Row]) -> Map<Text, Text> {
 fn mask(ending: Str, rank: Size) -> Text {
   claim result.bytes.starts_with("****") and appears_at(result.bytes, ending.bytes, 4)
   claim result.bytes.count(it => '0' <= it <= '9') == ending.bytes.count(it => '0' <= it <= '9')
+  claim if ending.size == 4 { rank_in(result) == rank }
 
   if rank == 0 { "****{ending}" } else { "****{ending} ({letter(rank)})" }
+}
+
+spec fn rank_in(name: Text) -> Int {
+  if name.size < 12 { 0 } else { position_of(name.bytes[10..name.size - 1]) }
 }
 
 pub fn is_card_number(cell: Str) -> Bool {
