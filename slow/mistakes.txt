@@ -437,33 +437,63 @@ A file's 92 days have a date on every fifth
 
 A card number is shown in full
   file: files/card_numbers.stet
-  right: masks = masks_of(rows)
-  wrong: masks = masks_of(rows[..0])
+  right: rows.map(row => if is_card_number(row.holder) {
+  wrong: rows.map(row => if masks.has(row.holder) {
   tests: page_tests/hidden_numbers.tests
 
 A card number can't have 19 digits
   file: files/card_numbers.stet
-  right: digits_of(name).size <= 19
-  wrong: digits_of(name).size < 19
+  right: digits_of(cell).size <= 19
+  wrong: digits_of(cell).size < 19
   tests: files/card_numbers.tests
 
 A card number can't have a no-break space
   file: files/card_numbers.stet
-  right: ' ' | '\u{a0}'
-  wrong: ' '
+  right: it is 'A'..='Z' | 'a'..='z'
+  wrong: it is 'A'..='Z' | 'a'..='z' | 128..=255
+  tests: files/card_numbers.tests
+
+A card number may have a small letter
+  file: files/card_numbers.stet
+  right: it is 'A'..='Z' | 'a'..='z'
+  wrong: it is 'A'..='Z'
+  tests: files/card_numbers.tests
+
+A card number's .00 is part of it
+  file: files/card_numbers.stet
+  right: cell.trim_suffix(".00")
+  wrong: cell
   tests: files/card_numbers.tests
 
 Two card numbers that end alike share a name
   file: files/card_numbers.stet
-  right: taken.add(name)
-  wrong: taken.add(ending)
+  right: rank += 1
+  wrong: rank = 1
   tests: files/download.tests
 
 A card number takes another card's name
   file: files/card_numbers.stet
-  right: Set.of(rows.map(
-  wrong: Set.of(numbered.map(
+  right: if hidden.is_empty() {
+  wrong: if hidden.size <= 1 {
   tests: files/download.tests
+
+A card number with stars is taken for a hidden name
+  file: files/card_numbers.stet
+  right:  or is_card_number(cell) { return none }
+  wrong:  { return none }
+  tests: files/card_numbers.tests
+
+A card number that's written again gets another letter
+  file: files/card_numbers.stet
+  right: if masks.has(digits) {
+  wrong: if masks.has(row.holder) {
+  tests: files/card_numbers.tests
+
+A rounded card number loads if it has a comma
+  file: files/row.stet
+  right: '.' | ','
+  wrong: '.'
+  tests: files/sheet.tests
 
 A card number's letter gives away the order of its hidden digits
   file: files/card_numbers.stet
@@ -476,3 +506,21 @@ A card number's letter goes by a later purchase that's higher in the file
   right: (row.day, row.second)
   wrong: row.day
   tests: files/card_numbers.tests
+
+Undo's time runs between late frames
+  file: desk/undo.stet
+  right: shortest_freeze = 50ms
+  wrong: shortest_freeze = 50m
+  tests: page_tests/undoing.tests
+
+Undo goes while it has the focus
+  file: desk/undo.stet
+  right: .toast:hover, .toast:focus-within
+  wrong: .toast:hover
+  tests: page_tests/undoing.tests
+
+Undo is timed by its toast
+  file: desk/undo.stet
+  right: duration: 0s
+  wrong: duration: 11s
+  tests: page_tests/undoing.tests
