@@ -6,6 +6,7 @@ import sys
 import tempfile
 import time
 from datetime import datetime, timedelta
+from itertools import islice
 from pathlib import Path
 
 sys.dont_write_bytecode = True
@@ -62,6 +63,14 @@ def check(tab, folder):
     names = {row.split(",")[0] for row in download(tab, folder)[1:]}
     assert len(names) == 100_000
     assert all(re.fullmatch(r"\*{4}1234( \([A-Z]+\))?", name) for name in names)
+    assert "4111" not in tab.value("document.documentElement.outerHTML")
+
+    # Each number is written four ways, beside one hidden name with another ending.
+    ways = ["'4111{:08}1234", '"=""4111{:08}1234"""', "4111{:08}1234.0", "4111–{:08}–1234"]
+    respelled = [row for way in ways for row in islice(rows_of(25_000, 86_400, 5, "fraud", way), 25_000)]
+    respelled[0] = "****9999," + respelled[0].split(",", 1)[1]
+    load(tab, folder, "respelled.csv", [HEADER, *respelled], 30)
+    assert tab.texts(".file small")[0] == "100,000 purchases on 25,001 cards"
     assert "4111" not in tab.value("document.documentElement.outerHTML")
 
     # All 1,000 of a card's purchases are in every window. The first 119 come to $595, and
