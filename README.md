@@ -122,7 +122,7 @@ These are **proved** for any rules and purchases.
 | A purchase is declined exactly when a decline rule fires, and approved exactly when no rule does. | `decide` in engine/rule.stet |
 | A replay gives each purchase that decision, from the card's earlier purchases. The answers that it keeps to save time change no decision. | `replay` in engine/replay.stet, engine/track.stet |
 | **Each row that's read from a file becomes exactly one purchase,** on the one card that has its name. The rows are refused exactly when there are none, they span more than 92 days, or a card has more than 1,000. The days run from the earliest date to the latest. Reading the rows from the text is only tested, and so is that a purchase has its row's time, amount, shop, category and label. | files/batch.stet |
-| **No row that's read from a file still has a card number for its card.** A number's name begins with `****` and its last four digits, and has no other digit. No two cards become one, no card becomes two, and nothing else in a row changes, so a file with no card numbers keeps its rows. | files/card_numbers.stet, `read_rows` in files/sheet.stet |
+| **No row that's read from a file still has a card number for its card.** A number's name begins with `****` and its last four digits, and has no other digit. Two rows get one name exactly when their cards are written alike, or are numbers with the same digits. Nothing else in a row changes, so a file with no card numbers keeps its rows. The rows are refused here exactly when a card that keeps its name begins with `****` and a number's last four digits. | files/card_numbers.stet, `read_rows` in files/sheet.stet |
 | A card's purchases in one second keep the file's order. It's proved that sorting them by time keeps their order, and only tested that they're in the file's order before that. | `Card.new` in scoring/card.stet |
 | No name in a download starts with `=`, `@`, `+` or `-`. It's proved that the `'` mark sees to that, and comes off to give the name back. That a download marks every name is only tested. | files/formulas.stet |
 | The thefts listed for one rule alone are exactly those that it caught and no other did. | scoring/credit.stet |
@@ -130,7 +130,7 @@ These are **proved** for any rules and purchases.
 | Each day has just its own reviews, fraud and honest, and the days add up to the month's. Each theft and each declined customer is in just one story's group. | scoring/breakdown.stet |
 | A decline rule answers for the fraud and the good customers that it fired on, and a review rule for those of its purchases that weren't declined. No rule has more thefts caught, losses prevented, customers declined or reviews than the month has. | `Credit.of` and `no_rule_outdoes_the_total` in scoring/credit.stet |
 | **No day has more reviews checked than the team's capacity,** or leaves one unchecked while there's room. Those that are checked are that day's first, in the order given above, and each purchase that was sent to review has one place in it. The checked and the unchecked add up to the month's reviews, and so does their fraud. | `queue_of` and `Workload.of` in scoring/queue.stet |
-| **Whether a review is checked never depends on a true label, or on a later second.** If two months list the same cards in the same order, and have the same purchases up to some second, the same reviews are checked until then. Adding a card isn't covered, and can break this in the one case that's given below. | `checks_are_blind` in scoring/queue.stet |
+| **Whether a review is checked never depends on a true label, or on a later second.** If two months list the same cards in the same order, and have the same purchases up to some second, the same reviews are checked until then. That a later row in a file changes no earlier check, when it adds a card, is only tested. | `checks_are_blind` in scoring/queue.stet |
 | **Only a checked review costs or recovers anything.** The net benefit is the losses prevented, plus your share of the fraud in checked reviews rounded down to a cent, less your price for each declined customer and each checked review. It's never more than the fraud that was declined or reviewed. | scoring/balance.stet |
 | Doing worse never pays. Other things being equal, the net benefit never rises when less fraud is declined or checked, when fraud is checked in place of being declined, or when more customers are declined or more reviews checked. | `doing_worse_never_pays` in scoring/balance.stet |
 | Saving, switching, deleting or restoring a rule changes no other rule, and no two share an id. | desk/rulebook.stet |
@@ -140,7 +140,7 @@ These are **proved** for any rules and purchases.
 - They're about calls that return. It isn't proved that the code never panics.
 - They take the tables as given: each period's length, each sample shop's place and trade, and which stories are fraud.
 - They compare names letter by letter, as `sort_name` gives them. That it takes off capitals and accents is only tested. A letter such as Ø, which isn't a plain one with an accent, goes after Z.
-- They take the cards' names as given, and names break ties between reviews. A later card number never changes an earlier one's letter, which is only tested. But a later card that's already written as `****1234` keeps that name. An earlier card may then get another letter, which can change which of two tied reviews is checked.
+- They take the cards' names as given, and names break ties between reviews. That a later row never changes an earlier card's name is only tested, in files/download.tests.
 - Each is about one step. That the steps are joined up rightly is only tested: that the page replays your rules and cards, and that the net benefit is worked out from that replay's totals and reviews. So is all that the page draws, stores and downloads.
 
 These are **checked as it runs**: that a card's purchases are in order of time, that a review falls within the days that are replayed, and that thresholds and estimates are in range, whether they're typed or read from storage.
@@ -151,7 +151,7 @@ These are **only tested**:
 
 - **That a file is replayed whole or not at all,** and that a refused one changes no result. So are the form of each cell, the limit of 100,000, and the words and line numbers of a refusal.
 - **That loading a download gives the same decisions and net benefit,** for drawn rules, cards and names and for two sample months. files/download.tests also compares a download's order and decisions with a plain version.
-- **That the page, its search, its refusals and a download show no hidden digit,** in page_tests/hidden_numbers.tests. So is which card gets which letter, and that other hidden digits give the same download.
+- **That the page, its search, its refusals and a download show no hidden digit,** in page_tests/hidden_numbers.tests. So is which card gets which letter, that other hidden digits give the same download, and that a rounded number is refused.
 - That the page fits from 360 px up with a file's long names, billions of dollars, 92 days and 1,000 purchases on a card. test/largest_files.py times the largest files in the built page, and sees that nothing is sent.
 - **That Undo is offered for 10 seconds in which it can be pressed.** test/undo_time.py measures that in the built page, among freezes of drawn lengths.
 - That no decision in a whole month depends on the order of the rules. That's in scoring/case.tests, which also compares whole backtests of drawn and ready-made rules with a plain version.
