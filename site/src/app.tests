@@ -1,7 +1,9 @@
 // These tests open the page on its full month. Those in page_tests/ use one of five cards.
-import test_tabs { css, open_tab, wait }
+import test_tabs { BrowserTab, css, open_blank_tab, open_tab, role, wait }
 import ./engine/purchase { Purchase }
 import ./month/month { make_month }
+import ./page_tests/file_page { net }
+import ./page_tests/sample_page { figures, rule_names }
 
 with test_tabs
 
@@ -60,6 +62,65 @@ test "the next month is another one" {
   tab = open_tab("/")
   tab.click("Next month")
   expect first != second and tab.is_visible("{second.with_commas()} made-up purchases")
+}
+
+test "months 2 and 3 have their own figures" {
+  tab = open_tab("/")
+  for (purchases, caught, declined, benefit) in [
+    ("14,776", 37, "43", "$9,101.84"), ("14,661", 38, "39", "$13,678.53"),
+  ] {
+    tab.click("Next month")
+    expect tab.is_visible("{purchases} made-up purchases")
+    expect tab.is_visible("{caught} of 50 thefts caught")
+    expect figures(tab)[1] == declined and net(tab) == benefit
+  }
+}
+
+fn offered_rules(tab: BrowserTab) -> List<Text> {
+  tab.click("Add a rule")
+  offered = tab.texts(role(:menuitem))
+  tab.press("escape")
+  offered
+}
+
+test "the menu offers each ready-made rule that she doesn't have" {
+  set_time_limit(120s)
+  ideas: List<Text> = [
+    "Impossible travel",
+    "Gift card habit",
+    "Back after a decline",
+    "Big order at a new shop",
+  ]
+  tab = open_tab("/")
+  expect offered_rules(tab) == ["Start from scratch"] + ideas
+  for idea in ideas {
+    for control in ["Add a rule", idea, "Save rule"] { tab.click(control) }
+  }
+
+  expect tab.is_visible("48 of 50 thefts caught")
+  expect figures(tab)[1] == "48" and net(tab) == "$23,578.77"
+  expect offered_rules(tab) == ["Start from scratch"]
+
+  tab.click("Delete Spending spree")
+  expect offered_rules(tab) == ["Start from scratch", "Spending spree"]
+}
+
+test "rules and estimates that an earlier version saved still open" {
+  tab = open_blank_tab()
+  tab.store(
+    :local,
+    "rulebook",
+    `{"rules":[{"id":7,"name":"Probe","clauses":[{"measure":"shops","window":{"period":"minutes_10","scope":"online","under":10},"comparison":"at_least","threshold":3,"memory":"hours_6"},{"measure":"amount","threshold":150}],"action":"decline","is_on":true}],"next_id":8}`,
+  )
+  tab.store(
+    :local,
+    "estimates",
+    `{"customer_dollars":100,"review_dollars":5,"recovered_percent":50,"reviews_a_day":2}`,
+  )
+  tab.visit("/")
+  expect tab.count(css(".unreadable")) == 0 and rule_names(tab) == ["Probe"]
+  expect tab.is_visible("15 of 50 thefts caught") and figures(tab)[1] == "7"
+  expect tab.texts(css(".ledger .amount"))[0] == "$16,977.21" and net(tab) == "$16,277.21"
 }
 
 test "following the tip spares honest customers and loses nothing" {

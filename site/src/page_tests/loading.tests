@@ -8,7 +8,7 @@ import ../files/samples {
   file_of, small_file, small_file_from_a_spreadsheet, small_file_with, small_lines,
 }
 import ../month/source { Months }
-import ./file_page { load, net, refusal, summary }
+import ./file_page { download, load, net, refusal, summary }
 import ./sample_page {
   SampleMonths, figures, limit_rule, open_sample, set_capacity, set_field, table_rows,
 }
@@ -103,6 +103,48 @@ test "a refused file says why, and changes no result" {
   }
 }
 
+fn honest_row(card: Str, time: Str = "2026-03-07 14:00:00") -> Text {
+  "{card},{time},5,Volt,US,other,honest"
+}
+
+test "a file with several faults is refused for one at a time, in a fixed order" {
+  set_time_limit(120s)
+  rows = List.filled(1_001, honest_row("K1")) + [
+    honest_row("K2", time: "2026-06-07 14:00:00"),
+    honest_row("4111111111111234"),
+    honest_row("****1234"),
+    honest_row(""),
+  ]
+  tab = open_tab("/")
+  load(tab, file_of(rows))
+  expect refusal(tab) == ["mine.csv wasn't loaded. It has 1 bad row.", "Line 1006: card is empty."]
+
+  for (row_count, why) in [
+    (
+      1_004,
+      "It has a full card number that would be called “****1234”, and a card whose name already begins that way. Nobody can tell whether they're the same card.",
+    ),
+    (1_002, "It has 93 days, from its earliest date to its latest, and a file may have 92."),
+    (1_001, "It has 1,001 purchases on the card “K1”, and a card may have 1,000."),
+  ] {
+    load(tab, file_of(rows[..row_count]))
+    expect refusal(tab) == ["mine.csv wasn't loaded. {why}"]
+  }
+}
+
+test "each of a row's faults is given, in the order of the columns" {
+  tab = open_tab("/")
+  load(tab, file_of([
+    "4E+15,2026-03-07 14:00:00,5,,US,other,maybe",
+    ",2026-03-07 14:00:00,5,,US,other,honest",
+  ]))
+  expect refusal(tab) == [
+    "mine.csv wasn't loaded. It has 2 bad rows.",
+    "Line 2: card is a number that a spreadsheet has rounded, so export that column as text; shop is empty; label isn't fraud or honest.",
+    "Line 3: card is empty; shop is empty.",
+  ]
+}
+
 test "a refusal stays until it's dismissed or she moves on" {
   tab = open_small_file()
   load(tab, "")
@@ -130,6 +172,31 @@ test "each of 92 days has its bar and the team's capacity" {
   starting = open_tab("/", browser: "another")
   load(starting, longest)
   expect starting.count(css(".day")) == 92 and net(starting) == "$385.00"
+}
+
+test "a file can run over New Year, and each day has its own capacity" {
+  set_time_limit(120s)
+  tab = open_sample([Rule { ..limit_rule(50, :review), name: "Watch" }])
+  set_capacity(tab, 1)
+  load(tab, file_of([
+    "5500000000001234,2025-12-31 23:59:59,80,Volt,US,other,honest",
+    "4111111111111234,2025-12-31 23:59:59,80,Volt,US,other,fraud",
+    "4111 1111 1111 1234,2026-01-01 00:00:00,200.01,Aurum,FR,luxury,fraud",
+  ]))
+  expect summary(tab)[1..] == ["3 purchases on 2 cards", "Dec 31, 2025 to Jan 1, 2026 (2 days)"]
+  expect tab.is_visible("1 review went unchecked in this file, holding $80.00 of fraud.")
+  expect net(tab) == "$20.00"
+
+  tab.click("Rule by rule")
+  expect tab.texts(css(".catch")) == ["****1234 (B) $280"]
+  expect tab.is_visible(
+    "A rule's worth is how far the net benefit falls when the file is replayed without it."
+  )
+  expect download(tab).lines()[1..] == [
+    "****1234,2025-12-31 23:59:59,80.00,Volt,US,other,honest,review_checked,Watch",
+    "****1234 (B),2025-12-31 23:59:59,80.00,Volt,US,other,fraud,review_unchecked,Watch",
+    "****1234 (B),2026-01-01 00:00:00,200.01,Aurum,FR,luxury,fraud,review_checked,Watch",
+  ]
 }
 
 test "going back returns to the month that she left, and a reload to month 1" {
