@@ -109,6 +109,6 @@ fn labeled(row: Row, first_day: DayNumber) -> Labeled {
   at = (row.day - first_day) * 86_400 + row.second
   Labeled {
     purchase: Purchase { at, cents: row.cents, shop: row.shop, category: row.category },
-    story: if row.is_fraud { :fraud } else { :honest },
+    truth: if row.is_fraud { :fraud } else { :honest },
   }
 }

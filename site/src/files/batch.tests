@@ -9,7 +9,7 @@ test "the small file has three cards, each in order of time, over five days" {
   expect cards.map(card => (card.holder, card.history.size)) == [("K1", 4), ("K2", 4), ("K3", 1)]
   expect cards[0].purchases().map(it => (it.at, it.cents))
     == [(86_100, 100), (86_280, 250), (86_700, 300), (87_600, 40_000)]
-  expect cards.map(card => card.history[0].story.is_fraud) == [true, false, true]
+  expect cards.map(card => card.history[0].truth.is_fraud()) == [true, false, true]
 }
 
 test "rows in one second keep the file's order, and identical ones are separate purchases" {

@@ -58,7 +58,7 @@ fn purchase_cells(holder: Str, line: Line, calendar: Calendar) -> List<Text> {
     :shop => marked(purchase.shop.name)
     :place => place_cell(purchase.shop.place)
     :category => "{purchase.category.name}"
-    :label => if line.story.is_fraud { "fraud" } else { "honest" }
+    :label => if line.truth.is_fraud() { "fraud" } else { "honest" }
   })
 }
 

@@ -24,7 +24,7 @@ pub fn Diary.wait(edit self, least: Int, most: Int) { @now += @rng.between(least
 // The price is between two amounts in dollars, and is more often near the lower.
 pub fn Diary.buy(edit self, shop: SampleShop, least: Int, most: Int) {
   cents = min(@rng.between(least * 100, most * 100), @rng.between(least * 100, most * 100))
-  @history.push(Labeled { purchase: shop.sell(@now, cents), story: @story })
+  @history.push(Labeled { purchase: shop.sell(@now, cents), truth: :told(@story) })
 }
 
 pub fn Diary.buy_any(edit self, trade: Trade, place: Place, least: Int, most: Int) {

@@ -3,11 +3,11 @@ import ./calendar { day_of }
 test "a month has 600 cardholders, 50 thefts and every story, all within its 30 days" {
   cards = make_month(each(1..=6))
   expect Set.of(cards.map(card => card.holder)).size == 600 and cards.size == 600
-  expect cards.count(card => card.history.any(it => it.story.is_fraud)) == 50
+  expect cards.count(card => card.history.any(it => it.truth.is_fraud())) == 50
 
   all = cards.flat_map(card => card.history)
-  expect Set.of(all.map(it => it.story)).size == Story.all.count(story => story.is_told())
-  expect all.all(it => it.story.is_told())
+  expect Set.of(all.map(it => it.truth)).size == Story.all.size
+  expect all.all(it => it.truth is :told(_))
   expect all.all(it => day_of(it.purchase.at) < 30)
 }
 
@@ -16,9 +16,7 @@ test "a number always gives the same month, and the next gives another" {
   expect make_month(1) != make_month(2)
 }
 
-type ToldStory = Story where it.is_told()
-
-test "no story runs past the end of the month" (seed: u32, story: ToldStory) {
+test "no story runs past the end of the month" (seed: u32, story: Story) {
   var diary = Diary { rng: random.new(seed) }
   tell(edit diary, story)
   expect not diary.history.is_empty() and diary.history.all(it => day_of(it.purchase.at) < 30)

@@ -21,7 +21,6 @@ pub fn tell(edit diary: Diary, story: Story) {
     :splurge => diary.buy(diary.pick(SampleShop.all.filter(is_near_luxury)), 250, 1_500)
     :slow_drip => slow_drip(edit diary)
     :presents => presents(edit diary)
-    :fraud | :honest => panic("a file's labels have no story to tell")
   }
 }
 

@@ -139,7 +139,7 @@ CardTesting is Months {
       buy(0, 1, :tip_jar), buy(4, 2, :tune_box), buy(10, 9, :pixel_arcade),
       buy(70, 150, :volt), buy(71, 800, :volt),
     ]
-    [Card("Ann", purchases.map(purchase => Labeled { purchase, story: :card_testing }))]
+    [Card("Ann", purchases.map(purchase => Labeled { purchase, truth: :told(:card_testing) }))]
   }
 }
 

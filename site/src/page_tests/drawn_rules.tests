@@ -35,8 +35,9 @@ fn worth(rules: [Rule], position: Size, estimates: Estimates = Estimates {}) -> 
 }
 
 fn theft_on(card: Card) -> Text {
-  fraud = card.history.filter(it => it.story.is_fraud)
-  "{card.holder} {fraud[0].story.label}, {dollars(fraud.sum(it => it.purchase.cents))}"
+  fraud = card.history.filter(it => it.truth.is_fraud())
+  :told(story) = fraud[0].truth else panic("a drawn purchase has a story")
+  "{card.holder} {story.label}, {dollars(fraud.sum(it => it.purchase.cents))}"
 }
 
 test "the overview has a plain version's figures, for drawn rules" {

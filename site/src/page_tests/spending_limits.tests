@@ -19,7 +19,7 @@ OneCard is Months {
   fn cards(self, number: Int) -> List<Card> {
     var history = List<Labeled>()
     for minute, (cents, shop) in @purchases {
-      history.push(Labeled { purchase: shop.sell(minute * 60, cents), story: :takeover })
+      history.push(Labeled { purchase: shop.sell(minute * 60, cents), truth: :told(:takeover) })
     }
 
     [Card("Ann", history)]

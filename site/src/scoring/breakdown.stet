@@ -1,46 +1,51 @@
-// The totals, split by story and by day.
+// The totals, split by what really happened and by day.
 import ../month/calendar { DayCount, day_of }
-import ./card { Story }
+import ./card { Story, Truth }
 import ./case { Case, Line }
 import ./totals { Totals }
 
-pub fn theft_story(case: Case) -> Story? {
+// What the thief was doing.
+pub fn theft_truth(case: Case) -> Truth? {
   claim (result is not none) == case.is_theft()
-  claim if result is some(story) { story.is_fraud and case.lines.any(it => it.story == story) }
+  claim if result is some(truth) { truth.is_fraud() and case.lines.any(it => it.truth == truth) }
 
-  case.lines.first_where(line => line.story.is_fraud)?.story
+  case.lines.first_where(line => line.truth.is_fraud())?.truth
 }
 
 // What the owner was doing when first turned away.
-pub fn declined_story(case: Case) -> Story? {
+pub fn declined_truth(case: Case) -> Truth? {
   claim (result is not none) == case.is_wrongly_declined()
-  claim if result is some(story) {
-    not story.is_fraud
-      and case.lines.any(it => it.story == story and it.attempt.outcome == :declined)
+  claim if result is some(truth) {
+    not truth.is_fraud()
+      and case.lines.any(it => it.truth == truth and it.attempt.outcome == :declined)
   }
 
-  case.lines.first_where(line => line.is_wrongly_declined())?.story
+  case.lines.first_where(line => line.is_wrongly_declined())?.truth
 }
 
 // `cards` are positions in the list of cases.
-pub data Group { key story: Story, cards: List<Size> }
+pub data Group { key truth: Truth, cards: List<Size> }
 
-// A case that has a story is in just one group, and no group is empty.
-pub fn group_by_story(cases: [Case], story_of: fn(Case) -> Story?) -> List<Group> {
-  claim result.all_distinct(group => group.story)
+const group_order: List<Truth> = Story.all.map(story => Truth.told(story)) + [:fraud, :honest]
+
+// A case that has a truth is in just one group, and no group is empty.
+pub fn group_by_truth(cases: [Case], truth_of: fn(Case) -> Truth?) -> List<Group> {
+  claim result.all_distinct(group => group.truth)
   claim every group in result {
     group.cards.size > 0
       and group.cards.all_distinct(card => card)
-      and every card in group.cards { card < cases.size and story_of(cases[card]) == group.story }
+      and every card in group.cards { card < cases.size and truth_of(cases[card]) == group.truth }
   }
 
   claim every card, case in cases {
-    story_of(case) is none or any group in result { group.cards.has(card) }
+    truth_of(case) is none or any group in result { group.cards.has(card) }
   }
 
-  var groups = Story.all.map(story => Group { story, cards: [] })
+  var groups = group_order.map(truth => Group { truth, cards: [] })
   for card, case in cases {
-    if story_of(case) is some(story) { groups[Int(story)].cards.push(card) }
+    if truth_of(case) is some(truth) {
+      groups[group_order.find(truth) else panic("each truth has a group")].cards.push(card)
+    }
   }
 
   groups.filter(group => not group.cards.is_empty())
@@ -56,7 +61,7 @@ spec fn reviews_in(lines: [Line]) -> Int { lines.count(it => it.attempt.outcome 
 spec fn reviews_on(day: Int, is_fraud: Bool, lines: [Line]) -> Int {
   lines.count(
     it => it.attempt.outcome == :reviewed
-      and it.story.is_fraud == is_fraud
+      and it.truth.is_fraud() == is_fraud
       and day * 86_400 <= it.attempt.purchase.at < (day + 1) * 86_400
   )
 }
@@ -83,7 +88,7 @@ pub fn daily_reviews(cases: [Case], day_count: DayCount) -> List<DayLoad> {
 
       if line.attempt.outcome != :reviewed { continue }
       edit load = days[day_of(line.attempt.purchase.at)]
-      if line.story.is_fraud { load.fraud += 1 } else { load.honest += 1 }
+      if line.truth.is_fraud() { load.fraud += 1 } else { load.honest += 1 }
     }
   }
 

@@ -1,6 +1,7 @@
 // A card's purchases, each labeled with its true nature.
 import ../engine/purchase { Purchase }
 
+// What a thief or an owner is up to, in a sample month.
 pub table Story | label: Str         | is_fraud: Bool | blurb: Str {
   card_testing  | "Card testing"     | true           | "A thief tries the number with small charges, then spends big."
   stolen_wallet | "Stolen wallet"    | true           | "A thief hurries from shop to shop with the card in hand."
@@ -14,14 +15,24 @@ pub table Story | label: Str         | is_fraud: Bool | blurb: Str {
   splurge       | "Splurge"          | false          | "One large purchase, saved up for."
   shopping_day  | "Shopping day"     | false          | "An afternoon at the mall."
   presents      | "Presents"         | false          | "Gift cards for the family."
-  fraud         | "From your file"   | true           | "Your file labels it fraud."
-  honest        | "From your file"   | false          | "Your file labels it honest."
 }
 
-// A purchase from a file has only its label.
-pub fn Story.is_told(self) -> Bool { self is not :fraud | :honest }
+// What a purchase really was. A sample's is part of a story, and a file's has only its label.
+pub type Truth = told(Story) | fraud | honest
 
-pub data Labeled { purchase: Purchase, story: Story }
+pub fn Truth.is_fraud(self) -> Bool {
+  match self {
+    :told(story) => story.is_fraud
+    :fraud => true
+    :honest => false
+  }
+}
+
+pub fn Truth.story(self) -> Story? {
+  if self is :told(story) { story } else { none }
+}
+
+pub data Labeled { purchase: Purchase, truth: Truth }
 
 // The history is in order of time, so what a replay has already decided is really the past.
 pub data Card { holder: Text, history: List<Labeled> }

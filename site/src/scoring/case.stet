@@ -3,12 +3,12 @@ import ../engine/purchase { Attempt, Outcome }
 import ../engine/replay { later_purchases_change_nothing, replay }
 import ../engine/rule { Rule, is_obeyed }
 import ./alphabet { sort_name }
-import ./card { Card, Story }
+import ./card { Card, Truth }
 
-pub data Line { attempt: Attempt, story: Story }
+pub data Line { attempt: Attempt, truth: Truth }
 
 pub fn Line.is_wrongly_declined(self) -> Bool {
-  not @story.is_fraud and @attempt.outcome == :declined
+  not @truth.is_fraud() and @attempt.outcome == :declined
 }
 
 pub data Case { holder: Text, sort_name: Text, lines: List<Line> }
@@ -22,14 +22,14 @@ pub fn Case.new(rules: [Rule], card: Card) -> Case {
   claim every i, line in result.lines {
     line.attempt == decided[i]
       and line.attempt.purchase == card.history[i].purchase
-      and line.story == card.history[i].story
+      and line.truth == card.history[i].truth
   }
 
   claim every line in result.lines { is_obeyed(rules, line.attempt) }
 
   attempts = replay(rules, card.purchases())
   var lines = List<Line>()
-  for i, attempt in take attempts { lines.push(Line { attempt, story: card.history[i].story }) }
+  for i, attempt in take attempts { lines.push(Line { attempt, truth: card.history[i].truth }) }
 
   Case { holder: card.holder, sort_name: sort_name(card.holder), lines }
 }
@@ -59,11 +59,11 @@ pub fn backtest(rules: [Rule], cards: [Card]) -> List<Case> {
 }
 
 // A theft is all the fraud on one card.
-pub fn Case.is_theft(self) -> Bool { @lines.any(line => line.story.is_fraud) }
+pub fn Case.is_theft(self) -> Bool { @lines.any(line => line.truth.is_fraud()) }
 
 // Stopping the owner's own purchase doesn't catch the thief.
 pub fn Case.is_caught(self) -> Bool {
-  @lines.any(line => line.story.is_fraud and line.attempt.outcome != :approved)
+  @lines.any(line => line.truth.is_fraud() and line.attempt.outcome != :approved)
 }
 
 pub fn Case.is_wrongly_declined(self) -> Bool { @lines.any(line => line.is_wrongly_declined()) }
@@ -73,7 +73,7 @@ pub fn Case.fraud_cents(self, outcome: Outcome) -> Int {
 }
 
 fn Line.fraud_cents(self, outcome: Outcome) -> Int {
-  if @story.is_fraud and @attempt.outcome == outcome { @attempt.purchase.cents } else { 0 }
+  if @truth.is_fraud() and @attempt.outcome == outcome { @attempt.purchase.cents } else { 0 }
 }
 
 // The purchase that best shows what happened to the thief, or else to the owner. That's the first
@@ -81,8 +81,8 @@ fn Line.fraud_cents(self, outcome: Outcome) -> Int {
 pub fn Case.turning_point(self, is_fraud: Bool) -> Size {
   positions: List<Size> = List.filled_by(@lines.size, i => i)
   positions.min_by(i => {
-    Line { attempt, story } = @lines[i]
+    Line { attempt, truth } = @lines[i]
     tie_break = if attempt.outcome == :approved { -attempt.purchase.cents } else { i }
-    (story.is_fraud != is_fraud, -Int(attempt.outcome), tie_break)
+    (truth.is_fraud() != is_fraud, -Int(attempt.outcome), tie_break)
   }) else 0
 }

@@ -5,12 +5,12 @@ import ./case { Case, backtest }
 import ./totals { Totals, fraud_that_was }
 
 pub fn is_caught_by(case: Case, rule: Size) -> Bool {
-  claim result == any line in case.lines { line.story.is_fraud and line.attempt.fired.has(rule) }
+  claim result == any line in case.lines { line.truth.is_fraud() and line.attempt.fired.has(rule) }
 
   // A rule gets no credit on a card that was never robbed, however often it fired there.
   claim if not case.is_theft() { not result }
 
-  case.lines.any(line => line.story.is_fraud and line.attempt.fired.has(rule))
+  case.lines.any(line => line.truth.is_fraud() and line.attempt.fired.has(rule))
 }
 
 // The positions of the cases that this rule caught, and no other did.
@@ -25,8 +25,9 @@ pub fn caught_only_by(cases: [Case], rule: Size) -> List<Size> {
 
   var cards = List<Size>()
   for card, case in cases {
-    is_shared =
-      case.lines.any(line => line.story.is_fraud and line.attempt.fired.any(other => other != rule))
+    is_shared = case.lines.any(
+      line => line.truth.is_fraud() and line.attempt.fired.any(other => other != rule)
+    )
     if is_caught_by(case, rule) and not is_shared { cards.push(card) }
   }
 
@@ -48,13 +49,13 @@ spec fn reviews_by(rule: Size, case: Case) -> Int {
 
 spec fn fraud_hit_by(rule: Size, case: Case) -> Int {
   case.lines
-    .filter(it => it.attempt.fired.has(rule) and it.story.is_fraud)
+    .filter(it => it.attempt.fired.has(rule) and it.truth.is_fraud())
     .sum(it => it.attempt.purchase.cents)
 }
 
 spec fn is_turned_away_by(rule: Size, case: Case) -> Bool {
   case.lines.any(
-    it => it.attempt.fired.has(rule) and not it.story.is_fraud and it.attempt.outcome == :declined
+    it => it.attempt.fired.has(rule) and not it.truth.is_fraud() and it.attempt.outcome == :declined
   )
 }
 
@@ -96,7 +97,7 @@ fn Credit.add(edit self, case: Case, position: Size, action: Action) {
     :review => @reviews += hits.count(line => line.attempt.outcome == :reviewed)
     :decline => {
       @prevented += hits
-        .filter(line => line.story.is_fraud)
+        .filter(line => line.truth.is_fraud())
         .sum(line => line.attempt.purchase.cents)
       @customers_declined += Int(hits.any(line => line.is_wrongly_declined()))
     }

@@ -59,12 +59,12 @@ pub fn draw_rules(seed: Int) -> List<Rule> {
 fn draw_card(edit rng: Rng, holder: Str, days: Int) -> Card {
   last_second = days * 86_400 - 1
   is_robbed = rng.chance(0.6)
-  stories = Story.all.filter(story => story.is_told() and (is_robbed or not story.is_fraud))
+  stories = Story.all.filter(story => is_robbed or not story.is_fraud)
   var history = List<Labeled>(), at = pick(edit rng, [0, 86_340, max(days - 9, 0) * 86_400])
   for _ in 0..rng.below(13) {
     (cents, shop) = (pick(edit rng, prices), pick(edit rng, shops))
     purchase = Purchase { at, cents, shop, category: pick(edit rng, Category.all) }
-    history.push(Labeled { purchase, story: pick(edit rng, stories) })
+    history.push(Labeled { purchase, truth: :told(pick(edit rng, stories)) })
     at = min(at + pick(edit rng, gaps), last_second)
   }
 

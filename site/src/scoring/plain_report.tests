@@ -21,7 +21,7 @@ pub fn rows_of(rules: [Rule], cards: [Card]) -> List<Row> {
         card: position,
         step,
         holder: card.holder,
-        is_fraud: labeled.story.is_fraud,
+        is_fraud: labeled.truth.is_fraud(),
         attempt,
       })
 

@@ -26,7 +26,7 @@ spec fn is_review_in(cases: [Case], review: Review) -> Bool {
 }
 
 spec fn fraud_in(cases: [Case], review: Review) -> Int {
-  if is_review_in(cases, review) and cases[review.card].lines[review.step].story.is_fraud {
+  if is_review_in(cases, review) and cases[review.card].lines[review.step].truth.is_fraud() {
     review.cents
   } else {
     0
@@ -68,7 +68,7 @@ fn reviews_in(cases: [Case]) -> List<Review> {
       invariant reviews.sum(it => fraud_in(cases, it))
         == cases[..card].sum(it => fraud_that_was(:reviewed, it))
           + case.lines[..step]
-            .filter(it => it.story.is_fraud and it.attempt.outcome == :reviewed)
+            .filter(it => it.truth.is_fraud() and it.attempt.outcome == :reviewed)
             .sum(it => it.attempt.purchase.cents)
 
       if line.attempt.outcome != :reviewed { continue }
@@ -156,7 +156,7 @@ pub fn queue_of(cases: [Case]) -> List<Turn> {
     }
 
     proof ahead_are_earlier(reviews, position)
-    is_fraud = cases[review.card].lines[review.step].story.is_fraud
+    is_fraud = cases[review.card].lines[review.step].truth.is_fraud()
     edit ahead = waiting[day_of(review.at)]
     queue.push(Turn { review, ahead, fraud_cents: if is_fraud { review.cents } else { 0 } })
     ahead += 1

@@ -10,7 +10,7 @@ const review_all = Rule { clauses: [Clause { measure: :amount, threshold: 1 }], 
 fn card_of(holder: Str, purchases: [(Int, Int)]) -> Card {
   Card(holder, purchases.map(((at, dollars)) => Labeled {
     purchase: SampleShop.crumb.sell(at, dollars * 100),
-    story: :everyday,
+    truth: :told(:everyday),
   }))
 }
 

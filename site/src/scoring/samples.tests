@@ -28,7 +28,7 @@ pub const rules: List<Rule> = [
 ]
 
 fn on_day(day: Int, minute: Int, dollars: Int, shop: SampleShop, story: Story) -> Labeled {
-  Labeled { purchase: buy((day - 1) * 24 * 60 + minute, dollars, shop), story }
+  Labeled { purchase: buy((day - 1) * 24 * 60 + minute, dollars, shop), truth: :told(story) }
 }
 
 pub fn cards() -> List<Card> {

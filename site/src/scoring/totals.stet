@@ -17,12 +17,12 @@ pub data Totals {
 pub fn Totals.fraud(self) -> Int { @prevented + @flagged + @missed }
 
 spec fn tried_by_thief(case: Case) -> Int {
-  case.lines.filter(it => it.story.is_fraud).sum(it => it.attempt.purchase.cents)
+  case.lines.filter(it => it.truth.is_fraud()).sum(it => it.attempt.purchase.cents)
 }
 
 pub spec fn fraud_that_was(outcome: Outcome, case: Case) -> Int {
   case.lines
-    .filter(it => it.story.is_fraud and it.attempt.outcome == outcome)
+    .filter(it => it.truth.is_fraud() and it.attempt.outcome == outcome)
     .sum(it => it.attempt.purchase.cents)
 }
 
@@ -31,13 +31,13 @@ pub fn Totals.of(cases: [Case]) -> Totals {
   claim result.prevented == cases.sum(case => fraud_that_was(:declined, case))
   claim result.flagged == cases.sum(case => fraud_that_was(:reviewed, case))
   claim result.missed == cases.sum(case => fraud_that_was(:approved, case))
-  claim result.thefts == cases.count(case => any it in case.lines { it.story.is_fraud })
+  claim result.thefts == cases.count(case => any it in case.lines { it.truth.is_fraud() })
   claim result.caught == cases.count(case => any it in case.lines {
-    it.story.is_fraud and it.attempt.outcome != :approved
+    it.truth.is_fraud() and it.attempt.outcome != :approved
   })
 
   claim result.customers_declined == cases.count(case => any it in case.lines {
-    not it.story.is_fraud and it.attempt.outcome == :declined
+    not it.truth.is_fraud() and it.attempt.outcome == :declined
   })
 
   // A purchase is reviewed once, whether it's fraud or not.

@@ -4,6 +4,7 @@ import widgets/dialog
 import ../desk/desk
 import ../desk/settings
 import ../month/calendar { day_of }
+import ../scoring/card { Truth }
 import ../scoring/case { Line }
 import ../scoring/queue { Turn }
 import ./earlier_attempts { EarlierAttempts }
@@ -88,7 +89,7 @@ view Timeline(lines: [Line], edit step: Size) {
       purchase = line.attempt.purchase
       summary = "{desk.calendar.moment_name(purchase.at)}: {exact_dollars(purchase.cents)} at {purchase.shop.name}"
       <button
-        class="plain {tone(line.story.is_fraud, line.attempt.outcome)}"
+        class="plain {tone(line.truth.is_fraud(), line.attempt.outcome)}"
         class.future={i > @step}
         id={if i == @step { "chosen-purchase" } else { none }}
         tabindex="-1"
@@ -111,10 +112,18 @@ view Timeline(lines: [Line], edit step: Size) {
   </ul>
 }
 
+fn explanation(truth: Truth) -> Str {
+  match truth {
+    :told(story) => story.blurb
+    :fraud => "Your file labels it fraud."
+    :honest => "Your file labels it honest."
+  }
+}
+
 view Verdict(line: Line) {
   purchase = line.attempt.purchase
 
-  <div class="verdict {tone(line.story.is_fraud, line.attempt.outcome)}">
+  <div class="verdict {tone(line.truth.is_fraud(), line.attempt.outcome)}">
     <p>
       <strong>
         "{line.attempt.outcome.label}: {exact_dollars(purchase.cents)} at {purchase.shop.name}"
@@ -123,9 +132,9 @@ view Verdict(line: Line) {
     </p>
     <p>
       <strong>
-        if line.story.is_fraud { "Really fraud" } else { "Really honest" }
+        if line.truth.is_fraud() { "Really fraud" } else { "Really honest" }
       </strong>
-      <small>{line.story.blurb}</small>
+      <small>{explanation(line.truth)}</small>
     </p>
   </div>
 }

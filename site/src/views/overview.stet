@@ -1,7 +1,7 @@
 // Both sides of the scale: a tile for each theft, and one for each good customer who was declined.
 import icons { Icon }
 import ../desk/desk
-import ../scoring/breakdown { Group, declined_story, group_by_story, theft_story }
+import ../scoring/breakdown { Group, declined_truth, group_by_truth, theft_truth }
 import ../scoring/totals { Totals }
 import ./card_list { CardList }
 import ./ledger { Ledger }
@@ -17,8 +17,10 @@ pub view Overview() {
   </div>
 }
 
+fn heading(group: Group) -> Str { group.truth.story()?.label else "From your file" }
+
 view Thefts() {
-  live groups = group_by_story(desk.cases, theft_story)
+  live groups = group_by_truth(desk.cases, theft_truth)
 
   totals = desk.totals
 
@@ -43,9 +45,7 @@ view TheftGroup(group: Group) {
   live totals = Totals.of(group.cards.map(card => desk.cases[card]))
 
   <div class="group">
-    <h3 data-tip={if group.story.is_told() { some(group.story.blurb) } else { none }}>
-      {group.story.label}
-    </h3>
+    <h3 data-tip={group.truth.story()?.blurb}>{heading(group)}</h3>
     <small>
       "{@totals.caught.with_commas()} of {@totals.thefts.with_commas()} caught, {dollars(@totals.missed)} missed"
     </small>
@@ -75,14 +75,14 @@ view MoneySplit(totals: Totals) {
 }
 
 view TurnedAway() {
-  live groups = group_by_story(desk.cases, declined_story).sorted_by(group => -group.cards.size)
+  live groups = group_by_truth(desk.cases, declined_truth).sorted_by(group => -group.cards.size)
 
   <section class="panel turned-away">
     <hgroup>
       <h2>
         "{desk.totals.customers_declined.with_noun("good customer", "good customers")} declined"
       </h2>
-      if @groups.any(group => group.story.is_told()) {
+      if @groups.any(group => group.truth is :told(_)) {
         <p>"Here's what they were really doing."</p>
       }
     </hgroup>
@@ -95,9 +95,9 @@ view TurnedAway() {
 
 view CustomerGroup(group: Group) {
   <div class="group">
-    <h3>{group.story.label}</h3>
+    <h3>{heading(group)}</h3>
     <small>{group.cards.size.with_noun("person", "people")}</small>
-    if group.story.is_told() { <p>{group.story.blurb}</p> }
+    if group.truth is :told(story) { <p>{story.blurb}</p> }
     <div class="tiles">
       <CardList cards={group.cards}>
         view item(card) {

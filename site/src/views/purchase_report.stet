@@ -40,7 +40,7 @@ fn notable_rows(cases: [Case], calendar: Calendar) -> List<Row> {
   var rows = List<Row>()
   for card, case in cases {
     for step, line in case.lines {
-      if not line.story.is_fraud and line.attempt.outcome == :approved { continue }
+      if not line.truth.is_fraud() and line.attempt.outcome == :approved { continue }
       purchase = line.attempt.purchase
       rows.push(Row {
         card,
@@ -51,8 +51,8 @@ fn notable_rows(cases: [Case], calendar: Calendar) -> List<Row> {
         shop: purchase.shop.name,
         amount: Usd.units(purchase.cents),
         amount_text: exact_dollars(purchase.cents),
-        truth: if line.story.is_fraud { "Fraud" } else { "Honest" },
-        story: if line.story.is_told() { line.story.label } else { "" },
+        truth: if line.truth.is_fraud() { "Fraud" } else { "Honest" },
+        story: line.truth.story()?.label else "",
         outcome: line.attempt.outcome.label,
       })
     }
@@ -89,7 +89,7 @@ view Cell(row: Row, field: Str) {
     </span>
     "truth" => <span>"{row.truth} "<small class="muted">{row.story}</small></span>
     else => <span class="decision">
-      <span class="badge {tone(line.story.is_fraud, line.attempt.outcome)}">{row.outcome}</span>
+      <span class="badge {tone(line.truth.is_fraud(), line.attempt.outcome)}">{row.outcome}</span>
       for position in line.attempt.fired {
         <RuleTag position={position} data-tip={desk.rules[position].name}/>
       }

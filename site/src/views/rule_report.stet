@@ -5,7 +5,7 @@ import ../desk/desk
 import ../desk/settings
 import ../desk/trials { trials }
 import ../scoring/balance { Score }
-import ../scoring/breakdown { theft_story }
+import ../scoring/breakdown { theft_truth }
 import ../scoring/totals { Totals }
 import ./card_list { CardList }
 import ./numbers { dollars }
@@ -123,12 +123,15 @@ view SoleCatches(position: Size) {
       <CardList cards={credit.caught_alone}>
         view item(card) {
           case = desk.cases[card]
-          story = theft_story(case) else return
           fraud = dollars(Totals.of([case]).fraud())
           <button class="catch" on.click={desk.open_card(card)}>
             {case.holder}
             <small>
-              if story.is_told() { "{story.label}, {fraud}" } else { {fraud} }
+              if theft_truth(case) is some(:told(story)) {
+                "{story.label}, {fraud}"
+              } else {
+                {fraud}
+              }
             </small>
           </button>
         }
