@@ -29,7 +29,7 @@ The editor shows the change in losses as the net
 
 A rule's worth is left over from another month
   file: desk/trials.stet
-  right: restart on rule_sets, desk.cards
+  right: restart on rule_sets, purchases.cards
   wrong: restart on rule_sets
   tests: page_tests/rule_report.tests
 
@@ -375,7 +375,7 @@ Capitals go first in a day's reviews
 
 A file's reviews are averaged over 30 days
   file: views/scoreboard.stet
-  right: desk.calendar.days
+  right: purchases.calendar.days
   wrong: 30
   tests: page_tests/loading.tests
 
@@ -423,8 +423,8 @@ A download ignores the team's capacity
 
 A refused file takes the loaded one away
   file: desk/loading.stet
-  right: @refused = (name, refusal)
-  wrong: @refused = (name, refusal); desk.close_file()
+  right: @refused = RefusedFile { name, refusal }
+  wrong: @refused = RefusedFile { name, refusal }; purchases.close_file()
   tests: page_tests/loading.tests
 
 A file's 92 days have a date on every fifth

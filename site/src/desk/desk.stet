@@ -1,16 +1,14 @@
-// What's on the analyst's desk: her rules, the purchases that they're tried on, and the results.
+// What's on the analyst's desk: her rules, and the results.
 import calls { Edit }
 import form_state
 import storage
 import unicode
 import ../engine/rule { Rule }
-import ../files/batch { Batch }
-import ../month/calendar { june }
-import ../month/source { Months }
 import ../scoring/balance { Score }
 import ../scoring/case { backtest }
 import ../scoring/credit { Credit }
 import ./ideas { starting_rules }
+import ./purchases
 import ./rulebook { Rulebook }
 import ./undo { offer_undo }
 
@@ -29,17 +27,7 @@ pub live rules = if @draft is some(draft) {
 pub live draft_position =
   @draft.map(draft => @book.value.position(draft.id) else @book.value.rules.size)
 
-pub var month = 1
-
-// Her own file takes the month's place while it's here, and it's kept nowhere else.
-var file: (Text, Batch)? = none
-
-pub live file_name = @file.map(((name, _)) => name)
-pub live is_file = @file is not none
-pub live source_noun = if @is_file { "file" } else { "month" }
-pub live cards = if @file is some((_, batch)) { batch.cards } else { Months.cards(@month) }
-pub live calendar = if @file is some((_, batch)) { batch.calendar } else { june }
-pub live cases = backtest(@rules, @cards)
+pub live cases = backtest(@rules, purchases.cards)
 pub live score = Score.of(@cases)
 pub live totals = @score.totals
 pub live credits = List.filled_by(@rules.size, i => Credit.of(@cases, i, @rules[i]))
@@ -48,20 +36,10 @@ live is_editing = @draft is not none
 
 // While a rule is being edited, this is the score without the edit.
 pub live saved_score: Score? = if @is_editing {
-  Score.of(backtest(@book.value.rules, @cards))
+  Score.of(backtest(@book.value.rules, purchases.cards))
 } else {
   none
 }
-
-pub fn show_month(number: Int) { @month = number }
-
-pub fn show_file(name: Str, take batch: Batch) {
-  // She may have opened a card while the file was being read.
-  @opened = none
-  @file = (name, batch)
-}
-
-pub fn close_file() { @file = none }
 
 pub fn rules_with(rule: Rule) -> List<Rule> { @book.value.rules_with(rule) }
 

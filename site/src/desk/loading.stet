@@ -3,9 +3,12 @@ import ../files/batch { Batch }
 import ../files/refusal { Refusal }
 import ../files/sheet { read_rows }
 import ./desk
+import ./purchases
 
-// The latest file's name and fault, if it was refused.
-pub var refused: (Text, Refusal)? = none
+pub data RefusedFile { name: Text, refusal: Refusal }
+
+// The latest file, if it was refused.
+pub var refused: RefusedFile? = none
 
 pub action load(file: File) {
   restart if running
@@ -13,11 +16,13 @@ pub action load(file: File) {
   @refused = none
   name = Files.name(file)
   batch = await read(file) catch refusal {
-    @refused = (name, refusal)
+    @refused = RefusedFile { name, refusal }
     return
   }
 
-  desk.show_file(name, batch)
+  // She may have opened a card while the file was being read.
+  desk.close_card()
+  purchases.show_file(purchases.LoadedFile { name, batch })
 }
 
 fn read(file: File) -> Batch {
@@ -30,5 +35,5 @@ pub fn dismiss_refusal() { @refused = none }
 pub fn back_to_samples() {
   load.stop()
   @refused = none
-  desk.close_file()
+  purchases.close_file()
 }

@@ -2,6 +2,7 @@
 import icons { Icon }
 import widgets/dialog
 import ../desk/desk
+import ../desk/purchases
 import ../desk/settings
 import ../month/calendar { day_of }
 import ../scoring/card { Truth }
@@ -87,7 +88,7 @@ view Timeline(lines: [Line], edit step: Size) {
   <div class="timeline">
     for i, line in lines key i {
       purchase = line.attempt.purchase
-      summary = "{desk.calendar.moment_name(purchase.at)}: {exact_dollars(purchase.cents)} at {purchase.shop.name}"
+      summary = "{purchases.calendar.moment_name(purchase.at)}: {exact_dollars(purchase.cents)} at {purchase.shop.name}"
       <button
         class="plain {tone(line.truth.is_fraud(), line.attempt.outcome)}"
         class.future={i > @step}
@@ -128,7 +129,7 @@ view Verdict(line: Line) {
       <strong>
         "{line.attempt.outcome.label}: {exact_dollars(purchase.cents)} at {purchase.shop.name}"
       </strong>
-      <small>"{desk.calendar.moment_name(purchase.at)} · {purchase.shop.place.label()}"</small>
+      <small>"{purchases.calendar.moment_name(purchase.at)} · {purchase.shop.place.label()}"</small>
     </p>
     <p>
       <strong>
@@ -146,6 +147,6 @@ view Unchecked(turn: Turn) {
 
   <p class="alert warning unchecked">
     "This review went unchecked. It was number {(turn.ahead + 1).with_commas()} on "
-    "{desk.calendar.day_name(day_of(turn.review.at))}, and your team can check {capacity.with_commas()} a day."
+    "{purchases.calendar.day_name(day_of(turn.review.at))}, and your team can check {capacity.with_commas()} a day."
   </p>
 }

@@ -1,10 +1,10 @@
 import icons { Icon }
 import uploads
-import ../desk/desk
 import ../desk/downloading { download_decisions }
 import ../desk/loading
+import ../desk/purchases
 
-live purchases = desk.cards.sum(card => card.history.size)
+live purchase_count = purchases.cards.sum(card => card.history.size)
 
 pub view Masthead() {
   <header class="masthead">
@@ -13,7 +13,7 @@ pub view Masthead() {
       <h1>"Card Fraud Rule Backtester"</h1>
       <p>"Stop the thieves without turning honest customers away."</p>
     </hgroup>
-    if desk.file_name is some(name) { <FileSummary name={name}/> } else { <MonthPicker/> }
+    if purchases.file is some(file) { <FileSummary name={file.name}/> } else { <MonthPicker/> }
     <FileButtons/>
   </header>
 }
@@ -23,20 +23,20 @@ view MonthPicker() {
     <button
       class="icon"
       aria-label="Previous month"
-      disabled={desk.month == 1}
-      on.click={desk.show_month(desk.month - 1)}
+      disabled={purchases.month == 1}
+      on.click={purchases.show_month(purchases.month - 1)}
     >
       <Icon name={icons.chevron_left}/>
     </button>
     <p role="status">
-      <strong>"Sample month {desk.month}"</strong>
-      <small>"{@purchases.with_commas()} made-up purchases"</small>
+      <strong>"Sample month {purchases.month}"</strong>
+      <small>"{@purchase_count.with_commas()} made-up purchases"</small>
     </p>
     <button
       class="icon"
       aria-label="Next month"
       data-tip="See if your rules hold up on purchases that you didn't tune them on"
-      on.click={desk.show_month(desk.month + 1)}
+      on.click={purchases.show_month(purchases.month + 1)}
     >
       <Icon name={icons.chevron_right}/>
     </button>
@@ -46,8 +46,8 @@ view MonthPicker() {
 view FileSummary(name: Str) {
   <p class="file" role="status">
     <strong>{name}</strong>
-    <small>"{@purchases.with_noun("purchase")} on {desk.cards.size.with_noun("card")}"</small>
-    <small>"{desk.calendar.dates()} ({desk.calendar.days.with_noun("day")})"</small>
+    <small>"{@purchase_count.with_noun("purchase")} on {purchases.cards.size.with_noun("card")}"</small>
+    <small>"{purchases.calendar.dates()} ({purchases.calendar.days.with_noun("day")})"</small>
   </p>
 }
 
@@ -58,7 +58,7 @@ view FileButtons() {
   }
 
   <div class="file-buttons">
-    if desk.is_file {
+    if purchases.file is not none {
       <button on.click={go_back()}><Icon name={icons.undo_2}/>"Back to the samples"</button>
     }
     <uploads.FileButton

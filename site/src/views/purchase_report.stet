@@ -2,6 +2,7 @@
 import fields
 import extra/data_table
 import ../desk/desk
+import ../desk/purchases
 import ../engine/purchase { Time }
 import ../month/calendar { Calendar }
 import ../scoring/case { Case }
@@ -62,7 +63,7 @@ fn notable_rows(cases: [Case], calendar: Calendar) -> List<Row> {
 }
 
 pub view PurchaseReport() {
-  live rows = notable_rows(desk.cases, desk.calendar)
+  live rows = notable_rows(desk.cases, purchases.calendar)
   live table =
     data_table.table(@rows, row => "{row.card}-{row.step}", columns, default_sort: "-amount")
 

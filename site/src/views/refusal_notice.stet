@@ -1,9 +1,9 @@
 // Says why a file wasn't loaded.
 import icons { Icon }
-import ../desk/loading
+import ../desk/loading { RefusedFile }
 
 pub view RefusalNotice() {
-  (name, refusal) = loading.refused else return
+  RefusedFile { name, refusal } = loading.refused else return
 
   <div class="alert danger refusal" role="alert">
     <div>

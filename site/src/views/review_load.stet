@@ -1,12 +1,13 @@
 // A bar for each day's reviews, against what the team can handle.
 import ../desk/desk
+import ../desk/purchases
 import ../desk/settings
 import ../scoring/breakdown { DayLoad, daily_reviews }
 import ../scoring/queue { Pile }
 import ./numbers { exact_dollars, share }
 
 pub view ReviewLoad() {
-  live days = daily_reviews(desk.cases, desk.calendar.days)
+  live days = daily_reviews(desk.cases, purchases.calendar.days)
   live capacity = settings.estimates.reviews_a_day
   live busiest = @days.map(load => load.total()).max() else 0
   live top = max(@busiest, @capacity)
@@ -57,7 +58,7 @@ pub view ReviewLoad() {
 }
 
 fn unchecked_text(pile: Pile) -> Text {
-  when = if desk.is_file { "in this file" } else { "this month" }
+  when = purchases.words.during
   if pile.reviews == 0 { return "No review went unchecked {when}." }
   reviews = pile.reviews.with_noun("review", "reviews")
   "{reviews} went unchecked {when}, holding {exact_dollars(pile.fraud_cents)} of fraud."
@@ -70,13 +71,13 @@ fn has_date(number: Int, day_count: Int) -> Bool {
 }
 
 view DayBar(number: Int, load: DayLoad, top: Int, shows_count: Bool) {
-  name = desk.calendar.day_name(number)
+  name = purchases.calendar.day_name(number)
   summary = "{name}: {load.fraud} fraud, {load.honest} honest"
 
   <div class="day" role="img" tabindex="0" aria-label={summary} data-tip={summary}>
     <div class="flagged" style.height="{share(load.fraud, top)}%"></div>
     <div class="honest" style.height="{share(load.honest, top)}%"></div>
     if load.total() > 0 and shows_count { <span class="count">"{load.total()}"</span> }
-    if has_date(number, desk.calendar.days) { <span class="date">{name}</span> }
+    if has_date(number, purchases.calendar.days) { <span class="date">{name}</span> }
   </div>
 }

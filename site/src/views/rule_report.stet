@@ -2,6 +2,7 @@
 import fields
 import extra/data_table
 import ../desk/desk
+import ../desk/purchases
 import ../desk/settings
 import ../desk/trials { trials }
 import ../scoring/balance { Score }
@@ -104,7 +105,7 @@ view Comparison(positions: List<Size>) {
     </data_table.Table>
     if @table.page_count > 1 { <data_table.Footer table={@table}/> }
     <small class="muted">
-      "A rule's worth is how far the net benefit falls when the {desk.source_noun} is replayed without it."
+      "A rule's worth is how far the net benefit falls when the {purchases.words.noun} is replayed without it."
     </small>
   </section>
 }

@@ -1,5 +1,6 @@
 // The headline figures. While a rule is being edited, each says how far the edit has moved it.
 import ../desk/desk
+import ../desk/purchases
 import ../desk/settings
 import ../scoring/balance { Score }
 import ../scoring/totals { Totals }
@@ -25,7 +26,7 @@ fn Figure.write(self, value: Int) -> Text {
   match self {
     :prevented | :net => dollars(value)
     :customers => value.with_commas()
-    :reviews => average(value, desk.calendar.days)
+    :reviews => average(value, purchases.calendar.days)
   }
 }
 
@@ -33,8 +34,8 @@ fn context(figure: Figure, totals: Totals) -> Text {
   match figure {
     :prevented =>
       "{percent(totals.prevented, totals.fraud())} of {dollars(totals.fraud())} in fraud"
-    :customers => "of {desk.cards.size.with_noun("cardholder")}"
-    :reviews => "{totals.reviews.with_commas()} in the {desk.source_noun}"
+    :customers => "of {purchases.cards.size.with_noun("cardholder")}"
+    :reviews => "{totals.reviews.with_commas()} in the {purchases.words.noun}"
     :net => "by your cost estimates"
   }
 }
@@ -59,7 +60,7 @@ pub view Change(figure: Figure) {
 
   // One more review would round to nothing as a daily average.
   size = if figure == :reviews {
-    "{difference.abs().with_commas()} {if desk.is_file { "in the file" } else { "a month" }}"
+    "{difference.abs().with_commas()} {purchases.words.per}"
   } else {
     figure.write(difference.abs())
   }

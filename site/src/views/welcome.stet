@@ -1,7 +1,7 @@
 // A first thing to try, until it's dismissed.
 import icons { Icon }
 import storage
-import ../desk/desk
+import ../desk/purchases
 
 live is_dismissed = storage.slot("welcome-dismissed", false)
 
@@ -12,7 +12,7 @@ pub view Welcome() {
       <strong>"The hunch: three small purchases in minutes often come before a big theft. "</strong>
       "But honest people run errands too. Edit “Three small, then big” to count only "
       <em>"online"</em>
-      " shops, and watch the whole {desk.source_noun} replay."
+      " shops, and watch the whole {purchases.words.noun} replay."
     </p>
     <button
       class="ghost icon small"
