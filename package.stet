@@ -6,6 +6,6 @@ limits site
 
   // The analyst's purchases are never sent anywhere, and only these three files keep anything.
   nobody may use Http, Nav, Dom.load, Dom.link
-  only site/src/desk/desk, site/src/desk/settings, site/src/views/welcome may use Storage
+  only site/src/desk/saved_rules, site/src/desk/settings, site/src/views/welcome may use Storage
 
 ui site/

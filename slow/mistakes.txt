@@ -43,7 +43,7 @@ The ledger names the missed fraud as what was reviewed
 
 Thefts caught alone are given as caught by several
   file: views/rule_report.stet
-  right: {(desk.totals.caught - alone).with_commas()} by several
+  right: {(results.totals.caught - alone).with_commas()} by several
   wrong: {alone} by several
   tests: page_tests/drawn_rules.tests
 
@@ -62,13 +62,13 @@ A rule whose catches are all shared caught nothing
 A rule is shown with the whole month's losses prevented
   file: views/rule_report.stet
   right: prevented: credit.prevented,
-  wrong: prevented: if credit.prevented > 0 { desk.totals.prevented } else { 0 },
+  wrong: prevented: if credit.prevented > 0 { results.totals.prevented } else { 0 },
   tests: page_tests/drawn_rules.tests
 
 The threshold chart leaves out the other rules
   file: views/tuner.stet
-  right: desk.rules_with(with_threshold(rule, index, choice))
-  wrong: desk.rules_with(with_threshold(rule, index, choice)).filter(it => it.name == rule.name)
+  right: saved_rules.book.rules_with(with_threshold(rule, index, choice))
+  wrong: saved_rules.book.rules_with(with_threshold(rule, index, choice)).filter(it => it.name == rule.name)
   tests: page_tests/tuner.tests
 
 The threshold chart always varies the first clause
@@ -169,18 +169,18 @@ Setting the share recovered resets the cost of a review
 
 A rule can't be switched back on
   file: views/rule_list.stet
-  right: desk.switch_rule(rule.id, checked)
-  wrong: desk.switch_rule(rule.id, false)
+  right: saved_rules.switch(rule.id, checked)
+  wrong: saved_rules.switch(rule.id, false)
   tests: page_tests/scoreboard.tests
 
 A new rule is lettered A
-  file: desk/desk.stet
-  right: else @book.value.rules.size)
+  file: desk/draft.stet
+  right: else saved_rules.book.rules.size)
   wrong: else 0)
   tests: page_tests/editing.tests
 
 Undo switches a rule on
-  file: desk/desk.stet
+  file: desk/saved_rules.stet
   right: it.insert(position, rule)
   wrong: it.insert(position, Rule { ..rule, is_on: true })
   tests: page_tests/editing.tests
@@ -269,8 +269,8 @@ Only whole dollars are recovered
 
 The editor doesn't follow another tab's save
   file: views/rule_editor.stet
-  right: desk.saved_rule(@opened.id) else @opened
-  wrong: desk.saved_rule(0) else @opened
+  right: saved_rules.find(@opened.id) else @opened
+  wrong: saved_rules.find(0) else @opened
   tests: page_tests/two_tabs.tests
 
 A hidden mistake in Each under stops every save
@@ -332,11 +332,11 @@ Long figures on the threshold chart run into each other
 Unreadable rules get a notice about estimates too
   file: views/unreadable.stet
   right: if settings.is_unreadable {
-  wrong: if settings.is_unreadable or desk.is_unreadable {
+  wrong: if settings.is_unreadable or saved_rules.is_unreadable {
   tests: page_tests/unreadable.tests
 
 Saving a starting rule as it is leaves the unreadable ones
-  file: desk/desk.stet
+  file: desk/saved_rules.stet
   right: if was_unreadable {
   wrong: if not was_unreadable {
   tests: page_tests/unreadable.tests

@@ -1,6 +1,6 @@
 import widgets/toasts
 import widgets/tooltips
-import ./desk/desk
+import ./desk/open_card
 import ./month/source { MadeUpMonths, Months }
 import ./views/card_replay { CardReplay }
 import ./views/masthead { Masthead }
@@ -22,7 +22,7 @@ view Page() {
       <RuleList/>
       <Results/>
     </main>
-    if desk.opened is some((card, start)) { <CardReplay card={card} start={start}/> }
+    if open_card.opening is some(opening) { <CardReplay card={opening.card} start={opening.step}/> }
     <toasts.ToastList/>
     <tooltips.Tooltips/>
   </div>

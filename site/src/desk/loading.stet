@@ -2,7 +2,7 @@
 import ../files/batch { Batch }
 import ../files/refusal { Refusal }
 import ../files/sheet { read_rows }
-import ./desk
+import ./open_card
 import ./purchases
 
 pub data RefusedFile { name: Text, refusal: Refusal }
@@ -21,7 +21,7 @@ pub action load(file: File) {
   }
 
   // She may have opened a card while the file was being read.
-  desk.close_card()
+  open_card.close()
   purchases.show_file(purchases.LoadedFile { name, batch })
 }
 

@@ -14,9 +14,9 @@ pub live cards = if @file is some(file) { file.batch.cards } else { Months.cards
 pub live calendar = if @file is some(file) { file.batch.calendar } else { june }
 
 // How the page speaks of them, as in "the whole month", "unchecked this month" and "Up 3 a month".
-pub table Words | noun: Str | during: Str | per: Str {
-  for_a_sample | "month" | "this month" | "a month"
-  for_a_file | "file" | "in this file" | "in the file"
+pub table Words | noun: Str | during: Str    | per: Str {
+  for_a_sample  | "month"   | "this month"   | "a month"
+  for_a_file    | "file"    | "in this file" | "in the file"
 }
 
 pub live words: Words = if @file is none { :for_a_sample } else { :for_a_file }

@@ -1,8 +1,9 @@
 // Steps through one card's month, showing each decision beside all that it could see.
 import icons { Icon }
 import widgets/dialog
-import ../desk/desk
+import ../desk/open_card
 import ../desk/purchases
+import ../desk/results
 import ../desk/settings
 import ../month/calendar { day_of }
 import ../scoring/card { Truth }
@@ -15,25 +16,26 @@ import ./rule_parts { tone }
 
 pub view CardReplay(card: Size, start: Size) {
   var step = start
-  live case = desk.cases[card]
+  live case = results.cases[card]
 
   fn move(by: Int) { @step = (@step + by).clamp(0, @case.lines.size - 1) }
 
   live past = @case.lines[..@step].map(line => line.attempt)
   live line = @case.lines[@step]
-  live turn = desk.score.queue.first_where(it => it.review.card == card and it.review.step == @step)
+  live turn =
+    results.score.queue.first_where(it => it.review.card == card and it.review.step == @step)
 
   <dialog.Dialog
     class="replay"
     aria-label="{@case.holder}'s card"
-    on.close={desk.close_card()}
+    on.close={open_card.close()}
     on.keydown.left={move(-1)}
     on.keydown.right={move(1)}
   >
     <div class="top">
       <h2>"{@case.holder}'s card"</h2>
       <Stepper step={@step} count={@case.lines.size} on.move={move(value)}/>
-      <button class="ghost icon" aria-label="Close" on.click={desk.close_card()}>
+      <button class="ghost icon" aria-label="Close" on.click={open_card.close()}>
         <Icon name={icons.x}/>
       </button>
     </div>
@@ -41,7 +43,7 @@ pub view CardReplay(card: Size, start: Size) {
     <Verdict line={@line}/>
     if @turn is some(turn) { <Unchecked turn={turn}/> }
     <div class="evidence">
-      <Reasons rules={desk.rules} past={@past} attempt={@line.attempt}/>
+      <Reasons rules={results.rules} past={@past} attempt={@line.attempt}/>
       <EarlierAttempts past={@past} now={@line.attempt.purchase.at}/>
     </div>
   </dialog.Dialog>

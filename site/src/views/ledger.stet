@@ -1,14 +1,14 @@
 // The sum behind the net benefit. Each estimate is a field in the line that it prices.
-import ../desk/desk
+import ../desk/results
 import ../desk/settings
 import ../scoring/balance { Balance }
 import ./numbers { exact_dollars }
 
 pub view Ledger() {
-  totals = desk.totals
+  totals = results.totals
   estimates = settings.estimates
-  checked = desk.score.workload(estimates).checked
-  balance = Balance.of(desk.score, estimates)
+  checked = results.score.workload(estimates).checked
+  balance = Balance.of(results.score, estimates)
 
   <section class="panel ledger">
     <hgroup>

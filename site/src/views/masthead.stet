@@ -46,7 +46,9 @@ view MonthPicker() {
 view FileSummary(name: Str) {
   <p class="file" role="status">
     <strong>{name}</strong>
-    <small>"{@purchase_count.with_noun("purchase")} on {purchases.cards.size.with_noun("card")}"</small>
+    <small>
+      "{@purchase_count.with_noun("purchase")} on {purchases.cards.size.with_noun("card")}"
+    </small>
     <small>"{purchases.calendar.dates()} ({purchases.calendar.days.with_noun("day")})"</small>
   </p>
 }

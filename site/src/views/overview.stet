@@ -1,6 +1,7 @@
 // Both sides of the scale: a tile for each theft, and one for each good customer who was declined.
 import icons { Icon }
-import ../desk/desk
+import ../desk/open_card
+import ../desk/results
 import ../scoring/breakdown { Group, declined_truth, group_by_truth, theft_truth }
 import ../scoring/totals { Totals }
 import ./card_list { CardList }
@@ -20,9 +21,9 @@ pub view Overview() {
 fn heading(group: Group) -> Str { group.truth.story()?.label else "From your file" }
 
 view Thefts() {
-  live groups = group_by_truth(desk.cases, theft_truth)
+  live groups = group_by_truth(results.cases, theft_truth)
 
-  totals = desk.totals
+  totals = results.totals
 
   <section class="panel thefts">
     <hgroup>
@@ -42,7 +43,7 @@ view Thefts() {
 }
 
 view TheftGroup(group: Group) {
-  live totals = Totals.of(group.cards.map(card => desk.cases[card]))
+  live totals = Totals.of(group.cards.map(card => results.cases[card]))
 
   <div class="group">
     <h3 data-tip={group.truth.story()?.blurb}>{heading(group)}</h3>
@@ -52,11 +53,11 @@ view TheftGroup(group: Group) {
     <div class="tiles">
       <CardList cards={group.cards}>
         view item(card) {
-          theft = Totals.of(desk.cases[card..card + 1])
-          summary = "{desk.cases[card].holder}: {dollars(theft.prevented)} of {dollars(theft.fraud())} prevented"
+          theft = Totals.of(results.cases[card..card + 1])
+          summary = "{results.cases[card].holder}: {dollars(theft.prevented)} of {dollars(theft.fraud())} prevented"
           <button
             class="plain tile money"
-            on.click={desk.open_card(card)}
+            on.click={open_card.show_theft(card)}
             aria-label={summary}
             data-tip={summary}
           >
@@ -75,12 +76,12 @@ view MoneySplit(totals: Totals) {
 }
 
 view TurnedAway() {
-  live groups = group_by_truth(desk.cases, declined_truth).sorted_by(group => -group.cards.size)
+  live groups = group_by_truth(results.cases, declined_truth).sorted_by(group => -group.cards.size)
 
   <section class="panel turned-away">
     <hgroup>
       <h2>
-        "{desk.totals.customers_declined.with_noun("good customer", "good customers")} declined"
+        "{results.totals.customers_declined.with_noun("good customer", "good customers")} declined"
       </h2>
       if @groups.any(group => group.truth is :told(_)) {
         <p>"Here's what they were really doing."</p>
@@ -101,10 +102,10 @@ view CustomerGroup(group: Group) {
     <div class="tiles">
       <CardList cards={group.cards}>
         view item(card) {
-          summary = "{desk.cases[card].holder} was declined"
+          summary = "{results.cases[card].holder} was declined"
           <button
             class="plain person honest"
-            on.click={desk.open_card(card, at_fraud: false)}
+            on.click={open_card.show_decline(card)}
             aria-label={summary}
             data-tip={summary}
           >

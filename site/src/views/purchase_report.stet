@@ -1,8 +1,9 @@
 // Every purchase that was fraud or set off a rule, to search, filter and sort.
 import fields
 import extra/data_table
-import ../desk/desk
+import ../desk/open_card
 import ../desk/purchases
+import ../desk/results
 import ../engine/purchase { Time }
 import ../month/calendar { Calendar }
 import ../scoring/case { Case }
@@ -63,7 +64,7 @@ fn notable_rows(cases: [Case], calendar: Calendar) -> List<Row> {
 }
 
 pub view PurchaseReport() {
-  live rows = notable_rows(desk.cases, purchases.calendar)
+  live rows = notable_rows(results.cases, purchases.calendar)
   live table =
     data_table.table(@rows, row => "{row.card}-{row.step}", columns, default_sort: "-amount")
 
@@ -78,10 +79,13 @@ pub view PurchaseReport() {
 }
 
 view Cell(row: Row, field: Str) {
-  line = desk.cases[row.card].lines[row.step]
+  line = results.cases[row.card].lines[row.step]
 
   match field {
-    "holder" => <button class="link row-link" on.click={desk.open_purchase(row.card, row.step)}>
+    "holder" => <button
+      class="link row-link"
+      on.click={open_card.show_purchase(row.card, row.step)}
+    >
       {row.holder}
     </button>
     "at" => "{row.at_text}"
@@ -92,7 +96,7 @@ view Cell(row: Row, field: Str) {
     else => <span class="decision">
       <span class="badge {tone(line.truth.is_fraud(), line.attempt.outcome)}">{row.outcome}</span>
       for position in line.attempt.fired {
-        <RuleTag position={position} data-tip={desk.rules[position].name}/>
+        <RuleTag position={position} data-tip={results.rules[position].name}/>
       }
     </span>
   }

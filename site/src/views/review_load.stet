@@ -1,19 +1,19 @@
 // A bar for each day's reviews, against what the team can handle.
-import ../desk/desk
 import ../desk/purchases
+import ../desk/results
 import ../desk/settings
 import ../scoring/breakdown { DayLoad, daily_reviews }
 import ../scoring/queue { Pile }
 import ./numbers { exact_dollars, share }
 
 pub view ReviewLoad() {
-  live days = daily_reviews(desk.cases, purchases.calendar.days)
+  live days = daily_reviews(results.cases, purchases.calendar.days)
   live capacity = settings.estimates.reviews_a_day
   live busiest = @days.map(load => load.total()).max() else 0
   live top = max(@busiest, @capacity)
   live days_over = @days.count(load => load.total() > @capacity)
   live is_crowded = @days.size > 31
-  live unchecked = desk.score.workload(settings.estimates).unchecked
+  live unchecked = results.score.workload(settings.estimates).unchecked
 
   <section class="panel review-load">
     <hgroup>

@@ -4,7 +4,8 @@ import form_state
 import icons { Icon }
 import router
 import unicode
-import ../desk/desk
+import ../desk/draft
+import ../desk/saved_rules
 import ../engine/clause { Clause }
 import ../engine/rule { Action, Rule }
 import ./clause_fields { ClauseFields }
@@ -15,7 +16,7 @@ import ./tuner { Tuner }
 pub view RuleEditor(position: Size, original: Rule) {
   // The form follows the saved rule, so another tab's change comes in beside her own.
   var opened = original
-  live saved = desk.saved_rule(@opened.id) else @opened
+  live saved = saved_rules.find(@opened.id) else @opened
 
   // A Draft keeps text that doesn't fit its field, and has no value until that's put right.
   var rule = Draft.of(@saved)
@@ -33,7 +34,7 @@ pub view RuleEditor(position: Size, original: Rule) {
     restart on @rule
 
     await sleep(150ms)
-    if @rule.value() is some(edited) { desk.try_out(edited) }
+    if @rule.value() is some(edited) { draft.try_out(edited) }
   }
 
   task guard_edits {
@@ -55,7 +56,7 @@ pub view RuleEditor(position: Size, original: Rule) {
     tabindex="-1"
     edits={edit @rule}
     key={original.id}
-    on.submit={desk.save_rule(form)}
+    on.submit={draft.save(form)}
   >
     <header>
       <RuleTag position={position}/>
@@ -84,8 +85,8 @@ pub view RuleEditor(position: Size, original: Rule) {
     <ActionChoice action={edit @rule.action}/>
     <footer>
       <span class="effect" role="status">"Net " <Change figure={:net}/></span>
-      <button type="button" on.click={desk.discard_draft()}>"Cancel"</button>
-      <button class="primary" disabled={@name.is_empty()} on.click={desk.catch_up()}>
+      <button type="button" on.click={draft.discard()}>"Cancel"</button>
+      <button class="primary" disabled={@name.is_empty()} on.click={saved_rules.catch_up()}>
         "Save rule"
       </button>
     </footer>

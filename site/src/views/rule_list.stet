@@ -1,8 +1,10 @@
 // The column of rules. While one is being edited, its editor takes the column's place.
 import icons { Icon }
 import widgets/menus
-import ../desk/desk
+import ../desk/draft
 import ../desk/ideas { blank_rule, more_ideas, starting_rules }
+import ../desk/results
+import ../desk/saved_rules
 import ../engine/rule { Action, Rule }
 import ../scoring/credit { Credit }
 import ./rule_editor { RuleEditor }
@@ -10,16 +12,16 @@ import ./rule_parts { ActionBadge, ClauseText, RuleTag }
 
 pub view RuleList() {
   <section class="rules" aria-label="Rules" tabindex="-1">
-    if desk.draft is some(draft) and desk.draft_position is some(position) {
-      <RuleEditor key={draft.id} position={position} original={draft}/>
+    if draft.rule is some(edited) and draft.position is some(position) {
+      <RuleEditor key={edited.id} position={position} original={edited}/>
     } else {
       <header><h2>"Your rules"</h2><AddMenu/></header>
-      if desk.rules.is_empty() {
+      if results.rules.is_empty() {
         <p class="empty">
           "With no rules, every purchase is approved. Add one to start stopping thieves."
         </p>
       }
-      for position, rule in desk.rules { <RuleCard position={position} rule={rule}/> }
+      for position, rule in results.rules { <RuleCard position={position} rule={rule}/> }
     }
   </section>
 }
@@ -27,11 +29,11 @@ pub view RuleList() {
 view AddMenu() {
   <menus.Menu class="primary">
     view label() { <Icon name={icons.plus}/>"Add a rule" }
-    <menus.MenuItem on.click={desk.try_out(blank_rule)}>"Start from scratch"</menus.MenuItem>
+    <menus.MenuItem on.click={draft.try_out(blank_rule)}>"Start from scratch"</menus.MenuItem>
     <hr/>
     for idea in more_ideas + starting_rules key idea.name {
-      if not desk.rules.any(rule => rule.name == idea.name) {
-        <menus.MenuItem on.click={desk.try_out(idea)}>{idea.name}</menus.MenuItem>
+      if not results.rules.any(rule => rule.name == idea.name) {
+        <menus.MenuItem on.click={draft.try_out(idea)}>{idea.name}</menus.MenuItem>
       }
     }
   </menus.Menu>
@@ -47,7 +49,7 @@ view RuleCard(position: Size, rule: Rule) {
         role="switch"
         aria-label="Use {rule.name}"
         checked={rule.is_on}
-        on.change={desk.switch_rule(rule.id, checked)}
+        on.change={saved_rules.switch(rule.id, checked)}
       />
     </header>
     <dl class="sentence">
@@ -62,16 +64,16 @@ view RuleCard(position: Size, rule: Rule) {
     </dl>
     <footer>
       if rule.is_on {
-        <TrackRecord credit={desk.credits[position]} action={rule.action}/>
+        <TrackRecord credit={results.credits[position]} action={rule.action}/>
       }
       <button
         class="ghost icon small end"
         aria-label="Delete {rule.name}"
-        on.click={desk.delete_rule(rule.id)}
+        on.click={saved_rules.delete(rule.id)}
       >
         <Icon name={icons.trash_2}/>
       </button>
-      <button class="small" aria-label="Edit {rule.name}" on.click={desk.try_out(rule)}>
+      <button class="small" aria-label="Edit {rule.name}" on.click={draft.try_out(rule)}>
         <Icon name={icons.pencil}/>"Edit"
       </button>
     </footer>

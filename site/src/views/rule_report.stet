@@ -1,8 +1,9 @@
 // Compares the rules, and lists the thefts that only one of them caught.
 import fields
 import extra/data_table
-import ../desk/desk
+import ../desk/open_card
 import ../desk/purchases
+import ../desk/results
 import ../desk/settings
 import ../desk/trials { trials }
 import ../scoring/balance { Score }
@@ -36,21 +37,22 @@ const columns = [
 ]
 
 fn row_of(position: Size, without: Score?) -> Row {
-  credit = desk.credits[position]
+  credit = results.credits[position]
   Row {
     position,
-    name: desk.rules[position].name,
+    name: results.rules[position].name,
     caught: credit.caught,
     alone: credit.caught_alone.size,
     prevented: credit.prevented,
     customers: credit.customers_declined,
     reviews: credit.reviews,
-    worth: without.map(score => settings.net_benefit(desk.score) - settings.net_benefit(score)),
+    worth: without.map(score => settings.net_benefit(results.score) - settings.net_benefit(score)),
   }
 }
 
 pub view RuleReport() {
-  live positions = List.filled_by(desk.rules.size, i => Size(i)).filter(i => desk.rules[i].is_on)
+  live positions =
+    List.filled_by(results.rules.size, i => Size(i)).filter(i => results.rules[i].is_on)
 
   if @positions.is_empty() {
     <p class="panel empty">"Switch a rule on to see what it catches."</p>
@@ -69,7 +71,7 @@ pub view RuleReport() {
 }
 
 view Comparison(positions: List<Size>) {
-  live without_each = trials(positions.map(i => desk.rules[..i] + desk.rules[i + 1..]))
+  live without_each = trials(positions.map(i => results.rules[..i] + results.rules[i + 1..]))
   live rows = List.filled_by(positions.size, i => row_of(positions[i], @without_each.scores.get(i)))
   live table = data_table.table(@rows, row => "{row.position}", columns)
 
@@ -83,8 +85,8 @@ view Comparison(positions: List<Size>) {
     <hgroup>
       <h2>"What each rule adds"</h2>
       <p>
-        "{desk.totals.caught.with_noun("theft", "thefts")} caught: {alone.with_commas()} by one rule alone, and "
-        "{(desk.totals.caught - alone).with_commas()} by several. Rules overlap, but the total counts each theft once."
+        "{results.totals.caught.with_noun("theft", "thefts")} caught: {alone.with_commas()} by one rule alone, and "
+        "{(results.totals.caught - alone).with_commas()} by several. Rules overlap, but the total counts each theft once."
       </p>
     </hgroup>
     <data_table.Table
@@ -111,10 +113,10 @@ view Comparison(positions: List<Size>) {
 }
 
 view SoleCatches(position: Size) {
-  credit = desk.credits[position]
+  credit = results.credits[position]
 
   <div class="sole">
-    <h3 class="named"><RuleTag position={position}/>{desk.rules[position].name}</h3>
+    <h3 class="named"><RuleTag position={position}/>{results.rules[position].name}</h3>
     <div class="catches">
       if credit.caught == 0 {
         <p class="muted">"It caught nothing."</p>
@@ -123,9 +125,9 @@ view SoleCatches(position: Size) {
       }
       <CardList cards={credit.caught_alone}>
         view item(card) {
-          case = desk.cases[card]
+          case = results.cases[card]
           fraud = dollars(Totals.of([case]).fraud())
-          <button class="catch" on.click={desk.open_card(card)}>
+          <button class="catch" on.click={open_card.show_theft(card)}>
             {case.holder}
             <small>
               if theft_truth(case) is some(:told(story)) {

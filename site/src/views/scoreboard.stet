@@ -1,6 +1,6 @@
 // The headline figures. While a rule is being edited, each says how far the edit has moved it.
-import ../desk/desk
 import ../desk/purchases
+import ../desk/results
 import ../desk/settings
 import ../scoring/balance { Score }
 import ../scoring/totals { Totals }
@@ -43,20 +43,20 @@ fn context(figure: Figure, totals: Totals) -> Text {
 pub view Scoreboard() {
   <dl class="scoreboard">
     for figure in Figure.all {
-      text = figure.write(amount(figure, desk.score))
+      text = figure.write(amount(figure, results.score))
       <div class="score {figure.tone}">
         <dt>{figure.label}</dt>
         <dd class="figure" style.--letters={text.char_count()}>{text}</dd>
-        <dd class="context">{context(figure, desk.totals)}</dd>
-        if desk.saved_score is not none { <dd><Change figure={figure}/></dd> }
+        <dd class="context">{context(figure, results.totals)}</dd>
+        if results.saved_score is not none { <dd><Change figure={figure}/></dd> }
       </div>
     }
   </dl>
 }
 
 pub view Change(figure: Figure) {
-  saved = desk.saved_score else return
-  difference = amount(figure, desk.score) - amount(figure, saved)
+  saved = results.saved_score else return
+  difference = amount(figure, results.score) - amount(figure, saved)
 
   // One more review would round to nothing as a daily average.
   size = if figure == :reviews {

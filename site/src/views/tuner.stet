@@ -1,5 +1,5 @@
 // Replays the month at several thresholds for one clause, and lets the analyst pick one.
-import ../desk/desk
+import ../desk/saved_rules
 import ../desk/settings
 import ../desk/thresholds { nearby_thresholds }
 import ../desk/trials { trials }
@@ -38,7 +38,8 @@ pub view Tuner(rule: Rule, index: Size, on.pick: Threshold) {
     if not @choices[1..@choices.size - 1].has(@clause.threshold) { @center = @clause.threshold }
   }
 
-  live tried = trials(@choices.map(choice => desk.rules_with(with_threshold(rule, index, choice))))
+  live tried =
+    trials(@choices.map(choice => saved_rules.book.rules_with(with_threshold(rule, index, choice))))
   live scores: List<Score> = if @tried.is_done { @tried.scores } else { [] }
   live nets = @scores.map(score => settings.net_benefit(score))
   live scale = Scale { low: min(@nets.min() else 0, 0), high: max(@nets.max() else 0, 0) }

@@ -1,10 +1,10 @@
 // Says when the starting rules or estimates stand in for saved ones that couldn't be read.
 import icons { Icon }
-import ../desk/desk
+import ../desk/saved_rules
 import ../desk/settings
 
 pub view UnreadableNotices() {
-  if desk.is_unreadable { <Notice subject="rules"/> }
+  if saved_rules.is_unreadable { <Notice subject="rules"/> }
   if settings.is_unreadable { <Notice subject="estimates"/> }
 }
 
