@@ -3,16 +3,7 @@ import time { Date, DayNumber, TimeOfDay }
 import ../engine/purchase { Category, Price }
 import ../engine/shop { Place, Shop }
 
-// `fault` is what's said of a cell that doesn't fit its column.
-pub table Column | fault: Str {
-  card           | "is empty"
-  time           | "isn't a real date and time, written as 2026-03-07 14:05:09"
-  amount         | "isn't from 0.01 to 1000000, with at most two decimals and no sign or commas"
-  shop           | "is empty"
-  place          | "isn't online or a country's two letters"
-  category       | "isn't gift_cards, luxury or other"
-  label          | "isn't fraud or honest"
-}
+pub type Column = card | time | amount | shop | place | category | label
 
 pub type SecondOfDay = Int where 0 <= it < 86_400
 
@@ -26,50 +17,50 @@ pub data Row {
   is_fraud: Bool,
 }
 
-// A card's cell is bad if it's empty, or else because it's rounded.
-pub data BadCells { columns: List<Column>, is_card_rounded: Bool }
-
-pub fn BadCells.text(self) -> Text {
-  @columns
-    .map(column => if column == :card and @is_card_rounded {
-      "card is a number that a spreadsheet has rounded, so export that column as text"
-    } else {
-      "{column.name} {column.fault}"
-    })
-    .join("; ")
+// Each way in which a cell can be bad, and what's said of it.
+pub table CellFault | column: Column | complaint: Str {
+  empty_card        | :card          | "is empty"
+  rounded_card      | :card          | "is a number that a spreadsheet has rounded, so export that column as text"
+  bad_time          | :time          | "isn't a real date and time, written as 2026-03-07 14:05:09"
+  bad_amount        | :amount        | "isn't from 0.01 to 1000000, with at most two decimals and no sign or commas"
+  empty_shop        | :shop          | "is empty"
+  bad_place         | :place         | "isn't online or a country's two letters"
+  bad_category      | :category      | "isn't gift_cards, luxury or other"
+  bad_label         | :label         | "isn't fraud or honest"
 }
 
-// `cells` has one for each column, in their order, with no spaces around it.
+pub data BadCells { faults: List<CellFault> = [] }
+
+pub fn BadCells.text(self) -> Text {
+  @faults.map(fault => "{fault.column.name} {fault.complaint}").join("; ")
+}
+
+// Passes on what was read from a cell, and notes the fault if nothing could be.
+fn BadCells.check<T>(edit self, take value: T?, fault: CellFault) -> T? {
+  if value is none { @faults.push(fault) }
+  value
+}
+
+// `cells` has one for each column, in their order, with no spaces around it. Every cell is looked
+// at, so that all of a row's faults are given at once.
 pub fn Row.read(cells: [Text]) -> Row {
   [holder, time_cell, amount, shop, place_cell, category_cell, label] =
     cells else panic("a row has a cell for each column")
-  (moment, price, location) = (read_time(time_cell), read_amount(amount), read_place(place_cell))
-  (kind, truth) = (Category.from_name(category_cell.lower_ascii()), read_label(label))
-  is_card_rounded = is_rounded(holder)
 
-  if not holder.is_empty()
-      and not is_card_rounded
-      and moment is some((day, second))
-      and price is some(cents)
-      and not shop.is_empty()
-      and location is some(place)
-      and kind is some(category)
-      and truth is some(is_fraud) {
-    return Row { holder, day, second, cents, shop: Shop { name: shop, place }, category, is_fraud }
-  }
+  var bad = BadCells {}
+  if holder.is_empty() { bad.faults.push(:empty_card) }
+  if is_rounded(holder) { bad.faults.push(:rounded_card) }
+  moment = bad.check(read_time(time_cell), :bad_time)
+  price = bad.check(read_amount(amount), :bad_amount)
+  if shop.is_empty() { bad.faults.push(:empty_shop) }
+  location = bad.check(read_place(place_cell), :bad_place)
+  kind = bad.check(Category.from_name(category_cell.lower_ascii()), :bad_category)
+  truth = bad.check(read_label(label), :bad_label)
+  if not bad.faults.is_empty() { fail bad }
 
-  fail BadCells {
-    columns: Column.all.filter(column => match column {
-      :card => holder.is_empty() or is_card_rounded
-      :time => moment is none
-      :amount => price is none
-      :shop => shop.is_empty()
-      :place => location is none
-      :category => kind is none
-      :label => truth is none
-    }),
-    is_card_rounded,
-  }
+  (some((day, second)), some(cents), some(place), some(category), some(is_fraud)) =
+    (moment, price, location, kind, truth) else panic("a cell with no fault has a value")
+  Row { holder, day, second, cents, shop: Shop { name: shop, place }, category, is_fraud }
 }
 
 // A spreadsheet writes a long number as 4.11111E+15, which many cards would share.

@@ -40,10 +40,9 @@ test read_time {
 
 fn expect_refused(column: Column, cells: [Str]) {
   for cell in cells {
-    expect Row.read(with_cell(column, cell)) fails BadCells {
-      columns: [only],
-      is_card_rounded: false,
-    } and only == column
+    expect Row.read(with_cell(column, cell)) fails BadCells { faults: [only] }
+      and only.column == column
+      and only != :rounded_card
   }
 }
 
@@ -66,5 +65,6 @@ test "a cell that breaks the form is named by its column" {
 }
 
 test "each bad cell in a row is named" {
-  expect Row.read(List.filled(7, "")) fails BadCells { columns, .. } and columns == Column.all
+  expect Row.read(List.filled(7, "")) fails BadCells { faults }
+    and faults.map(fault => fault.column) == Column.all
 }
