@@ -1,5 +1,5 @@
 // Renames the cards that are card numbers, so that no later part of the page has a number to show.
-import ../scoring/alphabet { letter, position_of }
+import ../letters { letter, position_of }
 import ./refusal { Refusal }
 import ./row { Row }
 

@@ -4,8 +4,8 @@ import test_tabs { BrowserTab, css, wait }
 import ../app
 import ../engine/clause { Threshold }
 import ../engine/rule { Rule }
+import ../letters { letter }
 import ../month/source { Months }
-import ../scoring/alphabet { letter }
 import ../scoring/balance { Estimates }
 import ../scoring/card { Card }
 import ../scoring/drawn { draw_cards, draw_rules }

@@ -2,7 +2,7 @@
 import ../engine/clause { Clause }
 import ../engine/purchase { Outcome }
 import ../engine/rule { Action }
-import ../scoring/alphabet { letter }
+import ../letters { letter }
 import ./wording { describe }
 
 // The class that gives a decision its color.
