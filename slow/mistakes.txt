@@ -438,7 +438,7 @@ A file's 92 days have a date on every fifth
 A card number is shown in full
   file: files/card_numbers.stet
   right: rows.map(row => if is_card_number(row.holder) {
-  wrong: rows.map(row => if masks.has(row.holder) {
+  wrong: rows.map(row => if aliases.has(row.holder) {
   tests: page_tests/hidden_numbers.tests
 
 A card number can't have 19 digits
@@ -473,20 +473,20 @@ Two card numbers that end alike share a name
 
 A card number takes another card's name
   file: files/card_numbers.stet
-  right: if hidden.is_empty() {
-  wrong: if hidden.size <= 1 {
+  right: if taken.is_empty() {
+  wrong: if taken.size <= 1 {
   tests: files/download.tests
 
-A card number with stars is taken for a hidden name
+A card number with stars is taken for an alias
   file: files/card_numbers.stet
-  right:  or is_card_number(cell) { return none }
-  wrong:  { return none }
+  right: if is_card_number(cell) { none } else { ending }
+  wrong: ending
   tests: files/card_numbers.tests
 
 A card number that's written again gets another letter
   file: files/card_numbers.stet
-  right: if masks.has(digits) {
-  wrong: if masks.has(row.holder) {
+  right: if aliases.has(digits) {
+  wrong: if aliases.has(row.holder) {
   tests: files/card_numbers.tests
 
 A rounded card number loads if it has a comma

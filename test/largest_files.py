@@ -65,7 +65,7 @@ def check(tab, folder):
     assert all(re.fullmatch(r"\*{4}1234( \([A-Z]+\))?", name) for name in names)
     assert "4111" not in tab.value("document.documentElement.outerHTML")
 
-    # Each number is written four ways, beside one hidden name with another ending.
+    # Each number is written four ways, beside one alias with another ending.
     ways = ["'4111{:08}1234", '"=""4111{:08}1234"""', "4111{:08}1234.0", "4111–{:08}–1234"]
     respelled = [row for way in ways for row in islice(rows_of(25_000, 86_400, 5, "fraud", way), 25_000)]
     respelled[0] = "****9999," + respelled[0].split(",", 1)[1]

@@ -1,9 +1,9 @@
-// Renames the cards that are card numbers, so that no later part of the page has a number to show.
-import ../letters { letter, position_of }
+// Replaces each card number by an alias, so that no later part of the page has a number to show.
+import ./aliases { alias_for, ending_in, ending_size, rank_in }
 import ./refusal { Refusal }
 import ./row { Row }
 
-pub fn with_numbers_hidden(rows: [Row]) -> List<Row> {
+pub fn with_aliases(rows: [Row]) -> List<Row> {
   claim fails == is_ambiguous(rows)
 
   // Nothing changes but the names of the cards that are card numbers.
@@ -11,7 +11,7 @@ pub fn with_numbers_hidden(rows: [Row]) -> List<Row> {
     result.size == rows.size and every i, row in rows {
       result[i] == Row { ..row, holder: result[i].holder }
         and if is_card_number(row.holder) {
-          hides(result[i].holder, number_in(row.holder))
+          is_alias_of(result[i].holder, number_in(row.holder))
         } else {
           result[i].holder == row.holder
         }
@@ -31,11 +31,11 @@ pub fn with_numbers_hidden(rows: [Row]) -> List<Row> {
     every row in result { not is_card_number(row.holder) }
   }
 
-  if ambiguous_name(rows) is some(name) { fail Refusal.hidden_and_full(name) }
+  if ambiguous_alias(rows) is some(alias) { fail Refusal.ambiguous_alias(alias) }
 
-  masks = masks_of(rows)
+  aliases = aliases_of(rows)
   rows.map(row => if is_card_number(row.holder) {
-    Row { ..row, holder: masks.get(digits_of(row.holder)) else panic("each number has a name") }
+    Row { ..row, holder: aliases.get(digits_of(row.holder)) else panic("each number has an alias") }
   } else {
     row
   })
@@ -60,8 +60,8 @@ spec fn begins_as(name: Text, digits: [u8]) -> Bool {
     and name.bytes[4..8] == digits[digits.size - 4..]
 }
 
-// It also has no other digit in it.
-spec fn hides(name: Text, digits: [u8]) -> Bool {
+// An alias begins that way, and has no other digit in it.
+spec fn is_alias_of(name: Text, digits: [u8]) -> Bool {
   begins_as(name, digits) and name.bytes.count(it => '0' <= it <= '9') == 4
 }
 
@@ -74,77 +74,64 @@ spec fn is_ambiguous(rows: [Row]) -> Bool {
   }
 }
 
-// Finds a name such as ****1234 that's a number's, and also begins one that's already in the file.
-fn ambiguous_name(rows: [Row]) -> Text? {
+// Finds an alias such as ****1234 that's a number's, and also begins another card's name.
+fn ambiguous_alias(rows: [Row]) -> Text? {
   claim (result is not none) == is_ambiguous(rows)
 
-  hidden = Set.of(rows.filter_map(row => hidden_ending(row.holder)))
-  if hidden.is_empty() { return none }
+  taken = Set.of(rows.filter_map(row => taken_ending(row.holder)))
+  if taken.is_empty() { return none }
 
   for row in rows {
     if not is_card_number(row.holder) { continue }
-    ending = digits_of(row.holder).last_bytes(4)
-    if hidden.has(ending.bytes) { return mask(ending, 0) }
+    ending = digits_of(row.holder).last_bytes(ending_size)
+    if taken.has(ending.bytes) { return alias_for(ending, 0) }
   }
 
   none
 }
 
-// What a card that keeps its name has after ****, where a number's name has its last four digits.
-fn hidden_ending(cell: Str) -> List<u8>? {
-  if cell.size < 8 or not cell.starts_with("****") or is_card_number(cell) { return none }
-  cell.bytes[4..8]
+// A card that keeps its name may look like an alias, as it does in a download.
+fn taken_ending(cell: Str) -> List<u8>? {
+  ending = try ending_in(cell)
+  if is_card_number(cell) { none } else { ending }
 }
 
-// Gives each number, by its digits, a name of its own, or a download would load two cards as one.
-fn masks_of(rows: [Row]) -> Map<Text, Text> {
+// Gives each number, by its digits, an alias of its own, or a download would load two cards as one.
+fn aliases_of(rows: [Row]) -> Map<Text, Text> {
   claim every row in rows {
     not is_card_number(row.holder) or result.has(digits_of(row.holder))
   }
 
-  claim every number, name in result { hides(name, number.bytes) }
-  claim every one, name in result {
-    every other, other_name in result { one == other or name != other_name }
+  claim every number, alias in result { is_alias_of(alias, number.bytes) }
+  claim every one, alias in result {
+    every other, other_alias in result { one == other or alias != other_alias }
   }
 
-  // Names break ties between reviews, so they're given out by time. The numbers' own order would
+  // Aliases break ties between reviews, so they're given out by time. The numbers' own order would
   // give away hidden digits, and the file's would let a later purchase rename an earlier one.
   numbered = rows.filter(row => is_card_number(row.holder)).sorted_by(row => (row.day, row.second))
 
-  var masks = Map<Text, Text>(), ranks = Map<Text, Size>()
+  var aliases = Map<Text, Text>(), ranks = Map<Text, Size>()
   for row in numbered {
-    invariant every number, name in masks {
-      hides(name, number.bytes) and every ending: Text {
-        name.bytes[4..8] != ending.bytes or rank_in(name) < (ranks.get(ending) else 0)
+    invariant every number, alias in aliases {
+      is_alias_of(alias, number.bytes) and every ending: Text {
+        ending_in(alias) != ending.bytes or rank_in(alias) < (ranks.get(ending) else 0)
       }
     }
 
-    invariant every one, name in masks {
-      every other, other_name in masks { one == other or name != other_name }
+    invariant every one, alias in aliases {
+      every other, other_alias in aliases { one == other or alias != other_alias }
     }
 
     digits = digits_of(row.holder)
-    if masks.has(digits) { continue }
-    ending = digits.last_bytes(4)
+    if aliases.has(digits) { continue }
+    ending = digits.last_bytes(ending_size)
     edit rank = ranks.get_or_insert(ending, 0)
-    masks[digits] = mask(ending, rank)
+    aliases[digits] = alias_for(ending, rank)
     rank += 1
   }
 
-  masks
-}
-
-// Cards that end alike get letters, since more digits could be taken for part of the number.
-fn mask(ending: Str, rank: Size) -> Text {
-  claim result.bytes.starts_with("****") and appears_at(result.bytes, ending.bytes, 4)
-  claim result.bytes.count(it => '0' <= it <= '9') == ending.bytes.count(it => '0' <= it <= '9')
-  claim if ending.size == 4 { rank_in(result) == rank }
-
-  if rank == 0 { "****{ending}" } else { "****{ending} ({letter(rank)})" }
-}
-
-spec fn rank_in(name: Text) -> Int {
-  if name.size < 12 { 0 } else { position_of(name.bytes[10..name.size - 1]) }
+  aliases
 }
 
 pub fn is_card_number(cell: Str) -> Bool {

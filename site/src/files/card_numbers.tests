@@ -152,7 +152,7 @@ test "letters go by each card's first purchase, wherever that is in the file" {
 test "a number is refused beside a name that begins as its own would, and no more is quoted" {
   name = each("****1234", "****1234 (C)", "****12345", "****1234é", "****1234 K4111111111111234")
   cards: List<Text> = ["4000000000009999", "4111111111111234.0", "****0005", name]
-  expect shown(each(cards, cards.reversed())) fails Refusal.hidden_and_full("****1234")
+  expect shown(each(cards, cards.reversed())) fails Refusal.ambiguous_alias("****1234")
 }
 
 test "a name that's only like a number's is no bar to it" {

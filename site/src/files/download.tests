@@ -197,7 +197,7 @@ test "hidden digits change nothing in a download, and it loads to the same decis
     sale => drawn.first_where(it => it.ending == sale.ending)?.is_numbered == sale.is_numbered
   )
   if sales != drawn {
-    expect batch_of(file_of_sales(drawn, spaced_digits)) fails Refusal.hidden_and_full(_)
+    expect batch_of(file_of_sales(drawn, spaced_digits)) fails Refusal.ambiguous_alias(_)
   }
 
   if sales.is_empty() { return }
@@ -232,7 +232,7 @@ test "in any file that loads, a later row changes no earlier name or check" {
     "{each(rival_cards)},2026-03-07 14:05:09,100,Volt,US,other,honest",
   ]
   later = "{each(rival_cards)},2026-03-07 14:05:10,200,Volt,US,other,honest"
-  whole = batch_of(file_of(each([later] + tied, tied + [later]))) catch :hidden_and_full(_) {
+  whole = batch_of(file_of(each([later] + tied, tied + [later]))) catch :ambiguous_alias(_) {
     return
   }
 

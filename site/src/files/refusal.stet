@@ -17,7 +17,7 @@ pub type Refusal =
   | missing_columns(List<Column>)
   | repeated_columns(List<Column>)
   | bad_rows(count: Int, first: List<BadRow>)
-  | hidden_and_full(name: Text)
+  | ambiguous_alias(Text)
   | no_purchases
   | too_many_purchases
   | too_many_on_a_card(holder: Text, count: Int)
@@ -44,7 +44,7 @@ pub fn Refusal.text(self) -> Text {
     :bad_rows(count, first) if count > first.size =>
       "It has {count.with_commas()} bad rows. These are the first {first.size}."
     :bad_rows(count, _) => "It has {count.with_noun("bad row")}."
-    :hidden_and_full(name) => "It has a full card number that would be called “{name}”, and a card whose name already begins that way. Nobody can tell whether they're the same card."
+    :ambiguous_alias(alias) => "It has a full card number that would be called “{alias}”, and a card whose name already begins that way. Nobody can tell whether they're the same card."
     :no_purchases => "It has no purchases."
     :too_many_on_a_card(holder, count) => "It has {count.with_commas()} purchases on the card “{holder}”, and a card may have {most_on_a_card.with_commas()}."
     :too_many_days(count) => "It has {count.with_commas()} days, from its earliest date to its latest, and a file may have {most_days}."

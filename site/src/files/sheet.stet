@@ -1,7 +1,7 @@
 // Reads a CSV file's text as rows: all of them, or none.
 import csv
 import unicode
-import ./card_numbers { is_card_number, with_numbers_hidden }
+import ./card_numbers { is_card_number, with_aliases }
 import ./download { download_header }
 import ./formulas { unmarked }
 import ./refusal { BadRow, Fault, Refusal, most_purchases }
@@ -105,5 +105,5 @@ pub fn read_rows(text: Str) -> List<Row> {
     fail Refusal.bad_rows(count: sheet.bad_count, first: sheet.bad_rows)
   }
 
-  with_numbers_hidden(sheet.rows)
+  with_aliases(sheet.rows)
 }

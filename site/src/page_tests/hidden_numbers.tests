@@ -192,7 +192,7 @@ fn open_beside(card: Str, later_card: Str?) -> BrowserTab {
   tab
 }
 
-test "a file that has a number and a hidden name with its ending is refused" {
+test "a file that has a number and an alias with its ending is refused" {
   tab = open_beside("****1234 (B)", each(none, some("****1234")))
   expect refusal(tab) == [
     "mine.csv wasn't loaded. It has a full card number that would be called “****1234”, and a card whose name already begins that way. Nobody can tell whether they're the same card.",
@@ -200,7 +200,7 @@ test "a file that has a number and a hidden name with its ending is refused" {
   expect leaks(tab) == 0 and summary(tab)[0] == "Sample month 1"
 }
 
-test "a hidden name with another ending loads, and a later number changes no check" {
+test "an alias with another ending loads, and a later number changes no check" {
   later_card: Str? = each(none, some("5500000000001234"))
   tab = open_beside("****9999", later_card)
   rows = download(tab).lines()[1..]
