@@ -1,7 +1,7 @@
 // Opens the analyst's own file. The desk only hears of one that has been read to its end.
 import ../files/batch { Batch }
+import ../files/reading { read_batch }
 import ../files/refusal { Refusal }
-import ../files/sheet { read_rows }
 import ./open_card
 import ./purchases
 
@@ -27,7 +27,7 @@ pub action load(file: File) {
 
 fn read(file: File) -> Batch {
   text = await Files.read_text(file) else fail Refusal.not_text
-  Batch.of(read_rows(text))
+  read_batch(text)
 }
 
 pub fn dismiss_refusal() { @refused = none }

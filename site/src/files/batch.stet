@@ -25,6 +25,11 @@ pub fn Batch.of(rows: [Row]) -> Batch {
     }
   }
 
+  // No card is made up.
+  claim if succeeds {
+    every card in result.cards { rows.any(row => row.holder == card.holder) }
+  }
+
   // It's refused exactly when it has no purchases, too many days or too many on one card.
   claim fails
     == (rows.is_empty() or any one in rows {

@@ -1,10 +1,10 @@
-import ./batch { Batch }
 import ./download { download_header }
+import ./reading { read_batch }
 import ./refusal { Refusal }
 import ./samples { file_of }
 import ./sheet { read_rows }
 
-fn names_in(text: Str) -> List<Text> { read_rows(text).map(row => row.holder) }
+fn names_in(text: Str) -> List<Text> { with_aliases(read_rows(text)).map(row => row.holder) }
 
 // What each card is called, in a file where they all buy in one second.
 fn shown(cards: [Text]) -> List<Text> {
@@ -116,9 +116,9 @@ test "any other card keeps its name" {
 }
 
 test "a shop keeps its name" {
-  rows =
-    read_rows(file_of(["4000000000008888,2026-03-07 14:05:09,1,4000000000008888,US,other,fraud"]))
-  expect rows.map(row => (row.holder, row.shop.name)) == [("****8888", "4000000000008888")]
+  row = "4000000000008888,2026-03-07 14:05:09,1,4000000000008888,US,other,fraud"
+  expect read_batch(file_of([row])).cards.map(it => (it.holder, it.purchases()[0].shop.name))
+    == [("****8888", "4000000000008888")]
 }
 
 test "a number is hidden once a download's mark is off it" {
@@ -168,7 +168,7 @@ test "a number that's written with stars is just a number" {
 test "each of two cards that end alike may have 1,000 purchases" {
   rows =
     List.filled_by(2_000, i => "{4 + i % 2}000000000001234,2026-03-07 14:05:09,1,V,US,other,fraud")
-  expect Batch.of(read_rows(file_of(rows))).cards.map(card => card.history.size) == [1_000, 1_000]
+  expect read_batch(file_of(rows)).cards.map(card => card.history.size) == [1_000, 1_000]
 }
 
 test "100,000 cards can end alike" {

@@ -8,6 +8,7 @@ import ../scoring/case { backtest }
 import ../scoring/drawn { draw_cards, draw_rules }
 import ../scoring/plain_report
 import ./batch { Batch }
+import ./reading { read_batch }
 import ./refusal { Refusal }
 import ./samples { file_of, numbered_file, small_file }
 import ./sheet { read_rows }
@@ -22,8 +23,6 @@ fn download(rules: [Rule], batch: Batch, capacity: Int = 5) -> Text {
   )
 }
 
-fn batch_of(text: Str) -> Batch { Batch.of(read_rows(text)) }
-
 fn net(rules: [Rule], batch: Batch, estimates: Estimates) -> Int {
   Balance.of(Score.of(backtest(rules, batch.cards)), estimates).net()
 }
@@ -31,13 +30,13 @@ fn net(rules: [Rule], batch: Batch, estimates: Estimates) -> Int {
 // A download has every decision, so the same text means the same decisions.
 fn expect_round_trip(rules: [Rule], batch: Batch, estimates: Estimates) {
   text = download(rules, batch, estimates.reviews_a_day)
-  loaded = batch_of(text)
+  loaded = read_batch(text)
   expect download(rules, loaded, estimates.reviews_a_day) == text
   expect net(rules, loaded, estimates) == net(rules, batch, estimates)
 }
 
 test "the small file's download" {
-  expect download(starting_rules, batch_of(small_file)).split_text("\r\n").list() == [
+  expect download(starting_rules, read_batch(small_file)).split_text("\r\n").list() == [
     "\u{feff}card,time,amount,shop,place,category,label,decision,rules",
     "K3,2024-02-28 12:00:00,700.00,Gold Row,FR,luxury,fraud,approved,",
     "K1,2024-02-28 23:55:00,1.00,Tunes,online,other,fraud,approved,",
@@ -53,8 +52,8 @@ test "the small file's download" {
 }
 
 test "the numbered file's download is the small file's, under the cards' last four digits" {
-  expect download(starting_rules, batch_of(numbered_file))
-    == download(starting_rules, batch_of(small_file))
+  expect download(starting_rules, read_batch(numbered_file))
+    == download(starting_rules, read_batch(small_file))
       .replace("K1", "****1234")
       .replace("K2", "****0004")
       .replace("K3", "****0005")
@@ -64,7 +63,7 @@ test "rows in one second go by card, and then by the card's own order" {
   rows = [("Zoe", 1), ("ann", 2), ("Émile", 3), ("Ann", 4), ("ann", 9), ("ann", 5)].map(
     ((card, dollars)) => "{card},2026-12-31 23:59:59,{dollars},Volt,US,other,honest"
   )
-  expect read_rows(download([], batch_of(file_of(rows)))).map(row => row.cents / 100)
+  expect read_rows(download([], read_batch(file_of(rows)))).map(row => row.cents / 100)
     == [4, 2, 9, 5, 3, 1]
 }
 
@@ -115,14 +114,14 @@ fn file_with_names(names: [Text]) -> Text {
 }
 
 fn expect_same_names(names: [Text]) {
-  batch = batch_of(file_with_names(names))
-  loaded = batch_of(download([], batch))
+  batch = read_batch(file_with_names(names))
+  loaded = read_batch(download([], batch))
   expect loaded.cards.sorted_by(it => it.holder[..]) == batch.cards.sorted_by(it => it.holder[..])
 }
 
 test "no name runs as a formula, and each comes back as it was" {
   names: List<Text> = ["=1+1", "'=1+1", "''=1+1", "@Home", "+Plus", "-x", "a;=b", "'tis", "007"]
-  batch = batch_of(file_with_names(names))
+  batch = read_batch(file_with_names(names))
   expect batch.cards.map(card => card.holder) == names
 
   rule = Rule {
@@ -197,7 +196,7 @@ test "hidden digits change nothing in a download, and it loads to the same decis
     sale => drawn.first_where(it => it.ending == sale.ending)?.is_numbered == sale.is_numbered
   )
   if sales != drawn {
-    expect batch_of(file_of_sales(drawn, spaced_digits)) fails Refusal.ambiguous_alias(_)
+    expect read_batch(file_of_sales(drawn, spaced_digits)) fails Refusal.ambiguous_alias(_)
   }
 
   if sales.is_empty() { return }
@@ -209,8 +208,8 @@ test "hidden digits change nothing in a download, and it loads to the same decis
       action: :decline,
     },
   ]
-  batch = batch_of(file_of_sales(sales, spaced_digits))
-  other = batch_of(file_of_sales(sales, ["999999999999", "222222222222", "777777777777"]))
+  batch = read_batch(file_of_sales(sales, spaced_digits))
+  other = read_batch(file_of_sales(sales, ["999999999999", "222222222222", "777777777777"]))
 
   expect batch.cards.size == Set.of(sales.map(it => (it.card, it.is_numbered, it.ending))).size
   expect download(rules, batch, 1) == download(rules, other, 1)
@@ -232,10 +231,10 @@ test "in any file that loads, a later row changes no earlier name or check" {
     "{each(rival_cards)},2026-03-07 14:05:09,100,Volt,US,other,honest",
   ]
   later = "{each(rival_cards)},2026-03-07 14:05:10,200,Volt,US,other,honest"
-  whole = batch_of(file_of(each([later] + tied, tied + [later]))) catch :ambiguous_alias(_) {
+  whole = read_batch(file_of(each([later] + tied, tied + [later]))) catch :ambiguous_alias(_) {
     return
   }
 
   expect download(rules, whole, 1).lines()[..3]
-    == download(rules, batch_of(file_of(tied)), 1).lines()
+    == download(rules, read_batch(file_of(tied)), 1).lines()
 }

@@ -11,17 +11,18 @@ pub type Fault = not_csv(csv.ErrorKind) | too_many_cells | bad_cells(BadCells)
 // `line` is the line of the text on which the row starts, counted from 1.
 pub data BadRow { line: Int, fault: Fault }
 
+// These are in the order in which they're looked for, which read_batch sets.
 pub type Refusal =
   | not_text
   | bad_header(BadRow)
   | missing_columns(List<Column>)
   | repeated_columns(List<Column>)
+  | too_many_purchases
   | bad_rows(count: Int, first: List<BadRow>)
   | ambiguous_alias(Text)
   | no_purchases
-  | too_many_purchases
-  | too_many_on_a_card(holder: Text, count: Int)
   | too_many_days(Int)
+  | too_many_on_a_card(holder: Text, count: Int)
 
 pub fn BadRow.text(self) -> Text {
   fault: Text = match @fault {

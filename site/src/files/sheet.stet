@@ -1,9 +1,8 @@
 // Reads a CSV file's text as rows: all of them, or none.
-import csv
 import unicode
-import ./card_numbers { is_card_number, with_aliases }
 import ./download { download_header }
 import ./formulas { unmarked }
+import ./records { for_each_record }
 import ./refusal { BadRow, Fault, Refusal, most_purchases }
 import ./row { BadCells, Column, Row }
 
@@ -73,37 +72,17 @@ fn Sheet.add_fault(edit self, line: Int, fault: Fault) {
   if @bad_count <= most_listed { @bad_rows.push(BadRow { line, fault }) }
 }
 
+// The cards are as the file writes them, so read_batch still has to hide their numbers.
 pub fn read_rows(text: Str) -> List<Row> {
-  claim if succeeds { result.all(row => not is_card_number(row.holder)) }
-
-  strict = csv.repair(text, ',', csv.Leniency { trim_around_quotes: true })
-  var lines = strict.split('\n'), reader = csv.line_reader(','), sheet = Sheet {}
-
-  // A quote that's left open then spoils only its own row, so the other bad ones can be counted.
-  reader.reread_after_error = true
-  reader.max_row_bytes = strict.size + 1
-
-  loop {
-    step = if reader.reread_next() is some(again) {
-      again
-    } else if lines.next() is some(line) {
-      reader.add_line(line)
-    } else if reader.is_mid_row() {
-      reader.end()
-    } else {
-      break
-    }
-
-    match step {
-      :row => sheet.add(reader.line, reader.row)
-      :invalid(kind) => sheet.add_fault(reader.line, :not_csv(kind))
-      :need_input => {}
-    }
-  }
+  var sheet = Sheet {}
+  for_each_record(text, (line, record) => match record {
+    :cells(cells) => sheet.add(line, cells)
+    :not_csv(kind) => sheet.add_fault(line, :not_csv(kind))
+  })
 
   if sheet.bad_count > 0 {
     fail Refusal.bad_rows(count: sheet.bad_count, first: sheet.bad_rows)
   }
 
-  with_aliases(sheet.rows)
+  sheet.rows
 }

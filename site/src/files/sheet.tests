@@ -1,3 +1,4 @@
+import ./reading { read_batch }
 import ./samples {
   file_of, small_file, small_file_from_a_spreadsheet, small_file_with, small_lines,
 }
@@ -89,8 +90,8 @@ test "a card that's only like a rounded number keeps its name, and so does any s
     "4 1E+15",
     "4F+15",
   )
-  rows = read_rows(file_of(["{card},2026-03-07 14:00:00,250,4.11111E+15,US,other,honest"]))
-  expect rows.map(row => (row.holder, row.shop.name)) == [(card, "4.11111E+15")]
+  batch = read_batch(file_of(["{card},2026-03-07 14:00:00,250,4.11111E+15,US,other,honest"]))
+  expect batch.cards.map(it => (it.holder, it.purchases()[0].shop.name)) == [(card, "4.11111E+15")]
 }
 
 test "lines are counted through blank ones and line breaks in a cell, and a row is bad once" {
