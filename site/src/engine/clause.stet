@@ -1,4 +1,6 @@
-// A clause measures one thing about a card, and compares it with a threshold.
+// A clause measures one thing about a card, and compares it with a threshold. A purchase *meets* a
+// clause if its own figure is on the chosen side. A clause *holds* if this purchase meets it, or if
+// an earlier one that met it is still *remembered*. The page calls that memory "Stays true for".
 import ./activity
 import ./purchase { Attempt, Purchase }
 import ./window { Dollars, Period, Scope, Window }
@@ -27,7 +29,7 @@ pub type Threshold = Int where 1 <= it <= 1_000_000, "Enter a whole number, from
 // A card needs this many purchases before it has a usual size to be compared with.
 pub const least_history = 3
 
-// A clause that has a `memory` stays true for that long after an attempt that meets it. That's how
+// A clause that has a `memory` holds for that long after an attempt that meets it. That's how
 // a rule says that one thing came before another.
 pub data Clause {
   measure: Measure,
@@ -180,12 +182,13 @@ pub fn Clause.remembered(self, past: [Attempt], current: Purchase) -> Size? {
   none
 }
 
-pub spec fn is_true(clause: Clause, past: [Attempt], current: Purchase) -> Bool {
+// Both ways of working out whether a clause holds, here and in track.stet, are proved to give this.
+pub spec fn should_hold(clause: Clause, past: [Attempt], current: Purchase) -> Bool {
   clause.is_met(past, current) or any i in 0..past.size { is_remembered(clause, past, i, current) }
 }
 
 pub fn Clause.holds(self, past: [Attempt], current: Purchase) -> Bool {
-  claim result == is_true(self, past, current)
+  claim result == should_hold(self, past, current)
 
   // No card stays under suspicion. After 30 quiet days, only this purchase can meet a clause.
   claim if past.all(it => current.at - it.purchase.at > 30 * 24 * 60 * 60) {

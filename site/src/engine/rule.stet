@@ -1,7 +1,7 @@
 // A rule is some clauses, and what to do with a purchase when they all hold.
-import ./clause { Clause, is_true }
+import ./clause { Clause, should_hold }
 import ./purchase { Attempt, Purchase }
-import ./track { Track, holds, is_right }
+import ./track { Track, holds_by_tracks, is_up_to_date }
 
 pub table Action | label: Str {
   review         | "Review"
@@ -19,20 +19,23 @@ pub data Rule {
 spec fn should_fire(rule: Rule, past: [Attempt], current: Purchase) -> Bool {
   rule.is_on
     and rule.clauses.size > 0
-    and every clause in rule.clauses { is_true(clause, past, current) }
+    and every clause in rule.clauses { should_hold(clause, past, current) }
 }
 
-// Tracks only save time.
+// Tracks only save time, so a proof about one purchase can leave them out.
 pub fn Rule.fires(self, past: [Attempt], current: Purchase, tracks: [Track] = []) -> Bool {
-  proved require every track in tracks { is_right(track, past, current) }
+  proved require every track in tracks { is_up_to_date(track, past, current) }
   claim result == should_fire(self, past, current)
+
+  // With no tracks, a rule that fired has measured each clause without a panic. The proof of
+  // three_small_then_big_spares_others needs that, before it can use Clause.remembered's claim.
   claim if result and tracks.is_empty() {
     every clause in @clauses { clause.holds(past, current) returns _ }
   }
 
   @is_on
     and not @clauses.is_empty()
-    and @clauses.all(clause => holds(clause, tracks, past, current))
+    and @clauses.all(clause => holds_by_tracks(clause, tracks, past, current))
 }
 
 // A rule that fired got at least what it asked for.
@@ -55,7 +58,7 @@ pub spec fn is_decided(rules: [Rule], past: [Attempt], attempt: Attempt) -> Bool
 }
 
 pub fn decide(rules: [Rule], past: [Attempt], current: Purchase, tracks: [Track]) -> Attempt {
-  proved require every track in tracks { is_right(track, past, current) }
+  proved require every track in tracks { is_up_to_date(track, past, current) }
   claim result.purchase == current
   claim is_decided(rules, past, result)
   claim is_obeyed(rules, result)
