@@ -6,10 +6,6 @@ import ./window { Window }
 // Everything that was tried in the window, whatever came of it. The current purchase is an attempt
 // too.
 pub fn attempts(window: Window, past: [Attempt], current: Purchase) -> List<Purchase> {
-  claim result.size
-    == past.count(it => window.includes(it.purchase, current))
-      + Int(window.includes(current, current))
-
   spec earlier = past.filter(it => window.includes(it.purchase, current)).map(it => it.purchase)
   claim if window.includes(current, current) {
     result == earlier + [current]

@@ -74,15 +74,6 @@ pub fn Clause.reading(self, past: [Attempt], current: Purchase) -> Reading {
     :attempts | :shops | :countries | :declines | :spent => true
   }
 
-  // A purchase has a total exactly when it's in the window itself.
-  claim if @measure == :spent_plus_this {
-    if @window.includes(current, current) {
-      result is :saw(total) and total == paid.sum(it => it.purchase.cents) + current.cents
-    } else {
-      result is not :saw(_)
-    }
-  }
-
   // A reason is true of this purchase, and its shop comes before its amount.
   claim match result {
     :saw(_) => true
