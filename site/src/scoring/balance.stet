@@ -1,8 +1,9 @@
 // Weighs fraud stopped against its price, by the analyst's own estimates.
 import json { Json }
 import ./case { Case }
-import ./queue { Turn, Workload, queue_of }
+import ./queue { Turn, queue_of }
 import ./totals { Totals }
+import ./workload { Workload }
 
 pub type Cost = Int where 0 <= it <= 1_000_000, "Enter whole dollars, from 0 to 1,000,000."
 pub type Percent = Int where 0 <= it <= 100, "Enter a whole number, from 0 to 100."

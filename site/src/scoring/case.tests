@@ -7,8 +7,9 @@ import ./breakdown { daily_reviews }
 import ./credit { Credit }
 import ./drawn { draw_cards, draw_rules }
 import ./plain_report
-import ./queue { Pile, Workload, queue_of }
+import ./queue { queue_of }
 import ./totals { Totals }
+import ./workload { Pile, Workload }
 
 fn attempts_in(cases: [Case]) -> List<Attempt> {
   cases.flat_map(case => case.lines.map(line => line.attempt))

@@ -1,9 +1,7 @@
-// The order in which the team takes each day's reviews, and how far it gets.
+// The order in which the team takes each day's reviews.
 import ../engine/purchase { Price, Time }
-import ../engine/rule { Rule }
 import ../month/calendar { day_of, most_days }
-import ./card { Card }
-import ./case { Case, backtest, decisions_are_blind }
+import ./case { Case }
 import ./totals { fraud_that_was }
 
 // A purchase that was sent to review, as the team first sees it, with no label. `card` is a
@@ -15,7 +13,7 @@ pub data Turn { review: Review, ahead: Int, fraud_cents: Int } where ahead >= 0 
 
 pub fn Turn.is_checked(self, capacity: Int) -> Bool { @ahead < capacity }
 
-spec fn is_review_in(cases: [Case], review: Review) -> Bool {
+pub spec fn is_review_in(cases: [Case], review: Review) -> Bool {
   review.card < cases.size
     and review.step < cases[review.card].lines.size
     and review.holder == cases[review.card].holder
@@ -46,7 +44,7 @@ spec fn goes_first(one: Review, other: Review) -> Bool {
   one.step < other.step
 }
 
-spec fn is_ahead(one: Review, other: Review) -> Bool {
+pub spec fn is_ahead(one: Review, other: Review) -> Bool {
   one.at / 86_400 == other.at / 86_400 and goes_first(one, other)
 }
 
@@ -163,105 +161,4 @@ pub fn queue_of(cases: [Case]) -> List<Turn> {
   }
 
   queue
-}
-
-// Some reviews, and the fraud that's in them.
-pub data Pile { reviews: Int = 0, fraud_cents: Int = 0 }
-
-pub data Workload { checked: Pile = Pile {}, unchecked: Pile = Pile {} }
-
-pub fn Workload.of(queue: [Turn], capacity: Int) -> Workload {
-  spec done = queue.filter(turn => turn.ahead < capacity)
-  claim result.checked.reviews == done.size
-  claim result.checked.fraud_cents == done.sum(turn => turn.fraud_cents)
-  claim result.checked.reviews + result.unchecked.reviews == queue.size
-  claim result.checked.fraud_cents + result.unchecked.fraud_cents
-    == queue.sum(turn => turn.fraud_cents)
-  claim result.checked.fraud_cents >= 0 and result.unchecked.fraud_cents >= 0
-
-  var work = Workload {}
-  for turn in queue {
-    edit pile = if turn.is_checked(capacity) { work.checked } else { work.unchecked }
-    pile.reviews += 1
-    pile.fraud_cents += turn.fraud_cents
-  }
-
-  work
-}
-
-// Whatever `one` has bought up to `now`, `other` has too, in the same place in its history.
-spec fn is_matched_until(now: Time, one: Card, other: Card) -> Bool {
-  one.holder == other.holder and every i, it in one.history {
-    it.purchase.at > now or (i < other.history.size and other.history[i].purchase == it.purchase)
-  }
-}
-
-// Take two months with the same purchases up to some second. However those are labeled, and
-// whatever follows them, their reviews get the same places, and so the same ones are checked.
-pub proof fn checks_are_blind(rules: [Rule], one: [Card], other: [Card], now: Time) {
-  require one.size == other.size
-  require every i in 0..one.size {
-    is_matched_until(now, one[i], other[i]) and is_matched_until(now, other[i], one[i])
-  }
-
-  claim if queue_of(backtest(rules, one)) returns first
-      and queue_of(backtest(rules, other)) returns second {
-    every mine in first {
-      mine.review.at > now
-        or any theirs in second { theirs.review == mine.review and theirs.ahead == mine.ahead }
-    }
-  }
-
-  if backtest(rules, one) returns cases
-      and backtest(rules, other) returns others
-      and queue_of(cases) returns first
-      and queue_of(others) returns second {
-    // The decisions are blind, so both months have the same reviews up to now.
-    prove every review: Review {
-      review.at > now or is_review_in(cases, review) == is_review_in(others, review)
-    } by {
-      review_is_in_both(rules, one, other, now, review)
-      review_is_in_both(rules, other, one, now, review)
-    }
-
-    // And only those can be ahead of one.
-    prove every mine in first {
-      mine.review.at > now
-        or first.count(it => is_ahead(it.review, mine.review))
-          == second.count(it => is_ahead(it.review, mine.review))
-    } by {
-      if mine.review.at <= now {
-        no_more_are_ahead(first, second, mine.review)
-        no_more_are_ahead(second, first, mine.review)
-      }
-    }
-  }
-}
-
-proof fn review_is_in_both(rules: [Rule], one: [Card], other: [Card], now: Time, review: Review) {
-  require one.size == other.size
-    and every i in 0..one.size { is_matched_until(now, one[i], other[i]) }
-  claim if backtest(rules, one) returns cases and backtest(rules, other) returns others {
-    if review.at <= now and is_review_in(cases, review) { is_review_in(others, review) }
-  }
-
-  if backtest(rules, one) returns cases and review.at <= now and is_review_in(cases, review) {
-    decisions_are_blind(rules, one[review.card], other[review.card], review.step + 1)
-  }
-}
-
-proof fn no_more_are_ahead(first: [Turn], second: [Turn], review: Review) {
-  require first.all_distinct(it => it.review)
-  require every mine in first {
-    mine.review.at > review.at or second.any(it => it.review == mine.review)
-  }
-
-  claim first.count(it => is_ahead(it.review, review))
-    <= second.count(it => is_ahead(it.review, review))
-
-  pigeonhole(
-    first.filter(it => is_ahead(it.review, review)),
-    it => it.review,
-    second.filter(it => is_ahead(it.review, review)).map(it => it.review),
-  )
 }

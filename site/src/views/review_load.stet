@@ -3,7 +3,7 @@ import ../desk/purchases
 import ../desk/results
 import ../desk/settings
 import ../scoring/breakdown { DayLoad, daily_reviews }
-import ../scoring/queue { Pile }
+import ../scoring/workload { Pile }
 import ./numbers { exact_dollars, share }
 
 pub view ReviewLoad() {
