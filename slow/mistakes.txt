@@ -313,8 +313,8 @@ The daily load gives the checked reviews as unchecked
 
 A replay calls every purchase on a card unchecked
   file: views/card_replay.stet
-  right: it.review.step == @step
-  wrong: it.review.step >= @step
+  right: ahead_of(card, @step)
+  wrong: ahead_of(card, @case.lines.size - 1)
   tests: page_tests/card_replay.tests
 
 A loss rises from the zero line
@@ -416,7 +416,7 @@ A download puts a card's smaller purchase first
   tests: files/download.tests
 
 A download ignores the team's capacity
-  file: desk/downloading.stet
+  file: desk/results.stet
   right: settings.estimates.reviews_a_day
   wrong: max(settings.estimates.reviews_a_day, 5)
   tests: page_tests/downloading.tests

@@ -5,24 +5,22 @@ import ../engine/rule { Rule }
 import ../engine/shop { Place }
 import ../month/calendar { Calendar, clock_time, day_of }
 import ../scoring/case { Case, Line }
-import ../scoring/queue { Turn }
+import ../scoring/workload { Backlog }
 import ./formulas { marked }
 import ./row { Column }
 
 pub const download_header: List<Text> =
   Column.all.map(column => column.name) + ["decision", "rules"]
 
-// `checked` has the turns that the team gets to.
-pub fn decisions_csv(rules: [Rule], cases: [Case], checked: [Turn], calendar: Calendar) -> Text {
-  done = Set.of(checked.map(turn => (turn.review.card, turn.review.step)))
-
+pub fn decisions_csv(rules: [Rule], cases: [Case], backlog: Backlog, calendar: Calendar) -> Text {
   var sheet = csv.Writer.for_programs(',')
   sheet.write_row(download_header)
   for (card, step) in in_order(cases) {
     line = cases[card].lines[step]
+    is_unchecked = backlog.ahead_of(card, step) is not none
     sheet.write_row(
       purchase_cells(cases[card].holder, line, calendar) + [
-        decision(line.attempt.outcome, done.has((card, step))),
+        decision(line.attempt.outcome, is_unchecked),
         marked(line.attempt.fired.map(position => rules[position].name).join("; ")),
       ]
     )
@@ -70,9 +68,9 @@ fn place_cell(place: Place) -> Text {
   }
 }
 
-table decision(outcome: Outcome, is_checked: Bool) -> Str {
+table decision(outcome: Outcome, is_unchecked: Bool) -> Str {
   :approved | _     => "approved"
   :declined | _     => "declined"
-  :reviewed | true  => "review_checked"
-  :reviewed | false => "review_unchecked"
+  :reviewed | false => "review_checked"
+  :reviewed | true  => "review_unchecked"
 }

@@ -7,6 +7,7 @@ import ../scoring/balance { Balance, Estimates, Score }
 import ../scoring/case { backtest }
 import ../scoring/drawn { draw_cards, draw_rules }
 import ../scoring/plain_report
+import ../scoring/workload { Backlog }
 import ./batch { Batch }
 import ./reading { read_batch }
 import ./refusal { Refusal }
@@ -15,12 +16,7 @@ import ./sheet { read_rows }
 
 fn download(rules: [Rule], batch: Batch, capacity: Int = 5) -> Text {
   cases = backtest(rules, batch.cards)
-  decisions_csv(
-    rules,
-    cases,
-    Score.of(cases).queue.filter(turn => turn.is_checked(capacity)),
-    batch.calendar,
-  )
+  decisions_csv(rules, cases, Backlog.of(cases, Score.of(cases).queue, capacity), batch.calendar)
 }
 
 fn net(rules: [Rule], batch: Batch, estimates: Estimates) -> Int {

@@ -9,7 +9,7 @@ import ./drawn { draw_cards, draw_rules }
 import ./plain_report
 import ./queue { queue_of }
 import ./totals { Totals }
-import ./workload { Pile, Workload }
+import ./workload { Backlog, Pile, Workload }
 
 fn attempts_in(cases: [Case]) -> List<Attempt> {
   cases.flat_map(case => case.lines.map(line => line.attempt))
@@ -39,6 +39,10 @@ fn expect_plain_report(rules: [Rule], cards: [Card], estimates: Estimates, days:
 
   turns = queue_of(cases).filter(turn => turn.is_checked(estimates.reviews_a_day))
   expect turns.map(it => (it.review.card, it.review.step)) == checked.map(it => (it.card, it.step))
+
+  backlog = Backlog.of(cases, queue_of(cases), estimates.reviews_a_day)
+  expect rows.filter(it => backlog.ahead_of(it.card, it.step) is not none)
+    == rows.filter(it => it.attempt.outcome == :reviewed and not checked.has(it))
 
   for position, rule in rules {
     expect Credit.of(cases, position, rule) == plain_report.credit(rows, rules, position)

@@ -1,4 +1,5 @@
 // How far the team gets through the queue.
+import ./case { Case }
 import ./queue { Turn }
 
 // Some reviews, and the fraud that's in them.
@@ -24,3 +25,18 @@ pub fn Workload.of(queue: [Turn], capacity: Int) -> Workload {
 
   work
 }
+
+// Says which purchases went unchecked. It's indexed as the cases are, by card and then by step.
+pub type Backlog { ahead: List<List<Int?>> }
+
+pub fn Backlog.of(cases: [Case], queue: [Turn], capacity: Int) -> Backlog {
+  var ahead: List<List<Int?>> = cases.map(case => List.filled(case.lines.size, none))
+  for turn in queue {
+    if not turn.is_checked(capacity) { ahead[turn.review.card][turn.review.step] = turn.ahead }
+  }
+
+  Backlog { ahead }
+}
+
+// If a purchase's review went unchecked, this is how many of that day's reviews were ahead of it.
+pub fn Backlog.ahead_of(self, card: Size, step: Size) -> Int? { @ahead[card][step] }

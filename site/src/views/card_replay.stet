@@ -5,10 +5,10 @@ import ../desk/open_card
 import ../desk/purchases
 import ../desk/results
 import ../desk/settings
+import ../engine/purchase { Time }
 import ../month/calendar { day_of }
 import ../scoring/card { Truth }
 import ../scoring/case { Line }
-import ../scoring/queue { Turn }
 import ./earlier_attempts { EarlierAttempts }
 import ./numbers { exact_dollars, share }
 import ./reasons { Reasons }
@@ -22,8 +22,6 @@ pub view CardReplay(card: Size, start: Size) {
 
   live past = @case.lines[..@step].map(line => line.attempt)
   live line = @case.lines[@step]
-  live turn =
-    results.score.queue.first_where(it => it.review.card == card and it.review.step == @step)
 
   <dialog.Dialog
     class="replay"
@@ -41,7 +39,9 @@ pub view CardReplay(card: Size, start: Size) {
     </div>
     <Timeline lines={@case.lines} step={edit @step}/>
     <Verdict line={@line}/>
-    if @turn is some(turn) { <Unchecked turn={turn}/> }
+    if results.backlog.ahead_of(card, @step) is some(ahead) {
+      <Unchecked ahead={ahead} at={@line.attempt.purchase.at}/>
+    }
     <div class="evidence">
       <Reasons rules={results.rules} past={@past} attempt={@line.attempt}/>
       <EarlierAttempts past={@past} now={@line.attempt.purchase.at}/>
@@ -142,13 +142,11 @@ view Verdict(line: Line) {
   </div>
 }
 
-view Unchecked(turn: Turn) {
+view Unchecked(ahead: Int, at: Time) {
   capacity = settings.estimates.reviews_a_day
 
-  if turn.is_checked(capacity) { return }
-
   <p class="alert warning unchecked">
-    "This review went unchecked. It was number {(turn.ahead + 1).with_commas()} on "
-    "{purchases.calendar.day_name(day_of(turn.review.at))}, and your team can check {capacity.with_commas()} a day."
+    "This review went unchecked. It was number {(ahead + 1).with_commas()} on "
+    "{purchases.calendar.day_name(day_of(at))}, and your team can check {capacity.with_commas()} a day."
   </p>
 }
