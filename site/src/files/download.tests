@@ -1,5 +1,6 @@
 import unicode
 import ../desk/ideas { more_ideas, starting_rules }
+import ../engine/amount_limit { limit_rule }
 import ../engine/clause { Clause }
 import ../month/calendar { DayCount, june }
 import ../month/month { make_month }
@@ -120,12 +121,7 @@ test "no name runs as a formula, and each comes back as it was" {
   batch = read_batch(file_with_names(names))
   expect batch.cards.map(card => card.holder) == names
 
-  rule = Rule {
-    name: "=Rule",
-    clauses: [Clause { measure: :amount, threshold: 1 }],
-    action: :review,
-  }
-
+  rule = Rule { ..limit_rule(1, :review), name: "=Rule" }
   for cells in csv.rows(download([rule], batch), ',') {
     expect cells.all(cell => cell.bytes.first() is not some('=' | '@' | '+' | '-'))
   }
@@ -197,7 +193,7 @@ test "hidden digits change nothing in a download, and it loads to the same decis
 
   if sales.is_empty() { return }
   rules = [
-    Rule { name: "All", clauses: [Clause { measure: :amount, threshold: 1 }], action: :review },
+    limit_rule(1, :review),
     Rule {
       name: "Third",
       clauses: [Clause { measure: :attempts, threshold: 3 }],
@@ -219,9 +215,7 @@ const rival_cards: List<Text> = [
 ]
 
 test "in any file that loads, a later row changes no earlier name or check" {
-  rules = [
-    Rule { name: "All", clauses: [Clause { measure: :amount, threshold: 1 }], action: :review },
-  ]
+  rules = [limit_rule(1, :review)]
   tied = [
     "{each(rival_cards)},2026-03-07 14:05:09,100,Volt,US,other,fraud",
     "{each(rival_cards)},2026-03-07 14:05:09,100,Volt,US,other,honest",

@@ -2,7 +2,7 @@
 import test_tabs { BrowserTab, css, open_tab, wait }
 import ../app
 import ../month/source { MadeUpMonths, Months }
-import ./sample_page { figures, open_limit, set_capacity }
+import ./sample_page { figures, open_limit, open_purchase, set_capacity }
 
 with test_tabs, Months = MadeUpMonths {}
 
@@ -11,12 +11,11 @@ fn ledger(tab: BrowserTab) -> List<Text> { tab.texts(css(".ledger .amount")) }
 fn unchecked(tab: BrowserTab) -> Text { tab.texts(css(".review-load .unchecked")).join("") }
 
 // Finds a cardholder among the purchases, and reads the verdict on the card's nth.
-fn replay_of(tab: BrowserTab, holder: Str, number: Int) -> List<Text> {
+fn verdict_on(tab: BrowserTab, holder: Str, number: Int) -> List<Text> {
   tab.click("Purchases")
   tab.type(css("input[type=search]"), holder)
   wait(1s)
-  tab.click(css("tbody tr:first-child .row-link"))
-  tab.click(css(".timeline button:nth-child({number})"))
+  open_purchase(tab, css("tbody tr:first-child .row-link"), number)
   lines = tab.texts(css(".verdict p:first-child > *, .replay .unchecked"))
   tab.press("escape")
   lines
@@ -72,12 +71,12 @@ test "a threshold that swamps the team is charted as a loss" {
 test "the replay says that a day's sixth review went unchecked, and not its fifth" {
   set_time_limit(120s)
   tab = open_tab("/")
-  expect replay_of(tab, "Ivan Haddad", 17) == [
+  expect verdict_on(tab, "Ivan Haddad", 17) == [
     "Sent to review: $724.50 at WatchVault",
     "Jun 20, 20:07 · Online",
     "This review went unchecked. It was number 6 on Jun 20, and your team can check 5 a day.",
   ]
-  expect replay_of(tab, "Zoe Reyes", 16)
+  expect verdict_on(tab, "Zoe Reyes", 16)
     == ["Sent to review: $578.64 at LensLoft Cameras", "Jun 20, 15:30 · Online"]
 }
 
@@ -85,9 +84,9 @@ test "of two reviews in the same second, the larger gets the day's last place" {
   set_time_limit(120s)
   tab = open_limit(1, :review)
   set_capacity(tab, 103)
-  expect replay_of(tab, "Nia Ullman", 15)
+  expect verdict_on(tab, "Nia Ullman", 15)
     == ["Sent to review: $117.07 at GiftNow Cards", "Jun 19, 10:07 · Online"]
-  expect replay_of(tab, "Ada Duarte", 25) == [
+  expect verdict_on(tab, "Ada Duarte", 25) == [
     "Sent to review: $95.14 at Parcelly",
     "Jun 19, 10:07 · Online",
     "This review went unchecked. It was number 104 on Jun 19, and your team can check 103 a day.",

@@ -2,6 +2,7 @@
 import json
 import test_tabs { BrowserTab, css, wait }
 import ../app
+import ../engine/amount_limit { limit_rule }
 import ../engine/clause { Threshold }
 import ../engine/rule { Rule }
 import ../letters { letter }
@@ -11,7 +12,7 @@ import ../scoring/card { Card }
 import ../scoring/drawn { draw_cards, draw_rules }
 import ../scoring/plain_report { rows_of }
 import ../views/numbers { dollars, short_dollars }
-import ./sample_page { figures, limit_rule, open_sample, set_field, table_rows }
+import ./sample_page { figures, open_sample, set_field, table_rows }
 
 with test_tabs, Months = DrawnMonth {}
 

@@ -1,6 +1,6 @@
 // Measures the page in Chromium, with a file that has the longest of everything.
 import json
-import test_tabs { BoundingBox, BrowserTab, css, wait }
+import test_tabs { BrowserTab, css, wait }
 import ../app
 import ../engine/rule { Action }
 import ../files/samples { file_of }
@@ -8,7 +8,8 @@ import ../month/calendar { june }
 import ../month/source { Months }
 import ../scoring/balance { Estimates }
 import ./file_page { load }
-import ./sample_page { SampleMonths, limit_rule, open_sample, set_field }
+import ./layout { expect_apart }
+import ./sample_page { SampleMonths, open_limit, open_purchase, set_field }
 
 with test_tabs, Months = SampleMonths {}
 
@@ -24,7 +25,7 @@ fn extreme_file() -> Text {
 }
 
 fn open_extreme(action: Action = :decline) -> BrowserTab {
-  tab = open_sample([limit_rule(500, action)])
+  tab = open_limit(500, action)
   estimates = Estimates {
     customer_dollars: 1_000_000,
     review_dollars: 1_000_000,
@@ -50,13 +51,6 @@ fn expect_to_fit(tab: BrowserTab, parts: [Str]) {
   }
 
   expect spills.join("; ") == ""
-}
-
-fn expect_apart(labels: [BoundingBox], frame: BoundingBox) {
-  for i, label in labels {
-    expect frame.x <= label.x and label.x + label.width <= frame.x + frame.width
-    expect not labels[..i].any(other => other.overlaps(label))
-  }
 }
 
 test "each report fits, from a small phone up" {
@@ -91,7 +85,7 @@ test "a refusal, an edit's change and the threshold chart fit" {
 
 test "a phone shows each day's bar, and no label runs into another" {
   set_time_limit(180s)
-  tab = open_sample([limit_rule(1, :review)])
+  tab = open_limit(1, :review)
   tab.resize(360, 800)
   for days in [1, 5, 6, 7, 31, 32, 92] {
     load(
@@ -114,8 +108,7 @@ test "a phone shows each day's bar, and no label runs into another" {
 test "a busy card's replay fits, and keeps the chosen purchase in view" {
   set_time_limit(180s)
   tab = open_extreme()
-  tab.click(css(".tile:first-child"))
-  tab.click(css(".timeline button:nth-child(40)"))
+  open_purchase(tab, css(".tile:first-child"), 40)
   expect tab.texts(css(".earlier del")).has("$1,000,000.00")
   expect_to_fit(tab, [".replay", ".verdict p", ".data-table, .data-table td"])
 

@@ -18,3 +18,11 @@ pub fn download(tab: BrowserTab) -> Text {
   wait(200ms)
   (tab.downloads().last() else panic("nothing was downloaded")).text()
 }
+
+// Counts where any of these words show: on the screen, in labels and in tooltips.
+pub fn mentions(tab: BrowserTab, words: [Str]) -> Int {
+  words.sum(
+    word => Int(tab.screen().contains(word))
+      + tab.count(css("[aria-label*='{word}'], [data-tip*='{word}'], [title*='{word}']"))
+  )
+}

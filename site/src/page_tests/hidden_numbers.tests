@@ -3,7 +3,7 @@ import test_tabs { BrowserTab, css, open_tab, wait }
 import ../app
 import ../files/samples { file_of, numbered_file, theft_file }
 import ../month/source { MadeUpMonths, Months }
-import ./file_page { download, load, net, refusal, summary }
+import ./file_page { download, load, mentions, net, refusal, summary }
 import ./sample_page { SampleMonths, open_limit, set_capacity, table_rows }
 
 with test_tabs, Months = SampleMonths {}
@@ -16,37 +16,30 @@ fn open_numbered_file() -> BrowserTab {
   tab
 }
 
-// Counts the runs of hidden digits on the screen, in labels and in tooltips.
-fn leaks(tab: BrowserTab) -> Int {
-  hidden_digits.sum(
-    run => Int(tab.screen().contains(run))
-      + tab.count(css("[aria-label*='{run}'], [data-tip*='{run}'], [title*='{run}']"))
-  )
-}
-
 test "the numbered file's cards go by their last four digits" {
   set_time_limit(120s)
   tab = open_numbered_file()
   expect summary(tab)[1] == "9 purchases on 3 cards" and net(tab) == "$385.00"
-  expect tab.is_visible("****0005: $0 of $700 prevented") and leaks(tab) == 0
+  expect tab.is_visible("****0005: $0 of $700 prevented") and mentions(tab, hidden_digits) == 0
 
   tab.click("****1234: $400 of $407 prevented")
-  expect tab.texts(css(".replay h2")) == ["****1234's card"] and leaks(tab) == 0
+  expect tab.texts(css(".replay h2")) == ["****1234's card"] and mentions(tab, hidden_digits) == 0
   tab.press("escape")
 
   tab.click("Purchases")
   expect table_rows(tab)[2]
     == "****0004 | Mar 3, 09:30 | $180.00 Maple Sports | Honest | Sent to review C"
-  expect leaks(tab) == 0
+  expect mentions(tab, hidden_digits) == 0
 }
 
 test "a declined customer and a rule's own catches go by them too" {
   set_time_limit(120s)
   tab = open_limit(5, :decline)
   load(tab, numbered_file)
-  expect tab.is_visible("****0004 was declined") and leaks(tab) == 0
+  expect tab.is_visible("****0004 was declined") and mentions(tab, hidden_digits) == 0
   tab.click("Rule by rule")
-  expect tab.texts(css(".catch")) == ["****1234 $407", "****0005 $700"] and leaks(tab) == 0
+  expect tab.texts(css(".catch")) == ["****1234 $407", "****0005 $700"]
+    and mentions(tab, hidden_digits) == 0
 }
 
 test "the numbered file's download has no more of a number" {
@@ -62,9 +55,9 @@ test "a number is hidden however an export writes it" {
   set_time_limit(120s)
   tab = open_tab("/")
   load(tab, theft_file)
-  expect leaks(tab) == 0
+  expect mentions(tab, hidden_digits) == 0
   tab.click("Purchases")
-  expect tab.count(css(".row-link")) == 4 and leaks(tab) == 0
+  expect tab.count(css(".row-link")) == 4 and mentions(tab, hidden_digits) == 0
   expect not download(tab).contains("4111")
 }
 
@@ -129,7 +122,7 @@ test "no other refusal quotes a number" {
       numbered_file.replace("4111111111111234", "\"4111111111111234"),
     ),
   )
-  expect refusal(tab).size > 0 and leaks(tab) == 0
+  expect refusal(tab).size > 0 and mentions(tab, hidden_digits) == 0
 }
 
 test "a file whose numbers a spreadsheet has rounded is refused" with Months = MadeUpMonths {} {
@@ -146,19 +139,28 @@ test "a file whose numbers a spreadsheet has rounded is refused" with Months = M
   expect not tab.screen().contains("11111") and net(tab) == "$10,939.73"
 }
 
-// The one rule reviews every purchase, and the team can check one a day.
-fn open_tied_reviews(honest_card: Str, robbed_card: Str) -> BrowserTab {
+fn tied_row(card: Str, label: Str) -> Text {
+  "{card},2026-03-07 14:05:09,100,Volt,US,other,{label}"
+}
+
+// The one rule reviews every purchase of $1 or more, and the team can check one a day. A later
+// card spends 50 cents, on another day.
+fn open_tied_reviews(tied: [Text], later_card: Str? = none) -> BrowserTab {
+  var rows: List<Text> = tied
+  if later_card is some(later) {
+    rows.push("{later},2026-03-20 09:00:00,0.50,Volt,US,other,honest")
+  }
+
   tab = open_limit(1, :review)
   set_capacity(tab, 1)
-  load(tab, file_of([
-    "{honest_card},2026-03-07 14:05:09,100,Volt,US,other,honest",
-    "{robbed_card},2026-03-07 14:05:09,100,Volt,US,other,fraud",
-  ]))
+  load(tab, file_of(rows))
   tab
 }
 
 test "tied reviews and a download go by the name that's shown" {
-  tab = open_tied_reviews("4000000000009999", "5000000000000001")
+  tab = open_tied_reviews([
+    tied_row("4000000000009999", "honest"), tied_row("5000000000000001", "fraud"),
+  ])
   expect net(tab) == "$10.00"
   expect download(tab).lines()[1..] == [
     "****0001,2026-03-07 14:05:09,100.00,Volt,US,other,fraud,review_checked,Limit",
@@ -167,7 +169,9 @@ test "tied reviews and a download go by the name that's shown" {
 }
 
 test "two cards that end alike are still two when their download is loaded" {
-  tab = open_tied_reviews("5000000000001234", "4000000000001234")
+  tab = open_tied_reviews([
+    tied_row("5000000000001234", "honest"), tied_row("4000000000001234", "fraud"),
+  ])
   text = download(tab)
   expect net(tab) == "−$15.00" and tab.is_visible("****1234 (B): $0 of $100 prevented")
 
@@ -176,33 +180,19 @@ test "two cards that end alike are still two when their download is loaded" {
   expect net(tab) == "−$15.00" and download(tab) == text
 }
 
-// Reviews tie between 4111111111111234, which is robbed, and another card.
-fn open_beside(card: Str, later_card: Str?) -> BrowserTab {
-  tab = open_limit(1, :review)
-  set_capacity(tab, 1)
-  var rows: List<Text> = [
-    "4111111111111234,2026-03-07 14:05:09,100,Volt,US,other,fraud",
-    "{card},2026-03-07 14:05:09,100,Volt,US,other,honest",
-  ]
-  if later_card is some(later) {
-    rows.push("{later},2026-03-20 09:00:00,0.50,Volt,US,other,honest")
-  }
-
-  load(tab, file_of(rows))
-  tab
-}
-
 test "a file that has a number and an alias with its ending is refused" {
-  tab = open_beside("****1234 (B)", each(none, some("****1234")))
+  tied = [tied_row("4111111111111234", "fraud"), tied_row("****1234 (B)", "honest")]
+  tab = open_tied_reviews(tied, later_card: each(none, some("****1234")))
   expect refusal(tab) == [
     "mine.csv wasn't loaded. It has a full card number that would be called “****1234”, and a card whose name already begins that way. Nobody can tell whether they're the same card.",
   ]
-  expect leaks(tab) == 0 and summary(tab)[0] == "Sample month 1"
+  expect mentions(tab, hidden_digits) == 0 and summary(tab)[0] == "Sample month 1"
 }
 
 test "an alias with another ending loads, and a later number changes no check" {
   later_card: Str? = each(none, some("5500000000001234"))
-  tab = open_beside("****9999", later_card)
+  tied = [tied_row("4111111111111234", "fraud"), tied_row("****9999", "honest")]
+  tab = open_tied_reviews(tied, later_card: later_card)
   rows = download(tab).lines()[1..]
   expect net(tab) == "$10.00"
   expect rows[0] == "****1234,2026-03-07 14:05:09,100.00,Volt,US,other,fraud,review_checked,Limit"

@@ -1,6 +1,7 @@
 // The analyst's own files, under the starting rules unless a test says otherwise.
 import test_tabs { BrowserTab, TabStorageArea, css, open_tab, wait }
 import ../app
+import ../engine/amount_limit { limit_rule }
 import ../engine/clause { Clause }
 import ../engine/rule { Rule }
 import ../engine/window { Window }
@@ -8,9 +9,9 @@ import ../files/samples {
   file_of, small_file, small_file_from_a_spreadsheet, small_file_with, small_lines,
 }
 import ../month/source { Months }
-import ./file_page { download, load, net, refusal, summary }
+import ./file_page { download, load, mentions, net, refusal, summary }
 import ./sample_page {
-  SampleMonths, figures, limit_rule, open_sample, set_capacity, set_field, table_rows,
+  SampleMonths, figures, open_limit, open_sample, set_capacity, set_field, table_rows,
 }
 
 with test_tabs, Months = SampleMonths {}
@@ -158,9 +159,7 @@ test "a refusal stays until it's dismissed or she moves on" {
 }
 
 test "each of 92 days has its bar and the team's capacity" {
-  tab = open_sample([
-    Rule { name: "All", clauses: [Clause { measure: :amount, threshold: 1 }], action: :review },
-  ])
+  tab = open_limit(1, :review)
   longest = small_file_with([(10, "2024-02-28", "2023-12-03")])
   load(tab, longest)
   set_capacity(tab, 1)
@@ -237,7 +236,7 @@ test "her estimates and unsaved edit stay, and each what-if follows the file" {
 }
 
 test "a file's thefts form one group, and so do its declined customers" {
-  tab = open_sample([limit_rule(5, :decline)])
+  tab = open_limit(5, :decline)
   load(tab, small_file + "K5,2024-03-01 10:00:00,20,Tunes,online,other,honest")
   expect tab.texts(css(".thefts .group > :is(h3, small)"))
     == ["From your file", "2 of 2 caught, $7 missed"]
@@ -269,21 +268,15 @@ test "the purchases and a card's replay have the file's own dates and places" {
   ]
 }
 
-// Counts the words on the screen, in labels and in tooltips that only suit a sample month.
-fn sample_words(tab: BrowserTab) -> Int {
-  ["month", "made-up", "Jun "].sum(
-    word => Int(tab.screen().contains(word))
-      + tab.count(css("[aria-label*='{word}'], [data-tip*='{word}']"))
-  )
-}
+const sample_words = ["month", "made-up", "Jun "]
 
 test "nothing calls a file made-up or a month" {
   set_time_limit(120s)
   tab = open_tab("/")
   set_capacity(tab, each(0, 5))
-  expect sample_words(tab) > 3
+  expect mentions(tab, sample_words) > 3
   load(tab, small_file)
-  expect sample_words(tab) == 0
+  expect mentions(tab, sample_words) == 0
 
   tab.click("Edit Out of character")
   set_field(tab, 1, "threshold", "100000")
@@ -296,13 +289,13 @@ test "nothing calls a file made-up or a month" {
   ] {
     tab.click(control)
     wait(1s)
-    expect sample_words(tab) == 0
+    expect mentions(tab, sample_words) == 0
   }
 }
 
 test "a crowd of cards is drawn a part at a time, and each can be reached" {
   set_time_limit(120s)
-  tab = open_sample([limit_rule(5, :decline)])
+  tab = open_limit(5, :decline)
   (report, label, selector) = each(
     ("Overview", "fraud", ".tile"),
     ("Overview", "honest", ".person"),

@@ -3,7 +3,7 @@ import ../app
 import ../engine/rule { Rule }
 import ../month/source { Months }
 import ../scoring/samples
-import ./sample_page { SampleMonths, drawn_size, open_sample }
+import ./sample_page { SampleMonths, drawn_size, open_sample, set_capacity }
 
 with test_tabs, Months = SampleMonths {}
 
@@ -48,8 +48,7 @@ test "reviews fall on their own days, and a day that's just at capacity isn't ov
   expect drawn_size(tab, "[aria-label='Jun 1: 1 fraud, 0 honest'] .honest", "height") == 0.0
   expect tab.is_visible("No day goes over.")
 
-  tab.type("Reviews your team can do in a day", "1")
-  tab.press("enter")
+  set_capacity(tab, 1)
   expect tab.is_visible("That's too few on 1 day.")
   expect drawn_size(tab, "{second_day} .honest", "height") == 50.0
   expect drawn_size(tab, ".capacity", "bottom") == 50.0
@@ -80,8 +79,7 @@ test "Tab reaches whatever has a tooltip" {
 
 test "a large team still sees each day's count" {
   tab = open_sample()
-  tab.type("Reviews your team can do in a day", each("100", "10000"))
-  tab.press("enter")
+  set_capacity(tab, each(100, 10000))
   expect tab.texts(css(".day .count")) == ["1", "2"]
 }
 
@@ -89,7 +87,6 @@ test "with no rules, the overview says that nothing was stopped" {
   tab = open_sample([])
   expect tab.is_visible("0 of 3 thefts caught")
     and tab.is_visible("Every honest purchase went through.")
-  tab.type("Reviews your team can do in a day", "0")
-  tab.press("enter")
+  set_capacity(tab, 0)
   expect tab.is_visible("No day goes over.")
 }

@@ -2,7 +2,8 @@
 import json
 import test_tabs { BrowserTab, css, open_blank_tab, wait }
 import ../desk/rulebook { Rulebook }
-import ../engine/clause { Clause, Threshold }
+import ../engine/amount_limit { limit_rule }
+import ../engine/clause { Threshold }
 import ../engine/rule { Action, Rule }
 import ../month/source { Months }
 import ../scoring/card { Card }
@@ -20,10 +21,6 @@ pub fn open_sample(rules: [Rule] = samples.rules) -> BrowserTab {
   tab.store(:local, "rulebook", json.encode(Rulebook(rules)))
   tab.visit("/")
   tab
-}
-
-pub fn limit_rule(threshold: Threshold, action: Action) -> Rule {
-  Rule { name: "Limit", clauses: [Clause { measure: :amount, threshold }], action }
 }
 
 pub fn open_limit(threshold: Threshold, action: Action) -> BrowserTab {
@@ -44,6 +41,12 @@ pub fn set_field(tab: BrowserTab, clause: Int, name: Str, value: Str) {
 }
 
 pub fn rule_names(tab: BrowserTab) -> List<Text> { tab.texts(css(".rule h3")) }
+
+// Opens a card's replay by clicking `opener`, and goes to the card's nth purchase.
+pub fn open_purchase(tab: BrowserTab, opener: Str, number: Int) {
+  tab.click(opener)
+  tab.click(css(".timeline button:nth-child({number})"))
+}
 
 // The percentage in an element's style, as for a bar's width.
 pub fn drawn_size(tab: BrowserTab, selector: Str, property: Str) -> F64? {

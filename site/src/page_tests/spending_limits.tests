@@ -8,7 +8,7 @@ import ../engine/window { Window }
 import ../month/shops { SampleShop }
 import ../month/source { MadeUpMonths, Months }
 import ../scoring/card { Card, Labeled }
-import ./sample_page { figures, open_sample, set_capacity }
+import ./sample_page { figures, open_purchase, open_sample, set_capacity }
 
 with test_tabs, Months = MadeUpMonths {}
 
@@ -44,11 +44,7 @@ fn report(tab: BrowserTab) -> Text {
 
 fn reviews(tab: BrowserTab) -> List<Text> { tab.texts(css(".review-load .legend li")) }
 
-// Opens a theft's card at its nth purchase.
-fn open_purchase(tab: BrowserTab, holder: Str, number: Int) {
-  tab.click(css(".tile[aria-label^='{holder}:']"))
-  tab.click(css(".timeline button:nth-child({number})"))
-}
+fn theft_on(holder: Str) -> Text { css(".tile[aria-label^='{holder}:']") }
 
 // The decision on the open purchase, and what stands beside each clause.
 fn decision(tab: BrowserTab) -> Text {
@@ -56,7 +52,7 @@ fn decision(tab: BrowserTab) -> Text {
 }
 
 fn decisions_on_ann(tab: BrowserTab) -> List<Text> {
-  open_purchase(tab, "Ann", 1)
+  open_purchase(tab, theft_on("Ann"), 1)
   var decisions = List<Text>()
   for _ in 0..tab.count(css(".timeline button")) {
     decisions.push(decision(tab))
@@ -70,7 +66,7 @@ test "a limit on gift cards doesn't decline a purchase at a jeweler" {
   set_time_limit(120s)
   tab = open_rule([gift_cards], :decline)
   expect report(tab) == "$1,389 prevented, 7 of 50 thefts caught, 0 declined, $1,389 net"
-  open_purchase(tab, "Ada Abara", 7)
+  open_purchase(tab, theft_on("Ada Abara"), 7)
   expect decision(tab) == "Approved: $425.38 at Aurum Jewelers (not for gift cards)"
 }
 
@@ -100,7 +96,7 @@ test "a total that has been met stays true for a later purchase of another kind"
   large = Clause { measure: :amount, threshold: 150 }
   tab = open_rule([Clause { ..probes, memory: :hours_6 }, large], :decline)
   expect report(tab) == "$8,764 prevented, 9 of 50 thefts caught, 11 declined, $6,014 net"
-  open_purchase(tab, "Ada Abara", 7)
+  open_purchase(tab, theft_on("Ada Abara"), 7)
   expect decision(tab) == "Approved: $425.38 at Aurum Jewelers (not online; saw $425.38)"
 }
 
@@ -153,8 +149,7 @@ test "a total that's remembered from a declined purchase says so" {
   set_time_limit(120s)
   tab = open_rule([Clause { ..total(600, Window {}), memory: :day }], :decline)
   expect figures(tab)[1] == "66"
-  tab.click("Sam Fischer was declined")
-  tab.click(css(".timeline button:nth-child(21)"))
+  open_purchase(tab, "Sam Fischer was declined", 21)
   expect tab.texts(css(".reading")) == ["saw $682.76"]
   tab.press("right")
   expect tab.texts(css(".verdict strong"))[0].starts_with("Declined: $1.90 at ")

@@ -3,13 +3,15 @@ import json
 import test_tabs { BoundingBox, BrowserTab, css, wait }
 import ../app
 import ../desk/thresholds { nearby_thresholds }
+import ../engine/amount_limit { limit_rule }
 import ../engine/clause { Threshold }
 import ../engine/rule { Action }
 import ../month/month { make_month }
 import ../month/source { MadeUpMonths, Months }
 import ../scoring/balance { Estimates }
 import ../scoring/plain_report
-import ./sample_page { limit_rule, open_limit }
+import ./layout { bottom, expect_apart }
+import ./sample_page { open_limit }
 
 with test_tabs, Months = MadeUpMonths {}
 
@@ -26,14 +28,6 @@ fn box_of(tab: BrowserTab, column: Int, part: Str) -> BoundingBox {
 // One part of each of the seven columns, from left to right.
 fn boxes(tab: BrowserTab, part: Str) -> List<BoundingBox> {
   List.filled_by(7, column => box_of(tab, column, part))
-}
-
-fn bottom(box: BoundingBox) -> F64 { box.y + box.height }
-
-fn right(box: BoundingBox) -> F64 { box.x + box.width }
-
-fn are_apart(a: BoundingBox, b: BoundingBox) -> Bool {
-  right(a) + 1.0 <= b.x or right(b) + 1.0 <= a.x or bottom(a) <= b.y or bottom(b) <= a.y
 }
 
 fn is_near(one: F64, other: F64) -> Bool { (one - other).abs() < 0.5 }
@@ -107,10 +101,7 @@ test "each figure and threshold is on one line and clear of the rest, from a sma
     (caption, frame) =
       (tab.bounding_box(css(".tuner figcaption")), tab.bounding_box(css(".clause")))
     expect not tab.overflows_horizontally(css(".tuner .net, .tuner .threshold"))
-    for i, label in labels {
-      expect 10.0 < label.height < 20.0
-      expect frame.x <= label.x and right(label) <= right(frame)
-      expect (labels[..i] + plots + [caption]).all(other => are_apart(label, other))
-    }
+    expect labels.all(label => 10.0 < label.height < 20.0)
+    expect_apart(labels, frame, obstacles: plots + [caption], gap: 1.0)
   }
 }

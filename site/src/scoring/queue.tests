@@ -1,10 +1,7 @@
-import ../engine/clause { Clause }
-import ../engine/rule { Rule }
+import ../engine/amount_limit { limit_rule }
 import ../month/shops { SampleShop }
 import ./card { Card, Labeled }
 import ./case { backtest }
-
-const review_all = Rule { clauses: [Clause { measure: :amount, threshold: 1 }], action: :review }
 
 // Each purchase is a time and a number of dollars.
 fn card_of(holder: Str, purchases: [(Int, Int)]) -> Card {
@@ -16,7 +13,7 @@ fn card_of(holder: Str, purchases: [(Int, Int)]) -> Card {
 
 // Each checked review, as its cardholder and the purchase's number.
 fn checked(cards: [Card], capacity: Int) -> List<Text> {
-  queue_of(backtest([review_all], cards))
+  queue_of(backtest([limit_rule(1, :review)], cards))
     .filter(turn => turn.is_checked(capacity))
     .map(turn => "{turn.review.holder} {turn.review.step + 1}")
 }
