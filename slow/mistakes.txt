@@ -159,13 +159,13 @@ Setting the team's capacity resets the prices
   file: views/review_load.stet
   right: it => it.reviews_a_day = value
   wrong: it => { it.reviews_a_day = value; it.customer_dollars = 250 }
-  tests: page_tests/scoreboard.tests
+  tests: page_tests/two_tabs.tests
 
 Setting the share recovered resets the cost of a review
   file: views/ledger.stet
   right: it => it.recovered_percent = value
   wrong: it => { it.recovered_percent = value; it.review_dollars = 15 }
-  tests: page_tests/scoreboard.tests
+  tests: page_tests/two_tabs.tests
 
 A rule can't be switched back on
   file: views/rule_list.stet
@@ -177,13 +177,13 @@ A new rule is lettered A
   file: desk/draft.stet
   right: else saved_rules.book.rules.size)
   wrong: else 0)
-  tests: page_tests/editing.tests
+  tests: page_tests/two_tabs.tests
 
 Undo switches a rule on
   file: desk/saved_rules.stet
   right: it.insert(position, rule)
   wrong: it.insert(position, Rule { ..rule, is_on: true })
-  tests: page_tests/editing.tests
+  tests: page_tests/undoing.tests
 
 A new comparison looks back two minutes
   file: views/clause_fields.stet
@@ -469,13 +469,13 @@ Two card numbers that end alike share a name
   file: files/card_numbers.stet
   right: rank += 1
   wrong: rank = 1
-  tests: files/download.tests
+  tests: files/card_numbers.tests
 
 A card number takes another card's name
   file: files/card_numbers.stet
   right: if taken.is_empty() {
   wrong: if taken.size <= 1 {
-  tests: files/download.tests
+  tests: files/card_numbers.tests
 
 A card number with stars is taken for an alias
   file: files/card_numbers.stet
@@ -499,7 +499,7 @@ A card number's letter gives away the order of its hidden digits
   file: files/card_numbers.stet
   right: (row.day, row.second)
   wrong: (row.day, row.second, row.holder[..])
-  tests: files/download.tests
+  tests: files/card_numbers.tests
 
 A card number's letter goes by a later purchase that's higher in the file
   file: files/card_numbers.stet

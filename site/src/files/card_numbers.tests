@@ -1,7 +1,13 @@
+import ../desk/ideas { starting_rules }
+import ../engine/amount_limit { limit_rule }
+import ../engine/clause { Clause }
+import ../engine/rule { Rule }
+import ../scoring/balance { Estimates }
 import ./download { download_header }
 import ./reading { read_batch }
 import ./refusal { Refusal }
-import ./samples { file_of }
+import ./round_trip { downloaded, expect_round_trip }
+import ./samples { file_of, numbered_file, small_file }
 import ./sheet { read_rows }
 
 fn names_in(text: Str) -> List<Text> { with_aliases(read_rows(text)).map(row => row.holder) }
@@ -176,4 +182,85 @@ test "100,000 cards can end alike" {
   names = shown(List.filled_by(100_000, i => "4{i.zero_pad(11)}1234"))
   expect Set.of(names).size == 100_000
   expect names[25..27] == ["****1234 (Z)", "****1234 (AA)"] and names[99_999] == "****1234 (EQXD)"
+}
+
+test "the numbered file's download is the small file's, under the cards' last four digits" {
+  expect downloaded(starting_rules, read_batch(numbered_file))
+    == downloaded(starting_rules, read_batch(small_file))
+      .replace("K1", "****1234")
+      .replace("K2", "****0004")
+      .replace("K3", "****0005")
+}
+
+// Few choices, so that cards often end alike and their reviews often tie.
+type Choice = Int where 0 <= it < 3
+
+data Sale { card: Choice, is_numbered: Bool, ending: Bool, second: Choice, is_fraud: Bool }
+
+const spaced_digits = ["411111111", "5500 0000 0000 ", "6011-0000-0000-000"]
+
+// A card that isn't numbered has a name that a numbered one might have been given.
+fn file_of_sales(sales: [Sale], hidden_digits: [Str]) -> Text {
+  rows = sales.map(sale => {
+    ending = if sale.ending { "1234" } else { "0005" }
+    card = if sale.is_numbered {
+      "{hidden_digits[sale.card]}{ending}"
+    } else {
+      "****{ending}{["", " (B)", " (b)"][sale.card]}"
+    }
+
+    label = if sale.is_fraud { "fraud" } else { "honest" }
+    "{card},2026-03-07 14:05:0{sale.second},100,Volt,US,other,{label}"
+  })
+
+  file_of(rows)
+}
+
+test "hidden digits change nothing in a download, and it loads to the same decisions" (
+  drawn: List<Sale>,
+) {
+  // The first sale with each ending settles whether its cards are numbered, since a mix is refused.
+  sales = drawn.filter(
+    sale => drawn.first_where(it => it.ending == sale.ending)?.is_numbered == sale.is_numbered
+  )
+  if sales != drawn {
+    expect read_batch(file_of_sales(drawn, spaced_digits)) fails Refusal.ambiguous_alias(_)
+  }
+
+  if sales.is_empty() { return }
+  rules = [
+    limit_rule(1, :review),
+    Rule {
+      name: "Third",
+      clauses: [Clause { measure: :attempts, threshold: 3 }],
+      action: :decline,
+    },
+  ]
+  batch = read_batch(file_of_sales(sales, spaced_digits))
+  other = read_batch(file_of_sales(sales, ["999999999999", "222222222222", "777777777777"]))
+
+  expect batch.cards.size == Set.of(sales.map(it => (it.card, it.is_numbered, it.ending))).size
+  expect downloaded(rules, batch, 1) == downloaded(rules, other, 1)
+  expect_round_trip(rules, batch, Estimates { reviews_a_day: 1 })
+}
+
+// Each kind of card that could affect another's name.
+const rival_cards: List<Text> = [
+  "4111111111111234", "4111 1111 1111 1234", "5500000000001234", "4000000000009999", "****1234",
+  "****1234 (B)", "****1234 (C)", "****9999", "K1234",
+]
+
+test "in any file that loads, a later row changes no earlier name or check" {
+  rules = [limit_rule(1, :review)]
+  tied = [
+    "{each(rival_cards)},2026-03-07 14:05:09,100,Volt,US,other,fraud",
+    "{each(rival_cards)},2026-03-07 14:05:09,100,Volt,US,other,honest",
+  ]
+  later = "{each(rival_cards)},2026-03-07 14:05:10,200,Volt,US,other,honest"
+  whole = read_batch(file_of(each([later] + tied, tied + [later]))) catch :ambiguous_alias(_) {
+    return
+  }
+
+  expect downloaded(rules, whole, 1).lines()[..3]
+    == downloaded(rules, read_batch(file_of(tied)), 1).lines()
 }

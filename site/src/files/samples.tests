@@ -1,4 +1,7 @@
-// The ticket's small file.
+// Files for the tests to load.
+
+// The small file is short enough to score by hand. K1 and K3 are robbed, K2 is honest, and its five
+// days take in a leap day.
 pub const small_lines: List<Text> = [
   "card,time,amount,shop,place,category,label",
   "K1,2024-02-29 00:20:00,400,GadgetHut,online,luxury,fraud",

@@ -1,4 +1,4 @@
-import test_tabs { css, open_tab, wait }
+import test_tabs { css, wait }
 import ../app
 import ../month/source { Months }
 import ./sample_page { SampleMonths, figures, open_sample, rule_names, set_field }
@@ -131,49 +131,6 @@ test "a threshold is kept for a measure of the same unit, and reset for another"
   set_field(tab, 1, "measure", "Amount against the average")
   expect tab.texts(css(".readback"))
     == ["this purchase is 500% or more of the average one within 30 days"]
-}
-
-test "Undo puts a deleted rule back in its place, even while a new one is being written" {
-  tab = open_sample()
-  tab.click("Delete Luxury")
-  expect rule_names(tab) == ["Large", "Watch"] and figures(tab)[1] == "1"
-  tab.click("Add a rule")
-  tab.click("Impossible travel")
-  tab.click("Undo")
-  tab.click("Save rule")
-  expect rule_names(tab) == ["Large", "Luxury", "Watch", "Impossible travel"]
-}
-
-test "Undo doesn't switch on a rule that was off" {
-  tab = open_sample()
-  tab.click("Use Luxury")
-  tab.click("Delete Luxury")
-  tab.click("Undo")
-  expect not tab.is_checked("Use Luxury") and figures(tab)[1] == "1"
-}
-
-test "two tabs that are each writing a new rule keep both" {
-  (one, other) = (open_sample(), open_tab("/"))
-  one.click("Add a rule")
-  one.click("Impossible travel")
-  other.click("Add a rule")
-  other.click("Gift card habit")
-  expect other.texts(css(".editor .rule-tag")) == ["D"]
-  one.click("Save rule")
-  other.click("Save rule")
-  wait(1s)
-  expect rule_names(one) == ["Large", "Luxury", "Watch", "Impossible travel", "Gift card habit"]
-  expect rule_names(other) == rule_names(one)
-}
-
-test "an edit isn't lost when another tab deletes the rule" {
-  tab = open_sample()
-  tab.click("Edit Large")
-  tab.type("Rule name", "Larger")
-  open_tab("/").click("Delete Large")
-  wait(1s)
-  tab.click("Save rule")
-  expect rule_names(tab) == ["Luxury", "Watch", "Larger"]
 }
 
 test "rules that were saved while storage was full are stored once there's room" {

@@ -1,4 +1,4 @@
-import test_tabs { css, open_tab, wait }
+import test_tabs { css }
 import ../app
 import ../month/source { Months }
 import ./sample_page { SampleMonths, figures, open_sample, set_field }
@@ -49,26 +49,6 @@ test "the ledger prices the results by the estimates, and keeps them" {
   expect tab.texts(css(".ledger .amount"))
     == ["$900.00", "$25.00", "−$2,000.00", "−$6.00", "−$1,081.00"]
   expect figures(tab) == ["$900", "2", "0.1", "−$1,081"]
-}
-
-test "changing one estimate keeps the others, even those from another tab" {
-  labels = [
-    "Percent recovered",
-    "Cost of a declined customer",
-    "Cost of a review",
-    "Reviews your team can do in a day",
-  ]
-  tabs = [open_sample(), open_tab("/")]
-  for value in ["7", "8"] {
-    for i, label in labels {
-      var expected = labels.map(other => tabs[0].value(other))
-      expected[i] = value
-      tabs[i % 2].type(label, value)
-      tabs[i % 2].focus("Next month")
-      wait(1s)
-      for tab in tabs { expect labels.map(other => tab.value(other)) == expected }
-    }
-  }
 }
 
 test "an estimate that makes no sense is turned down" {

@@ -7,9 +7,33 @@ import ../engine/rule { Rule }
 import ../month/source { Months }
 import ../scoring/balance { Estimates }
 import ../scoring/samples
-import ./sample_page { SampleMonths, open_sample, set_field }
+import ./sample_page { SampleMonths, open_sample, rule_names, set_field }
 
 with test_tabs, Months = SampleMonths {}
+
+test "two tabs that are each writing a new rule keep both" {
+  (one, other) = (open_sample(), open_tab("/"))
+  one.click("Add a rule")
+  one.click("Impossible travel")
+  other.click("Add a rule")
+  other.click("Gift card habit")
+  expect other.texts(css(".editor .rule-tag")) == ["D"]
+  one.click("Save rule")
+  other.click("Save rule")
+  wait(1s)
+  expect rule_names(one) == ["Large", "Luxury", "Watch", "Impossible travel", "Gift card habit"]
+  expect rule_names(other) == rule_names(one)
+}
+
+test "an edit isn't lost when another tab deletes the rule" {
+  tab = open_sample()
+  tab.click("Edit Large")
+  tab.type("Rule name", "Larger")
+  open_tab("/").click("Delete Large")
+  wait(1s)
+  tab.click("Save rule")
+  expect rule_names(tab) == ["Luxury", "Watch", "Larger"]
+}
 
 test "renaming a rule keeps the threshold that another tab has saved meanwhile" {
   (one, other) = (open_sample(), open_tab("/"))
@@ -104,6 +128,26 @@ test "the editor follows another tab that removes the clause whose thresholds ar
   save_elsewhere(tab, large)
   expect tab.texts(css(".readback")) == ["this purchase is $500 or more"]
   expect tab.count(css(".tuner")) == 0 and tab.texts(css(".effect .change")) == ["No change"]
+}
+
+test "changing one estimate keeps the others, even those from another tab" {
+  labels = [
+    "Percent recovered",
+    "Cost of a declined customer",
+    "Cost of a review",
+    "Reviews your team can do in a day",
+  ]
+  tabs = [open_sample(), open_tab("/")]
+  for value in ["7", "8"] {
+    for i, label in labels {
+      var expected = labels.map(other => tabs[0].value(other))
+      expected[i] = value
+      tabs[i % 2].type(label, value)
+      tabs[i % 2].focus("Next month")
+      wait(1s)
+      for tab in tabs { expect labels.map(other => tab.value(other)) == expected }
+    }
+  }
 }
 
 test "setting an estimate keeps the others, even if this tab hasn't heard that they changed" {

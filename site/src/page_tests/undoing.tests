@@ -1,10 +1,30 @@
-// How long Undo is offered. A page test can't freeze the page, so test/undo_time.py does that.
+// What Undo brings back, and how long it's offered. A page test can't freeze the page, so
+// test/undo_time.py does that.
 import test_tabs { css, wait }
 import ../app
 import ../month/source { Months }
-import ./sample_page { SampleMonths, open_sample, rule_names }
+import ./sample_page { SampleMonths, figures, open_sample, rule_names }
 
 with test_tabs, Months = SampleMonths {}
+
+test "Undo puts a deleted rule back in its place, even while a new one is being written" {
+  tab = open_sample()
+  tab.click("Delete Luxury")
+  expect rule_names(tab) == ["Large", "Watch"] and figures(tab)[1] == "1"
+  tab.click("Add a rule")
+  tab.click("Impossible travel")
+  tab.click("Undo")
+  tab.click("Save rule")
+  expect rule_names(tab) == ["Large", "Luxury", "Watch", "Impossible travel"]
+}
+
+test "Undo doesn't switch on a rule that was off" {
+  tab = open_sample()
+  tab.click("Use Luxury")
+  tab.click("Delete Luxury")
+  tab.click("Undo")
+  expect not tab.is_checked("Use Luxury") and figures(tab)[1] == "1"
+}
 
 test "each deleted rule's Undo has its own ten seconds, and then goes" {
   tab = open_sample()
