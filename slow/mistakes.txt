@@ -1,37 +1,145 @@
-# Mistakes for plant_mistakes.py. Paths are under site/src.
+# Mistakes for plant_mistakes.py, grouped by subject. Paths are under site/src. Each replaces `right`
+# with `wrong` in `file`, and `tests` then has to fail.
 
-# Five got past the page tests in the build. They weren't written down, so here is one for each of
-# the six checks that were added for them.
+# Deciding a purchase
 
-The smallest crowd of declined customers comes first
-  file: views/overview.stet
-  right: .sorted_by(group => -group.cards.size)
-  wrong: .sorted_by(group => group.cards.size)
+Online is a country
+  file: engine/activity.stet
+  right: places.filter(place => place != :online)
+  wrong: places
+  tests: scoring/case.tests
+
+A memory gives the earliest purchase that met it
+  file: engine/clause.stet
+  right: for i in reverse 0..past.size
+  wrong: for i in 0..past.size
+  tests: views/reasons.tests
+
+A remembered purchase is its own past
+  file: engine/clause.stet
+  right: @is_met(past[..i], earlier)
+  wrong: @is_met(past[..i + 1], earlier)
+  tests: views/reasons.tests
+
+A figure on the threshold is under it
+  file: engine/clause.stet
+  right: :under => figure < limit
+  wrong: :under => figure <= limit
+  tests: scoring/case.tests
+
+A busy card is measured afresh for each purchase
+  file: engine/replay.stet
+  right: clause.memory is not none
+  wrong: clause.memory is none
+  tests: engine/replay.tests
+
+A track forgets how long ago it was met
+  file: engine/track.stet
+  right: memory.covers(past[i].purchase.at, current.at)
+  wrong: memory.covers(current.at, current.at)
+  tests: scoring/case.tests
+
+A period leaves out its first second
+  file: engine/window.stet
+  right: now - then <= @seconds
+  wrong: now - then < @seconds
+  tests: scoring/case.tests
+
+$10 is under $10
+  file: engine/window.stet
+  right: other.cents < dollars * 100
+  wrong: other.cents <= dollars * 100
+  tests: scoring/case.tests
+
+A shop is known by its name alone
+  file: engine/window.stet
+  right: :same_shop => other.shop == current.shop
+  wrong: :same_shop => other.shop.name == current.shop.name
+  tests: scoring/case.tests
+
+# Adding up the results
+
+Only whole dollars are recovered
+  file: scoring/balance.stet
+  right: checked.fraud_cents * estimates.recovered_percent / 100
+  wrong: checked.fraud_cents / 100 * estimates.recovered_percent
+  tests: scoring/case.tests
+
+A customer is listed under the last decline
+  file: scoring/breakdown.stet
+  right: first_where(line => line.is_wrongly
+  wrong: last_where(line => line.is_wrongly
+  tests: page_tests/overview.tests
+
+A review rule is charged for another's declines
+  file: scoring/credit.stet
+  right: line.attempt.outcome == :reviewed
+  wrong: line.attempt.outcome != :approved
+  tests: scoring/case.tests
+
+Only a theft that was caught is a theft
+  file: scoring/totals.stet
+  right: Int(case.is_theft())
+  wrong: Int(case.is_caught())
+  tests: scoring/case.tests
+
+# The team's daily reviews
+
+A review at midnight falls on the day before
+  file: scoring/breakdown.stet
+  right: day_of(line.attempt.purchase.at)
+  wrong: day_of(max(line.attempt.purchase.at - 1, 0))
+  tests: scoring/case.tests
+
+The team checks one review more than it can
+  file: scoring/queue.stet
+  right: { @ahead < capacity }
+  wrong: { @ahead <= capacity }
+  tests: scoring/case.tests
+
+The smaller of two reviews in a second goes first
+  file: scoring/queue.stet
+  right: (it.at, -it.cents,
+  wrong: (it.at, it.cents,
+  tests: scoring/case.tests
+
+Reviews that tie go by their cards, and not by name
+  file: scoring/queue.stet
+  right: it.sort_name[..], it.holder[..], it.card,
+  wrong: it.card,
+  tests: scoring/case.tests
+
+Capitals go first in a day's reviews
+  file: scoring/queue.stet
+  right: it.sort_name[..], it.holder[..]
+  wrong: it.holder[..]
+  tests: scoring/queue.tests
+
+A large capacity takes the counts off the chart
+  file: views/review_load.stet
+  right: @busiest < 100
+  wrong: @top < 100
+  tests: page_tests/overview.tests
+
+The daily load gives the checked reviews as unchecked
+  file: views/review_load.stet
+  right: (settings.estimates).unchecked
+  wrong: (settings.estimates).checked
+  tests: page_tests/capacity.tests
+
+A file's 92 days have a date on every fifth
+  file: views/review_load.stet
+  right: day_count.ceil_div(6)
+  wrong: min(day_count.ceil_div(6), 5)
+  tests: page_tests/file_layout.tests
+
+# The scoreboard, the overview and the sample months
+
+Every sample month is the first
+  file: month/source.stet
+  right: make_month(number)
+  wrong: make_month(min(number, 1))
   tests: app.tests
-
-Every bar of a replay goes to the first purchase
-  file: views/card_replay.stet
-  right: on.click={@step = i}
-  wrong: on.click={@step = 0}
-  tests: page_tests/card_replay.tests
-
-A replay steps past its last purchase
-  file: views/card_replay.stet
-  right: clamp(0, @case.lines.size - 1)
-  wrong: clamp(0, @case.lines.size)
-  tests: page_tests/card_replay.tests
-
-The editor shows the change in losses as the net
-  file: views/rule_editor.stet
-  right: <Change figure={:net}/>
-  wrong: <Change figure={:prevented}/>
-  tests: page_tests/editing.tests
-
-A rule's worth is left over from another month
-  file: desk/trials.stet
-  right: restart on rule_sets, purchases.cards
-  wrong: restart on rule_sets
-  tests: page_tests/rule_report.tests
 
 The ledger names the missed fraud as what was reviewed
   file: views/ledger.stet
@@ -39,7 +147,19 @@ The ledger names the missed fraud as what was reviewed
   wrong: exact_dollars(totals.missed)
   tests: page_tests/scoreboard.tests
 
-# Each of these once got past every test.
+The smallest crowd of declined customers comes first
+  file: views/overview.stet
+  right: .sorted_by(group => -group.cards.size)
+  wrong: .sorted_by(group => group.cards.size)
+  tests: app.tests
+
+# Rule by rule
+
+A rule's worth is left over from another month
+  file: desk/trials.stet
+  right: restart on rule_sets, purchases.cards
+  wrong: restart on rule_sets
+  tests: page_tests/rule_report.tests
 
 Thefts caught alone are given as caught by several
   file: views/rule_report.stet
@@ -65,40 +185,42 @@ A rule is shown with the whole month's losses prevented
   wrong: prevented: if credit.prevented > 0 { results.totals.prevented } else { 0 },
   tests: page_tests/drawn_rules.tests
 
-The threshold chart leaves out the other rules
-  file: views/tuner.stet
-  right: saved_rules.book.rules_with(with_threshold(rule, index, choice))
-  wrong: saved_rules.book.rules_with(with_threshold(rule, index, choice)).filter(it => it.name == rule.name)
-  tests: page_tests/tuner.tests
+# A card's replay
 
-The threshold chart always varies the first clause
-  file: views/tuner.stet
-  right: rule.clauses[index].threshold = threshold
-  wrong: rule.clauses[min(index, 0)].threshold = threshold
-  tests: page_tests/tuner.tests
+A missed theft opens at its smallest purchase
+  file: scoring/case.stet
+  right: { -attempt.purchase.cents } else { i }
+  wrong: { attempt.purchase.cents } else { i }
+  tests: page_tests/card_replay.tests
 
-A threshold that is picked goes to the first clause
-  file: views/rule_editor.stet
-  right: @rule.clauses[index].threshold.set(value)
-  wrong: @rule.clauses[0].threshold.set(value)
-  tests: page_tests/tuner.tests
+Every bar of a replay goes to the first purchase
+  file: views/card_replay.stet
+  right: on.click={@step = i}
+  wrong: on.click={@step = 0}
+  tests: page_tests/card_replay.tests
 
-A threshold's tip calls all the fraud prevented
-  file: views/tuner.stet
-  right: dollars(totals.prevented)} prevented
-  wrong: dollars(totals.fraud())} prevented
-  tests: page_tests/tuner.tests
-
-A threshold that gains is colored as a loss
-  file: views/tuner.stet
-  right: (net else 0) < 0
-  wrong: (net else 0) > 0
-  tests: page_tests/tuner.tests
+A replay steps past its last purchase
+  file: views/card_replay.stet
+  right: clamp(0, @case.lines.size - 1)
+  wrong: clamp(0, @case.lines.size)
+  tests: page_tests/card_replay.tests
 
 All that the rules could see has the purchase being decided
   file: views/card_replay.stet
   right: <EarlierAttempts past={@past}
   wrong: <EarlierAttempts past={@case.lines[..max(@step, @case.lines.size - 2)].map(it => it.attempt)}
+  tests: page_tests/card_replay.tests
+
+Previous purchase goes forward
+  file: views/card_replay.stet
+  right: on.click={on.move(-1)}
+  wrong: on.click={on.move(1)}
+  tests: page_tests/card_replay.tests
+
+A replay calls every purchase on a card unchecked
+  file: views/card_replay.stet
+  right: ahead_of(card, @step)
+  wrong: ahead_of(card, @case.lines.size - 1)
   tests: page_tests/card_replay.tests
 
 A reviewed purchase is struck out as declined
@@ -125,6 +247,18 @@ A replay gives one rule another's verdict
   wrong: attempt.fired.size > position
   tests: page_tests/card_replay.tests
 
+A remembered figure is read from the whole past
+  file: views/reasons.stet
+  right: reading_text(clause, past[..i], earlier)
+  wrong: reading_text(clause, past, earlier)
+  tests: views/reasons.tests
+
+A remembered total that was only reviewed is called declined
+  file: views/reasons.stet
+  right: past[i].outcome == :declined
+  wrong: past[i].outcome != :approved
+  tests: views/reasons.tests
+
 Reviewed fraud is colored as prevented
   file: views/rule_parts.stet
   right: true  | :reviewed => "flagged"
@@ -137,41 +271,7 @@ An honest purchase that was declined is colored as ordinary
   wrong: false | _         => "ordinary"
   tests: page_tests/card_replay.tests
 
-A missed theft opens at its smallest purchase
-  file: scoring/case.stet
-  right: { -attempt.purchase.cents } else { i }
-  wrong: { attempt.purchase.cents } else { i }
-  tests: page_tests/card_replay.tests
-
-Previous purchase goes forward
-  file: views/card_replay.stet
-  right: on.click={on.move(-1)}
-  wrong: on.click={on.move(1)}
-  tests: page_tests/card_replay.tests
-
-A customer is listed under the last decline
-  file: scoring/breakdown.stet
-  right: first_where(line => line.is_wrongly
-  wrong: last_where(line => line.is_wrongly
-  tests: page_tests/overview.tests
-
-Setting the team's capacity resets the prices
-  file: views/review_load.stet
-  right: it => it.reviews_a_day = value
-  wrong: it => { it.reviews_a_day = value; it.customer_dollars = 250 }
-  tests: page_tests/two_tabs.tests
-
-Setting the share recovered resets the cost of a review
-  file: views/ledger.stet
-  right: it => it.recovered_percent = value
-  wrong: it => { it.recovered_percent = value; it.review_dollars = 15 }
-  tests: page_tests/two_tabs.tests
-
-A rule can't be switched back on
-  file: views/rule_list.stet
-  right: saved_rules.switch(rule.id, checked)
-  wrong: saved_rules.switch(rule.id, false)
-  tests: page_tests/scoreboard.tests
+# Editing rules
 
 A new rule is lettered A
   file: desk/draft.stet
@@ -179,99 +279,11 @@ A new rule is lettered A
   wrong: else 0)
   tests: page_tests/two_tabs.tests
 
-Undo switches a rule on
-  file: desk/saved_rules.stet
-  right: it.insert(position, rule)
-  wrong: it.insert(position, Rule { ..rule, is_on: true })
-  tests: page_tests/undoing.tests
-
 A new comparison looks back two minutes
   file: views/clause_fields.stet
   right: @clause.window.period.set(:days_30)
   wrong: @clause.window.period.set(:minutes_2)
   tests: page_tests/editing.tests
-
-Every sample month is the first
-  file: month/source.stet
-  right: make_month(number)
-  wrong: make_month(min(number, 1))
-  tests: app.tests
-
-# These try the plain versions, and whether the drawn inputs reach the edges.
-
-A memory gives the earliest purchase that met it
-  file: engine/clause.stet
-  right: for i in reverse 0..past.size
-  wrong: for i in 0..past.size
-  tests: views/reasons.tests
-
-A remembered figure is read from the whole past
-  file: views/reasons.stet
-  right: reading_text(clause, past[..i], earlier)
-  wrong: reading_text(clause, past, earlier)
-  tests: views/reasons.tests
-
-A remembered purchase is its own past
-  file: engine/clause.stet
-  right: @is_met(past[..i], earlier)
-  wrong: @is_met(past[..i + 1], earlier)
-  tests: views/reasons.tests
-
-A figure on the threshold is under it
-  file: engine/clause.stet
-  right: :under => figure < limit
-  wrong: :under => figure <= limit
-  tests: scoring/case.tests
-
-A period leaves out its first second
-  file: engine/window.stet
-  right: now - then <= @seconds
-  wrong: now - then < @seconds
-  tests: scoring/case.tests
-
-$10 is under $10
-  file: engine/window.stet
-  right: other.cents < dollars * 100
-  wrong: other.cents <= dollars * 100
-  tests: scoring/case.tests
-
-Online is a country
-  file: engine/activity.stet
-  right: places.filter(place => place != :online)
-  wrong: places
-  tests: scoring/case.tests
-
-Only a theft that was caught is a theft
-  file: scoring/totals.stet
-  right: Int(case.is_theft())
-  wrong: Int(case.is_caught())
-  tests: scoring/case.tests
-
-A review at midnight falls on the day before
-  file: scoring/breakdown.stet
-  right: day_of(line.attempt.purchase.at)
-  wrong: day_of(max(line.attempt.purchase.at - 1, 0))
-  tests: scoring/case.tests
-
-A review rule is charged for another's declines
-  file: scoring/credit.stet
-  right: line.attempt.outcome == :reviewed
-  wrong: line.attempt.outcome != :approved
-  tests: scoring/case.tests
-
-Only whole dollars are recovered
-  file: scoring/balance.stet
-  right: checked.fraud_cents * estimates.recovered_percent / 100
-  wrong: checked.fraud_cents / 100 * estimates.recovered_percent
-  tests: scoring/case.tests
-
-# These undo fixes from the independent review.
-
-The editor doesn't follow another tab's save
-  file: views/rule_editor.stet
-  right: saved_rules.find(@opened.id) else @opened
-  wrong: saved_rules.find(0) else @opened
-  tests: page_tests/two_tabs.tests
 
 A hidden mistake in Each under stops every save
   file: views/clause_fields.stet
@@ -279,43 +291,49 @@ A hidden mistake in Each under stops every save
   wrong: chosen == :spent and
   tests: page_tests/mistyping.tests
 
-A large capacity takes the counts off the chart
-  file: views/review_load.stet
-  right: @busiest < 100
-  wrong: @top < 100
-  tests: page_tests/overview.tests
+The editor shows the change in losses as the net
+  file: views/rule_editor.stet
+  right: <Change figure={:net}/>
+  wrong: <Change figure={:prevented}/>
+  tests: page_tests/editing.tests
 
-# These are about the team's capacity, the threshold chart, the notices and a declined attempt.
+A rule can't be switched back on
+  file: views/rule_list.stet
+  right: saved_rules.switch(rule.id, checked)
+  wrong: saved_rules.switch(rule.id, false)
+  tests: page_tests/scoreboard.tests
 
-The team checks one review more than it can
-  file: scoring/queue.stet
-  right: { @ahead < capacity }
-  wrong: { @ahead <= capacity }
-  tests: scoring/case.tests
+# The threshold chart
 
-The smaller of two reviews in a second goes first
-  file: scoring/queue.stet
-  right: (it.at, -it.cents,
-  wrong: (it.at, it.cents,
-  tests: scoring/case.tests
+A threshold that is picked goes to the first clause
+  file: views/rule_editor.stet
+  right: @rule.clauses[index].threshold.set(value)
+  wrong: @rule.clauses[0].threshold.set(value)
+  tests: page_tests/tuner.tests
 
-Reviews that tie go by their cards, and not by name
-  file: scoring/queue.stet
-  right: it.sort_name[..], it.holder[..], it.card,
-  wrong: it.card,
-  tests: scoring/case.tests
+The threshold chart leaves out the other rules
+  file: views/tuner.stet
+  right: saved_rules.book.rules_with(with_threshold(rule, index, choice))
+  wrong: saved_rules.book.rules_with(with_threshold(rule, index, choice)).filter(it => it.name == rule.name)
+  tests: page_tests/tuner.tests
 
-The daily load gives the checked reviews as unchecked
-  file: views/review_load.stet
-  right: (settings.estimates).unchecked
-  wrong: (settings.estimates).checked
-  tests: page_tests/capacity.tests
+The threshold chart always varies the first clause
+  file: views/tuner.stet
+  right: rule.clauses[index].threshold = threshold
+  wrong: rule.clauses[min(index, 0)].threshold = threshold
+  tests: page_tests/tuner.tests
 
-A replay calls every purchase on a card unchecked
-  file: views/card_replay.stet
-  right: ahead_of(card, @step)
-  wrong: ahead_of(card, @case.lines.size - 1)
-  tests: page_tests/card_replay.tests
+A threshold's tip calls all the fraud prevented
+  file: views/tuner.stet
+  right: dollars(totals.prevented)} prevented
+  wrong: dollars(totals.fraud())} prevented
+  tests: page_tests/tuner.tests
+
+A threshold that gains is colored as a loss
+  file: views/tuner.stet
+  right: (net else 0) < 0
+  wrong: (net else 0) > 0
+  tests: page_tests/tuner.tests
 
 A loss rises from the zero line
   file: views/tuner.stet
@@ -329,11 +347,33 @@ Long figures on the threshold chart run into each other
   wrong: label.char_count() > 60
   tests: page_tests/tuner_layout.tests
 
-Unreadable rules get a notice about estimates too
-  file: views/unreadable.stet
-  right: if settings.is_unreadable {
-  wrong: if settings.is_unreadable or saved_rules.is_unreadable {
-  tests: page_tests/unreadable.tests
+# Undo
+
+Undo switches a rule on
+  file: desk/saved_rules.stet
+  right: it.insert(position, rule)
+  wrong: it.insert(position, Rule { ..rule, is_on: true })
+  tests: page_tests/undoing.tests
+
+Undo's time runs between late frames
+  file: desk/undo.stet
+  right: shortest_freeze = 50ms
+  wrong: shortest_freeze = 50m
+  tests: page_tests/undoing.tests
+
+Undo goes while it has the focus
+  file: desk/undo.stet
+  right: .toast:hover, .toast:focus-within
+  wrong: .toast:hover
+  tests: page_tests/undoing.tests
+
+Undo is timed by its toast
+  file: desk/undo.stet
+  right: duration: 0s
+  wrong: duration: 11s
+  tests: page_tests/undoing.tests
+
+# Two tabs, and saves that can't be read
 
 Saving a starting rule as it is leaves the unreadable ones
   file: desk/saved_rules.stet
@@ -341,42 +381,36 @@ Saving a starting rule as it is leaves the unreadable ones
   wrong: if not was_unreadable {
   tests: page_tests/unreadable.tests
 
-A remembered total that was only reviewed is called declined
-  file: views/reasons.stet
-  right: past[i].outcome == :declined
-  wrong: past[i].outcome != :approved
-  tests: views/reasons.tests
+Setting the share recovered resets the cost of a review
+  file: views/ledger.stet
+  right: it => it.recovered_percent = value
+  wrong: it => { it.recovered_percent = value; it.review_dollars = 15 }
+  tests: page_tests/two_tabs.tests
 
-# These are about loading a file and downloading the decisions.
+Setting the team's capacity resets the prices
+  file: views/review_load.stet
+  right: it => it.reviews_a_day = value
+  wrong: it => { it.reviews_a_day = value; it.customer_dollars = 250 }
+  tests: page_tests/two_tabs.tests
 
-A shop is known by its name alone
-  file: engine/window.stet
-  right: :same_shop => other.shop == current.shop
-  wrong: :same_shop => other.shop.name == current.shop.name
-  tests: scoring/case.tests
+The editor doesn't follow another tab's save
+  file: views/rule_editor.stet
+  right: saved_rules.find(@opened.id) else @opened
+  wrong: saved_rules.find(0) else @opened
+  tests: page_tests/two_tabs.tests
 
-A track forgets how long ago it was met
-  file: engine/track.stet
-  right: memory.covers(past[i].purchase.at, current.at)
-  wrong: memory.covers(current.at, current.at)
-  tests: scoring/case.tests
+Unreadable rules get a notice about estimates too
+  file: views/unreadable.stet
+  right: if settings.is_unreadable {
+  wrong: if settings.is_unreadable or saved_rules.is_unreadable {
+  tests: page_tests/unreadable.tests
 
-A busy card is measured afresh for each purchase
-  file: engine/replay.stet
-  right: clause.memory is not none
-  wrong: clause.memory is none
-  tests: engine/replay.tests
+# Loading a file
 
-Capitals go first in a day's reviews
-  file: scoring/queue.stet
-  right: it.sort_name[..], it.holder[..]
-  wrong: it.holder[..]
-  tests: scoring/queue.tests
-
-A file's reviews are averaged over 30 days
-  file: views/scoreboard.stet
-  right: purchases.calendar.days
-  wrong: 30
+A refused file takes the loaded one away
+  file: desk/loading.stet
+  right: @refused = RefusedFile { name, refusal }
+  wrong: @refused = RefusedFile { name, refusal }; purchases.close_file()
   tests: page_tests/loading.tests
 
 A file's last day isn't counted
@@ -403,37 +437,13 @@ A file's stray comma splits an amount
   wrong: cells.size > @width + 1
   tests: files/sheet.tests
 
-Any file loses the mark before a formula
-  file: files/sheet.stet
-  right: names == download_header
-  wrong: names.size > 0
-  tests: files/download.tests
-
-A download puts a card's smaller purchase first
-  file: files/download.stet
-  right: cases[card].holder[..],
-  wrong: cases[card].holder[..], cases[card].lines[step].attempt.purchase.cents,
-  tests: files/download.tests
-
-A download ignores the team's capacity
-  file: desk/results.stet
-  right: settings.estimates.reviews_a_day
-  wrong: max(settings.estimates.reviews_a_day, 5)
-  tests: page_tests/downloading.tests
-
-A refused file takes the loaded one away
-  file: desk/loading.stet
-  right: @refused = RefusedFile { name, refusal }
-  wrong: @refused = RefusedFile { name, refusal }; purchases.close_file()
+A file's reviews are averaged over 30 days
+  file: views/scoreboard.stet
+  right: purchases.calendar.days
+  wrong: 30
   tests: page_tests/loading.tests
 
-A file's 92 days have a date on every fifth
-  file: views/review_load.stet
-  right: day_count.ceil_div(6)
-  wrong: min(day_count.ceil_div(6), 5)
-  tests: page_tests/file_layout.tests
-
-# These are about hiding card numbers.
+# Card numbers
 
 A card number is shown in full
   file: files/card_numbers.stet
@@ -489,12 +499,6 @@ A card number that's written again gets another letter
   wrong: if aliases.has(row.holder) {
   tests: files/card_numbers.tests
 
-A rounded card number loads if it has a comma
-  file: files/row.stet
-  right: '.' | ','
-  wrong: '.'
-  tests: files/sheet.tests
-
 A card number's letter gives away the order of its hidden digits
   file: files/card_numbers.stet
   right: (row.day, row.second)
@@ -507,20 +511,28 @@ A card number's letter goes by a later purchase that's higher in the file
   wrong: row.day
   tests: files/card_numbers.tests
 
-Undo's time runs between late frames
-  file: desk/undo.stet
-  right: shortest_freeze = 50ms
-  wrong: shortest_freeze = 50m
-  tests: page_tests/undoing.tests
+A rounded card number loads if it has a comma
+  file: files/row.stet
+  right: '.' | ','
+  wrong: '.'
+  tests: files/sheet.tests
 
-Undo goes while it has the focus
-  file: desk/undo.stet
-  right: .toast:hover, .toast:focus-within
-  wrong: .toast:hover
-  tests: page_tests/undoing.tests
+# Downloading
 
-Undo is timed by its toast
-  file: desk/undo.stet
-  right: duration: 0s
-  wrong: duration: 11s
-  tests: page_tests/undoing.tests
+A download ignores the team's capacity
+  file: desk/results.stet
+  right: settings.estimates.reviews_a_day
+  wrong: max(settings.estimates.reviews_a_day, 5)
+  tests: page_tests/downloading.tests
+
+A download puts a card's smaller purchase first
+  file: files/download.stet
+  right: cases[card].holder[..],
+  wrong: cases[card].holder[..], cases[card].lines[step].attempt.purchase.cents,
+  tests: files/download.tests
+
+Any file loses the mark before a formula
+  file: files/sheet.stet
+  right: names == download_header
+  wrong: names.size > 0
+  tests: files/download.tests
