@@ -37,7 +37,7 @@ test "the first screen agrees with a plain version of the starting rules" {
       if not is_declined(seen, paid) {
         if is_reviewed(it.purchase, paid) { reviews[it.purchase.at / 86_400] += 1 }
         paid.push(it.purchase)
-      } else if it.truth.is_fraud() {
+      } else if it.truth is :told(story) and story.is_fraud {
         prevented += it.purchase.cents
       } else {
         declined.add(card.holder)

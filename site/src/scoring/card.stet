@@ -21,6 +21,8 @@ pub table Story | label: Str         | is_fraud: Bool | blurb: Str {
 pub type Truth = told(Story) | fraud | honest
 
 pub fn Truth.is_fraud(self) -> Bool {
+  claim result == (self == :fraud or (self is :told(story) and story.is_fraud))
+
   match self {
     :told(story) => story.is_fraud
     :fraud => true

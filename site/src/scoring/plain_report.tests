@@ -21,7 +21,11 @@ pub fn rows_of(rules: [Rule], cards: [Card]) -> List<Row> {
         card: position,
         step,
         holder: card.holder,
-        is_fraud: labeled.truth.is_fraud(),
+        is_fraud: if labeled.truth is :told(story) {
+          story.is_fraud
+        } else {
+          labeled.truth == :fraud
+        },
         attempt,
       })
 
