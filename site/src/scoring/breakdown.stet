@@ -43,6 +43,12 @@ pub fn group_by_truth(cases: [Case], truth_of: fn(Case) -> Truth?) -> List<Group
 
   var groups = group_order.map(truth => Group { truth, cards: [] })
   for card, case in cases {
+    invariant groups.size == group_order.size and every i, group in groups {
+      group.truth == group_order[i]
+        and group.cards.all_distinct(it => it)
+        and every it in group.cards { it < card and truth_of(cases[it]) == group.truth }
+    }
+
     if truth_of(case) is some(truth) {
       groups[group_order.find(truth) else panic("each truth has a group")].cards.push(card)
     }
